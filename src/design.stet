@@ -1,0 +1,110 @@
+// Reads a design as its designer wrote it: a CSV file with a row for each surface.
+import csv
+import unicode
+import ./length { Extent, Length }
+import ./problem { Problem }
+import ./tolerance { Tolerance }
+
+pub type Material = air | glass(Text)
+
+pub data Surface {
+  line: Int,
+  radius: Length,      // This is 0 for a flat.
+  diameter: Extent?,   // A reference surface doesn't need one.
+  distance: Length?,   // Nor does a surface outside the lenses, such as an object at infinity.
+  material: Material,  // What's behind the surface.
+  radius_tolerance: Tolerance? = none,
+  diameter_tolerance: Tolerance? = none,
+  distance_tolerance: Tolerance? = none,
+}
+
+table Column   | is_required: Bool {
+  radius       | true
+  diameter     | true
+  distance     | true
+  material     | true
+  radius_tol   | false
+  diameter_tol | false
+  distance_tol | false
+  surface      | false  // This and the note are for people, and aren't read.
+  note         | false
+}
+
+pub fn parse(contents: [u8]) -> List<Surface> {
+  text = contents.utf8() else fail Problem.not_text
+  read_rows(text) catch csv.ParseError(e) { fail Problem.bad_csv(e.line, "{e.kind.message()}") }
+}
+
+fn read_rows(text: Str) -> List<Surface> {
+  var reader = csv.named_reader(text, ','), surfaces = List<Surface>()
+  reader.rename_columns(name => unicode.trim(name).lower_ascii())
+  check_columns(reader.names)
+  while reader.next() {
+    // A spreadsheet writes an empty row as a line of commas.
+    if not reader.row.all(cell => cell.is_blank()) { surfaces.push(read_surface(reader)) }
+  }
+
+  surfaces
+}
+
+fn check_columns(names: [Text]) {
+  for column in Column.all {
+    if column.is_required and not names.has(column.name) {
+      fail Problem.missing_column(column.name)
+    }
+  }
+
+  // Skipping a column could lose a tolerance, and so give two different lenses one number.
+  for name in names {
+    if Column.from_name(name) is none { fail Problem.unknown_column(name) }
+  }
+}
+
+fn read_surface(row: csv.Reader) -> Surface {
+  Surface {
+    line: row.line,
+    radius: read_length(row, :radius) else 0,
+    diameter: read_diameter(row),
+    distance: read_length(row, :distance),
+    material: read_material(row),
+    radius_tolerance: read_tolerance(row, :radius_tol),
+    diameter_tolerance: read_tolerance(row, :diameter_tol),
+    distance_tolerance: read_tolerance(row, :distance_tol),
+  }
+}
+
+// An optional column that the file leaves out is blank in every row.
+fn cell(row: csv.Reader, column: Column) -> Str { unicode.trim(row.get(column.name) else "") }
+
+fn bad_cell(row: csv.Reader, column: Column, expected: Str) -> Problem {
+  :bad_cell(row.line, column.name, expected)
+}
+
+// Returns none for infinity, or for a length that's left blank. A radius can't be left blank, since
+// a forgotten one would make a flat.
+fn read_length(row: csv.Reader, column: Column) -> Length? {
+  text = cell(row, column).lower_ascii()
+  if text.trim_prefix("-") is "inf" | "infinity" { return none }
+  if text.is_empty() and column is not :radius { return none }
+  length.parse(text)
+    else fail bad_cell(row, column, "inf, or millimeters up to 1000000 with at most 9 decimals")
+}
+
+fn read_diameter(row: csv.Reader) -> Extent? {
+  Extent.of(try read_length(row, :diameter)) else fail bad_cell(row, :diameter, "positive")
+}
+
+fn read_material(row: csv.Reader) -> Material {
+  name = cell(row, :material).upper_ascii()
+  match name {
+    "" | "AIR" | "VACUUM" => :air
+    "MIRROR" => fail Problem.mirror(row.line)
+    else => :glass(name)
+  }
+}
+
+fn read_tolerance(row: csv.Reader, column: Column) -> Tolerance? {
+  text = cell(row, column)
+  if text.is_empty() { return none }
+  tolerance.parse(text) else fail bad_cell(row, column, "written like 0.05 or +0/-0.05")
+}

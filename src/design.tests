@@ -1,0 +1,54 @@
+import ./length { micrometer, millimeter }
+
+const header = "radius,diameter,distance,material\n"
+
+fn refusal(contents: [u8]) -> Text {
+  _ = parse(contents) catch problem { return problem.message() }
+  "accepted"
+}
+
+test "each row is a surface" {
+  expect parse(header + "51.68,25,4,n-bk7\n\nInfinity,25,,\n") == [
+    Surface {
+      line: 2,
+      radius: 51_680 * micrometer,
+      diameter: 25 * millimeter,
+      distance: 4 * millimeter,
+      material: :glass("N-BK7"),
+    },
+    Surface { line: 4, radius: 0, diameter: 25 * millimeter, distance: none, material: :air },
+  ]
+}
+
+test "a spreadsheet's file is read, with its columns in any order" {
+  surfaces = parse(
+    "\u{feff}Surface, Material ,Distance,Diameter,Radius,Diameter_tol,Note\r\n"
+      + "OBJ, Air\u{a0},inf,,0,+0/-0.1,\"far, far away\"\r\n,,,,,,\r\n"
+  )
+  expect surfaces == [
+    Surface {
+      line: 2,
+      radius: 0,
+      diameter: none,
+      distance: none,
+      material: :air,
+      diameter_tolerance: Tolerance { upper: 0, lower: -100 * micrometer },
+    },
+  ]
+}
+
+test "a mistake is named, with its line" {
+  number = "must be inf, or millimeters up to 1000000 with at most 9 decimals"
+  expect refusal([0xff]) == "the file isn't UTF-8 text"
+  expect refusal("") == `the column "radius" is missing`
+  expect refusal("radius,diameter,material\n") == `the column "distance" is missing`
+  expect refusal("conic," + header) == `the column "conic" is unknown`
+  expect refusal(header + "1,1,1,\"F2\n") == "line 2: a quote isn't closed"
+  expect refusal(header + ",25,4,F2\n") == "line 2: radius {number}"
+  expect refusal(header + "50,25,1e10,F2\n") == "line 2: distance {number}"
+  expect refusal(header + "50,-25,4,F2\n") == "line 2: diameter must be positive"
+  expect refusal(header + "50,25,-4,Mirror\n")
+    == "line 2: a mirror can't be made from lenses and spacers"
+  expect refusal("radius_tol," + header + "1%,50,25,4,F2\n")
+    == "line 2: radius_tol must be written like 0.05 or +0/-0.05"
+}
