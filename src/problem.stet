@@ -6,6 +6,12 @@ pub type Problem =
   | unknown_column(Text)
   | bad_cell(line: Int, column: Text, expected: Text)
   | mirror(line: Int)
+  | no_lenses
+  | ends_in_glass(line: Int)
+  | no_distance(line: Int)
+  | no_diameter(line: Int)
+  | wider_than_sphere(line: Int)
+  | too_long(line: Int)
 
 pub fn Problem.message(self) -> Text {
   match self {
@@ -15,5 +21,11 @@ pub fn Problem.message(self) -> Text {
     :unknown_column(name) => "the column \"{name}\" is unknown"
     :bad_cell(line, column, expected) => "line {line}: {column} must be {expected}"
     :mirror(line) => "line {line}: a mirror can't be made from lenses and spacers"
+    :no_lenses => "there's no glass in the design"
+    :ends_in_glass(line) => "line {line}: the glass behind this surface never ends"
+    :no_distance(line) => "line {line}: a distance between real surfaces must be given, and finite"
+    :no_diameter(line) => "line {line}: a real surface needs a diameter above 0"
+    :wider_than_sphere(line) => "line {line}: the diameter is more than twice the radius"
+    :too_long(line) => "line {line}: the distances or their tolerances add up to over a kilometer"
   }
 }

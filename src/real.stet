@@ -1,0 +1,117 @@
+// Drops a design's reference surfaces, and works out where the real ones are.
+import ./curve { Curve }
+import ./design { Material, Surface }
+import ./length { Length }
+import ./problem { Problem }
+import ./tolerance { Tolerance }
+
+pub data RealSurface {
+  index: Size,  // Its place among all of the design's surfaces.
+  line: Int,
+  position: Length,  // From the vertex of the first real surface to this one's.
+  curve: Curve,
+  material: Material,
+  radius_tolerance: Tolerance?,
+  diameter_tolerance: Tolerance?,
+  approach_tolerance: Tolerance?,  // Of the distance from the real surface before this one.
+}
+
+// A surface is real if the material changes there. A design starts in air.
+spec fn is_real(surfaces: [Surface], index: Int) -> Bool {
+  0 <= index < surfaces.size
+    and surfaces[index].material != if index == 0 { :air } else { surfaces[index - 1].material }
+}
+
+spec fn total_distance(surfaces: [Surface]) -> Int {
+  surfaces.sum(surface => surface.distance else 0)
+}
+
+// The surface is as it was designed, and where the distances from the first real one put it.
+spec fn is_as_designed(real: RealSurface, surfaces: [Surface], first: Size) -> Bool {
+  if not (first <= real.index < surfaces.size) { return false }
+  surface = surfaces[real.index]
+  real.position == total_distance(surfaces[first..real.index])
+    and real.curve.radius == surface.radius
+    and real.curve.diameter == surface.diameter
+    and real.material == surface.material
+    and real.radius_tolerance == surface.radius_tolerance
+    and real.diameter_tolerance == surface.diameter_tolerance
+}
+
+pub fn find(surfaces: [Surface]) -> List<RealSurface> {
+  // All of the real surfaces are kept, in order, and no others.
+  claim if succeeds {
+    result.map(real => real.index) == range_list(0, surfaces.size).filter(i => is_real(surfaces, i))
+  }
+
+  claim if succeeds {
+    every real in result { is_as_designed(real, surfaces, result[0].index) }
+  }
+
+  var found = List<RealSurface>()
+  for index, surface in surfaces {
+    invariant every real in found {
+      real.index < index and is_as_designed(real, surfaces, found[0].index)
+    }
+
+    in_front = if index == 0 { Material.air } else { surfaces[index - 1].material }
+    if surface.material == in_front { continue }
+    var position: Length = 0, approach: Tolerance? = none
+    if found.last() is some(previous) {
+      between = surfaces[previous.index..index]
+      position = advance(previous.position, between)
+      approach = total_tolerance(between)
+      prove surfaces[found[0].index..index] == surfaces[found[0].index..previous.index] + between
+    }
+
+    found.push(RealSurface {
+      index,
+      line: surface.line,
+      position,
+      curve: curve_of(surface),
+      material: surface.material,
+      radius_tolerance: surface.radius_tolerance,
+      diameter_tolerance: surface.diameter_tolerance,
+      approach_tolerance: approach,
+    })
+  }
+
+  last = found.last() else fail Problem.no_lenses
+  if last.material is not :air { fail Problem.ends_in_glass(last.line) }
+  found
+}
+
+fn curve_of(surface: Surface) -> Curve {
+  diameter = surface.diameter else fail Problem.no_diameter(surface.line)
+  if diameter == 0 { fail Problem.no_diameter(surface.line) }
+  if not curve.fits_on_sphere(surface.radius, diameter) {
+    fail Problem.wider_than_sphere(surface.line)
+  }
+
+  Curve { radius: surface.radius, diameter }
+}
+
+// A distance may be negative, as it is when a designer steps back to a pupil.
+fn advance(start: Length, surfaces: [Surface]) -> Length {
+  claim if succeeds { result == start + total_distance(surfaces) }
+
+  var position = start
+  for surface in surfaces {
+    distance = surface.distance else fail Problem.no_distance(surface.line)
+    position = Length.of(position + distance) else fail Problem.too_long(surface.line)
+  }
+
+  position
+}
+
+// Adds up the distance tolerances that were given. Returns none if there aren't any.
+fn total_tolerance(surfaces: [Surface]) -> Tolerance? {
+  var total: Tolerance? = none
+  for surface in surfaces {
+    given = surface.distance_tolerance else continue
+    so_far = total else Tolerance { upper: 0, lower: 0 }
+    total = so_far.plus(given) else fail Problem.too_long(surface.line)
+  }
+
+  total
+}

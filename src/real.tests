@@ -1,0 +1,44 @@
+import ./length { micrometer }
+import ./samples { real_surfaces }
+
+fn lines_and_positions(rows: [Str]) -> Text {
+  real_surfaces(rows).map(real => "{real.line}@{length.text(real.position)}").join(" ")
+}
+
+test "the object, the stop and the image are dropped, and their distances are kept" {
+  expect lines_and_positions([
+    "inf,,inf,",
+    "50,20,4,F2",
+    "-50,20,3,",
+    "inf,8,2.5,",
+    "50,20,4,F2",
+    "inf,20,90,",
+    "inf,,,",
+  ]) == "3@0 4@4 6@9.5 7@13.5"
+}
+
+test "a reference surface inside the glass doesn't split the lens" {
+  expect lines_and_positions(["50,20,1,F2", "3,99,3,f2", "-50,20,,"]) == "2@0 4@4"
+}
+
+test "a reference surface may be out of order" {
+  expect lines_and_positions(["0,9,4,F2", "0,9,-30,", "0,,32,", "0,9,4,F2", "0,9,,"])
+    == "2@0 3@4 5@6 6@10"
+}
+
+test "the tolerances of a split distance add up" {
+  found = real_surfaces(["0,9,1,F2,,,0.01", "0,,1,F2", "0,,1,F2,,,+0/-0.02", "0,9,,"])
+  expect found[1].approach_tolerance
+    == Tolerance { upper: 10 * micrometer, lower: -30 * micrometer }
+}
+
+test "a design that can't be made is refused" {
+  expect real_surfaces([]) fails Problem.no_lenses
+  expect real_surfaces(["50,20,4,air"]) fails Problem.no_lenses
+  expect real_surfaces(["50,20,4,F2", "0,20,,F2"]) fails Problem.ends_in_glass(2)
+  expect real_surfaces(["50,20,inf,F2", "0,20,,"]) fails Problem.no_distance(2)
+  expect real_surfaces(["50,20,4,F2", each("0,,,", "0,0,,")]) fails Problem.no_diameter(3)
+  expect real_surfaces(["-9.999,20,4,F2", "0,20,,"]) fails Problem.wider_than_sphere(2)
+  expect real_surfaces(["0,9,1e6,F2", "0,9,1,SF2", "0,9,,"]) fails Problem.too_long(3)
+  expect real_surfaces(["0,9,1,F2,,,1e6", "0,,1,F2,,,1", "0,9,,"]) fails Problem.too_long(3)
+}
