@@ -1,3 +1,5 @@
+import ./length
+
 // Why a design is withheld. Lines are those of the design's file, counted from 1.
 pub type Problem =
   | not_text
@@ -12,6 +14,7 @@ pub type Problem =
   | no_diameter(line: Int)
   | wider_than_sphere(line: Int)
   | too_long(line: Int)
+  | intersecting(front_line: Int, back_line: Int, diameter: Int)
 
 pub fn Problem.message(self) -> Text {
   match self {
@@ -27,5 +30,14 @@ pub fn Problem.message(self) -> Text {
     :no_diameter(line) => "line {line}: a real surface needs a diameter above 0"
     :wider_than_sphere(line) => "line {line}: the diameter is more than twice the radius"
     :too_long(line) => "line {line}: the distances or their tolerances add up to over a kilometer"
+    :intersecting(front_line, back_line, diameter) => {
+      place = if diameter == 0 {
+        "on the axis"
+      } else {
+        "within a diameter of {length.text(diameter)} mm"
+      }
+
+      "the surfaces on lines {front_line} and {back_line} touch or cross {place}"
+    }
   }
 }

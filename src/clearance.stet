@@ -1,0 +1,54 @@
+// Finds surfaces that intersect. Every pair is compared, and not just neighbors, since two wide
+// lenses can meet around a narrow one that's between them.
+import ./length { Extent, micrometer }
+import ./problem { Problem }
+import ./real { RealSurface }
+
+// Surfaces that are closer than this count as touching.
+const least_gap = micrometer
+
+// How far `back` is behind `front`, on the circle of this diameter.
+fn gap(front: RealSurface, back: RealSurface, diameter: Extent) -> Int {
+  back.position + back.curve.sag(diameter) - (front.position + front.curve.sag(diameter))
+}
+
+// The diameter of the glass at a surface. A lens is as wide as the wider of its faces, and a
+// cemented surface belongs to two lenses.
+fn glass_diameter(surfaces: [RealSurface], index: Size) -> Extent {
+  require index < surfaces.size
+
+  var widest = surfaces[index].curve.diameter
+  if index > 0 and surfaces[index - 1].material is :glass(_) {
+    widest = max(widest, surfaces[index - 1].curve.diameter)
+  }
+
+  if index + 1 < surfaces.size and surfaces[index].material is :glass(_) {
+    widest = max(widest, surfaces[index + 1].curve.diameter)
+  }
+
+  widest
+}
+
+// Returns a diameter, up to `limit`, at which the surfaces touch or have crossed. The gap between
+// two spheres on one axis only grows or only shrinks, so it's least on the axis or at a rim.
+fn contact(front: RealSurface, back: RealSurface, limit: Extent) -> Extent? {
+  if gap(front, back, 0) < least_gap { return 0 }
+  inner_rim = min(min(front.curve.diameter, back.curve.diameter), limit)
+  if gap(front, back, inner_rim) < least_gap { return inner_rim }
+  outer_rim = min(max(front.curve.diameter, back.curve.diameter), limit)
+  if gap(front, back, outer_rim) < least_gap { return outer_rim }
+  none
+}
+
+// Fails if any two of the surfaces intersect.
+pub fn check(surfaces: [RealSurface]) {
+  for back in 0..surfaces.size {
+    // Going backward reports the nearest pair.
+    for front in reverse 0..back {
+      limit = min(glass_diameter(surfaces, front), glass_diameter(surfaces, back))
+      if contact(surfaces[front], surfaces[back], limit) is some(diameter) {
+        fail Problem.intersecting(surfaces[front].line, surfaces[back].line, diameter)
+      }
+    }
+  }
+}
