@@ -37,3 +37,89 @@ fn distance_to_center(radius: Extent, diameter: Extent) -> Extent {
   while i128(root + 1) * (root + 1) <= square { root += 1 }
   root
 }
+
+// How much farther apart two curves are at this diameter than on the axis.
+pub fn widening(front: Curve, back: Curve, diameter: Extent) -> Int {
+  back.sag(diameter) - front.sag(diameter)
+}
+
+// The sag is that of the sphere, to within a picometer.
+pub proof fn sag_is_on_the_sphere(curve: Curve, diameter: Extent) {
+  require curve.radius != 0, diameter <= curve.diameter
+
+  spec to_center = (curve.radius - curve.sag(diameter)) * curve.radius.sign()
+  claim to_center >= 0
+  claim 4 * to_center * to_center + diameter * diameter <= 4 * curve.radius * curve.radius
+  claim 4 * (to_center + 1) * (to_center + 1) + diameter * diameter
+    > 4 * curve.radius * curve.radius
+}
+
+// Up to `limit`, the gap between two curves is least on the axis or at one of their rims, give or
+// take a picometer of rounding.
+pub proof fn gap_is_least_at_axis_or_rim(
+  front: Curve,
+  back: Curve,
+  diameter: Extent,
+  limit: Extent,
+) {
+  require diameter <= limit
+
+  spec inner_rim = min(min(front.diameter, back.diameter), limit)
+  spec outer_rim = min(max(front.diameter, back.diameter), limit)
+  claim widening(front, back, diameter) >= -1
+    or widening(front, back, diameter) >= widening(front, back, inner_rim) - 1
+    or widening(front, back, diameter) >= widening(front, back, outer_rim) - 1
+
+  if diameter <= inner_rim {
+    gap_is_least_at_an_end(front, back, diameter, inner_rim)
+  } else {
+    // Here one of the two is flat.
+    wider_is_deeper(front, inner_rim, diameter)
+    wider_is_deeper(back, inner_rim, diameter)
+    wider_is_deeper(front, min(diameter, outer_rim), outer_rim)
+    wider_is_deeper(back, min(diameter, outer_rim), outer_rim)
+  }
+}
+
+// Where both are spheres, the gap only grows or only shrinks.
+proof fn gap_is_least_at_an_end(front: Curve, back: Curve, inner: Extent, outer: Extent) {
+  require inner <= outer <= min(front.diameter, back.diameter)
+  claim widening(front, back, inner) >= min(0, widening(front, back, outer)) - 1
+
+  wider_is_deeper(front, inner, outer)
+  wider_is_deeper(back, inner, outer)
+  if front.radius != 0 and back.radius != 0 {
+    spec tight = min(front.radius.abs(), back.radius.abs())
+    spec loose = max(front.radius.abs(), back.radius.abs())
+    tighter_falls_faster(tight, loose, 0, inner)
+    tighter_falls_faster(tight, loose, inner, outer)
+    prove distance_to_center(tight, 0) == tight and distance_to_center(loose, 0) == loose
+  }
+}
+
+proof fn wider_is_deeper(curve: Curve, inner: Extent, outer: Extent) {
+  require inner <= outer
+  claim if curve.radius >= 0 { 0 <= curve.sag(inner) <= curve.sag(outer) }
+  claim if curve.radius <= 0 { 0 >= curve.sag(inner) >= curve.sag(outer) }
+}
+
+proof fn tighter_falls_faster(tight: Extent, loose: Extent, inner: Extent, outer: Extent) {
+  require tight <= loose, inner <= outer <= 2 * tight
+
+  spec loose_inner = distance_to_center(loose, inner)
+  spec loose_outer = distance_to_center(loose, outer)
+  spec tight_inner = distance_to_center(tight, inner)
+  spec tight_outer = distance_to_center(tight, outer)
+  claim loose_inner - loose_outer <= tight_inner - tight_outer + 1
+
+  prove tight_outer <= loose_outer
+  prove tight_outer <= tight_inner
+  squares_spread(tight_outer, tight_inner + 1, loose_outer + 1, loose_inner)
+}
+
+// A range that's at least as long, and starts no lower, spans at least as much once it's squared.
+proof fn squares_spread(low: Int, high: Int, other_low: Int, other_high: Int) {
+  claim if 0 <= low <= high and low <= other_low and high - low <= other_high - other_low {
+    high * high - low * low <= other_high * other_high - other_low * other_low
+  }
+}
