@@ -1,0 +1,24 @@
+// A lens as the workshop makes it, which has no position or direction in a design.
+import ./curve { Curve }
+import ./length { Extent }
+import ./tolerance { Tolerance }
+
+// The curve is seen from outside the glass, so a positive radius is convex on either side of a
+// lens.
+pub data Face { curve: Curve, radius_tolerance: Tolerance?, diameter_tolerance: Tolerance? }
+
+pub data Lens {
+  glass: Text,
+  front: Face,
+  back: Face,
+  thickness: Extent,  // On the axis.
+  thickness_tolerance: Tolerance?,
+}
+
+pub fn Lens.reversed(self) -> Lens { Lens { ..self, front: @back, back: @front } }
+
+pub fn Lens.diameter(self) -> Extent { max(@front.curve.diameter, @back.curve.diameter) }
+
+pub fn Lens.edge_thickness(self) -> Int {
+  @thickness - @front.curve.sag(@diameter()) - @back.curve.sag(@diameter())
+}
