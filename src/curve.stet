@@ -97,7 +97,7 @@ proof fn gap_is_least_at_an_end(front: Curve, back: Curve, inner: Extent, outer:
   }
 }
 
-proof fn wider_is_deeper(curve: Curve, inner: Extent, outer: Extent) {
+pub proof fn wider_is_deeper(curve: Curve, inner: Extent, outer: Extent) {
   require inner <= outer
   claim if curve.radius >= 0 { 0 <= curve.sag(inner) <= curve.sag(outer) }
   claim if curve.radius <= 0 { 0 >= curve.sag(inner) >= curve.sag(outer) }

@@ -15,6 +15,7 @@ pub type Problem =
   | wider_than_sphere(line: Int)
   | too_long(line: Int)
   | intersecting(front_line: Int, back_line: Int, diameter: Int)
+  | no_spacer(front_line: Int, back_line: Int)
 
 pub fn Problem.message(self) -> Text {
   match self {
@@ -39,5 +40,7 @@ pub fn Problem.message(self) -> Text {
 
       "the surfaces on lines {front_line} and {back_line} touch or cross {place}"
     }
+    :no_spacer(front_line, back_line) =>
+      "no spacer ring fits between the surfaces on lines {front_line} and {back_line}"
   }
 }

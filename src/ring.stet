@@ -1,0 +1,63 @@
+// A spacer ring: a tube with square-cut ends, which holds two lenses apart.
+import ./curve { Curve }
+import ./length { Extent, Length, kilometer, micrometer }
+import ./lens { Lens }
+import ./tolerance { Tolerance }
+
+pub data Ring { diameter: Extent, bore: Extent, length: Extent, length_tolerance: Tolerance? }
+
+// How far the ring's end goes past the vertex of a face that it rests on. It stops where it first
+// meets the glass, which is at its bore on a convex face, and at its outer edge on a concave one.
+fn seat(face: Curve, diameter: Extent, bore: Extent) -> Length {
+  if face.radius > 0 { face.sag(bore) } else { face.sag(diameter) }
+}
+
+// No part of a ring's end is inside the glass.
+pub proof fn ring_rests_on_the_glass(face: Curve, ring: Ring, diameter: Extent) {
+  require ring.bore <= diameter <= ring.diameter
+  claim seat(face, ring.diameter, ring.bore) <= face.sag(diameter)
+
+  curve.wider_is_deeper(face, ring.bore, diameter)
+  curve.wider_is_deeper(face, diameter, ring.diameter)
+}
+
+// The distance between the vertices of two lenses that rest on this ring.
+pub fn Ring.air_gap(self, front: Lens, back: Lens) -> Int {
+  @length - seat(front.back.curve, @diameter, @bore) - seat(back.front.curve, @diameter, @bore)
+}
+
+// A wall of a twentieth of the diameter leaves the usual clear aperture of 90%.
+fn usual_wall(diameter: Extent) -> Extent { diameter / 20 / micrometer * micrometer }
+
+// Returns the ring, a whole number of micrometers long, that comes nearest to making this air gap.
+pub fn fit(front: Lens, back: Lens, air_gap: Int, length_tolerance: Tolerance?) -> Ring? {
+  require -3 * kilometer <= air_gap <= 3 * kilometer
+  claim if result is some(ring) {
+    -micrometer / 2 < ring.air_gap(front, back) - air_gap <= micrometer / 2
+  }
+
+  claim if result is some(ring) { can_be_made(ring, front, back) }
+
+  diameter = min(front.diameter(), back.diameter())
+  var wall = usual_wall(diameter)
+  while wall > 0 {
+    bore = diameter - 2 * wall
+    seats = seat(front.back.curve, diameter, bore) + seat(back.front.curve, diameter, bore)
+    whole = length.to_whole_micrometers(air_gap + seats)
+    if whole > 0 {
+      return Ring { diameter, bore, length: try Extent.of(whole), length_tolerance }
+    }
+
+    // Where a convex face nests closely in a concave one, only a thinner wall fits between them.
+    wall = wall / 2 / micrometer * micrometer
+  }
+
+  none
+}
+
+// The ring has a length, a wall and a hole, and is no wider than either lens.
+pub spec fn can_be_made(ring: Ring, front: Lens, back: Lens) -> Bool {
+  ring.length > 0
+    and ring.length % micrometer == 0
+    and 0 < ring.bore < ring.diameter <= min(front.diameter(), back.diameter())
+}

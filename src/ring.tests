@@ -1,0 +1,37 @@
+import ./length { millimeter }
+import ./lens { Face }
+
+// A lens with the same curve on both sides, which is convex if the radius is positive.
+fn lens(radius: Int, diameter: Int) -> Lens {
+  curve = Curve { radius: radius * millimeter, diameter: diameter * millimeter }
+  face = Face { curve, radius_tolerance: none, diameter_tolerance: none }
+  Lens {
+    glass: "F2",
+    front: face,
+    back: face,
+    thickness: 9 * millimeter,
+    thickness_tolerance: none,
+  }
+}
+
+fn fitted(front: Lens, back: Lens, gap_micrometers: Int) -> Text {
+  ring = fit(front, back, gap_micrometers * micrometer, none) else return "none"
+  [ring.diameter, ring.bore, ring.length].map(size => length.text(size)).join(" ")
+}
+
+// Between flats, the ring is as long as the gap, and it's as wide as the smaller lens.
+expect fitted(lens(0, 20), lens(0, 30), 5_000) == "20 18 5"
+
+// A radius of 15 is 3 deep at the bore of 18, and one of 26 is 2 deep at the outer edge of 20.
+expect fitted(lens(15, 20), lens(0, 20), 5_000) == "20 18 8"
+expect fitted(lens(0, 20), lens(-26, 20), 5_000) == "20 18 3"
+expect fitted(lens(-26, 20), lens(15, 20), 5_000) == "20 18 6"
+
+// 5 + 2 * (50 - sqrt(50^2 - 9^2)) is 6.63334.
+expect fitted(lens(50, 20), lens(50, 20), 5_000) == "20 18 6.633"
+
+test "the wall is halved until it fits between nested faces" {
+  expect fitted(lens(26, 20), lens(-26, 20), 500) == "20 18 0.107"
+  expect fitted(lens(26, 20), lens(-26, 20), 150) == "20 19.5 0.047"
+  expect fitted(lens(11, 20), lens(-11, 20), 1) == "none"
+}
