@@ -8,7 +8,6 @@ pub data Element { lenses: List<Lens> } where lenses.size > 0
 
 pub fn Element.first_lens(self) -> read Lens { @lenses[0] }
 pub fn Element.last_lens(self) -> read Lens { @lenses[@lenses.size - 1] }
-pub fn Element.thickness(self) -> Int { @lenses.sum(lens => Int(lens.thickness)) }
 
 pub fn Element.reversed(self) -> Element {
   Element { lenses: @lenses.reversed().map(lens => lens.reversed()) }

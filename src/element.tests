@@ -10,7 +10,8 @@ fn only_lens(rows: [Str]) -> Lens { elements(rows)[0].lenses[0] }
 test "glass that meets glass is cemented, and air starts a new element" {
   formed = elements(["60,25,4,K7", "-45,25,2.5,SF5", "-130,25,9,", "0,25,3,F2", "0,25,,"])
   expect formed.map(element => element.lenses.map(lens => lens.glass).join("+")) == ["K7+SF5", "F2"]
-  expect formed[0].thickness() == 6_500 * micrometer
+  expect formed[0].lenses.map(lens => Int(lens.thickness))
+    == [4_000 * micrometer, 2_500 * micrometer]
 
   // The cemented surface is convex on one lens, and concave on the other.
   expect formed[0].first_lens().back.curve.radius == 45 * millimeter

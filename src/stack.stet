@@ -1,0 +1,124 @@
+// Turns a design's real surfaces into elements, with a ring between each one and the next.
+import ./clearance
+import ./element { Placed }
+import ./length { micrometer }
+import ./lens { Lens }
+import ./problem { Problem }
+import ./real { RealSurface }
+import ./ring { Ring }
+
+// Only `build` makes one, so a design can't get to the catalog without its checks.
+pub type Stack {
+  pub readonly surfaces: List<RealSurface>,
+  pub readonly elements: List<Placed>,
+  pub readonly rings: List<Ring>,
+}
+  claim clearance.is_clear(@surfaces)
+  claim element.covers(@elements, @surfaces)
+  claim @elements.size == @rings.size + 1
+
+// Stacks the parts from the front, going by their own dimensions alone. Returns where that puts the
+// front vertex of the element that's behind the last of these rings.
+spec fn restacked(elements: [Placed], rings: [Ring]) -> Int {
+  count = rings.size
+  if count == 0 or count >= elements.size { return 0 }
+  front = elements[count - 1].element
+  back = elements[count].element
+  restacked(elements, rings[..count - 1])
+    + depth(front.lenses)
+    + rings[count - 1].air_gap(front.last_lens(), back.first_lens())
+}
+
+spec fn depth(lenses: [Lens]) -> Int { lenses.sum(lens => Int(lens.thickness)) }
+
+// The position rounds to that of the real surface with this index.
+spec fn is_in_place(position: Int, surfaces: [RealSurface], index: Int) -> Bool {
+  0 <= index < surfaces.size
+    and -micrometer / 2
+      < position - (surfaces[index].position - surfaces[0].position)
+      <= micrometer / 2
+}
+
+pub fn build(take surfaces: List<RealSurface>) -> Stack {
+  require surfaces.size > 0 and surfaces[surfaces.size - 1].material is :air
+  claim if succeeds { result.surfaces == old surfaces }
+
+  // Restacking puts every surface of every element where it was designed.
+  claim if succeeds {
+    every i, placed in result.elements {
+      every k in 0..=placed.element.lenses.size {
+        is_in_place(
+          restacked(result.elements, result.rings[..i]) + depth(placed.element.lenses[..k]),
+          result.surfaces,
+          placed.first + k,
+        )
+      }
+    }
+  }
+
+  clearance.check(surfaces)
+  elements = element.form(surfaces)
+  rings = fit_rings(elements, surfaces)
+  prove every placed in elements {
+    every k in 0..=placed.element.lenses.size {
+      depth(placed.element.lenses[..k])
+        == surfaces[placed.first + k].position - surfaces[placed.first].position
+    }
+  } by {
+    thicknesses_add_up(placed, surfaces)
+  }
+
+  Stack { surfaces, elements, rings }
+}
+
+// A ring is a whole number of micrometers long, so it moves what's behind it by a fraction of one.
+// The next ring makes up for that. If each were rounded by itself, the errors would add up.
+fn fit_rings(elements: [Placed], surfaces: [RealSurface]) -> List<Ring> {
+  proved require elements.size > 0 and element.covers(elements, surfaces)
+  claim if succeeds {
+    result.size == elements.size - 1 and every i, placed in elements {
+      is_in_place(restacked(elements, result[..i]), surfaces, placed.first)
+    }
+  }
+
+  var rings = List<Ring>(), drift = 0
+  for i in 1..elements.size {
+    invariant rings.size == i - 1 and -micrometer / 2 < drift <= micrometer / 2
+    invariant restacked(elements, rings)
+      == surfaces[elements[i - 1].first].position - surfaces[0].position + drift
+    invariant every done in 0..i {
+      is_in_place(restacked(elements, rings[..done]), surfaces, elements[done].first)
+    }
+
+    front_lens = elements[i - 1].element.last_lens()
+    back_lens = elements[i].element.first_lens()
+    front = surfaces[elements[i].first - 1]
+    back = surfaces[elements[i].first]
+    wanted = back.position - front.position - drift
+    spacer = ring.fit(front_lens, back_lens, wanted, back.approach_tolerance)
+      else fail Problem.no_spacer(front.line, back.line)
+    drift = spacer.air_gap(front_lens, back_lens) - wanted
+    rings.push(spacer)
+    proof thicknesses_add_up(elements[i - 1], surfaces)
+  }
+
+  rings
+}
+
+proof fn thicknesses_add_up(placed: Placed, surfaces: [RealSurface]) {
+  require element.is_made_from(placed, surfaces)
+  claim every k in 0..=placed.element.lenses.size {
+    depth(placed.element.lenses[..k])
+      == surfaces[placed.first + k].position - surfaces[placed.first].position
+  } by {
+    first_thicknesses_add_up(placed, surfaces, k)
+  }
+}
+
+proof fn first_thicknesses_add_up(placed: Placed, surfaces: [RealSurface], count: Int) {
+  require element.is_made_from(placed, surfaces), 0 <= count <= placed.element.lenses.size
+  claim depth(placed.element.lenses[..count])
+    == surfaces[placed.first + count].position - surfaces[placed.first].position
+
+  if count > 0 { first_thicknesses_add_up(placed, surfaces, count - 1) }
+}
