@@ -1,6 +1,7 @@
 // Helpers for the tests that start from a design's text.
 import ./design
 import ./real { RealSurface }
+import ./stack { Stack }
 
 // Makes a design from rows of radius, diameter, distance and material. A row may go on to give the
 // tolerances of the first three. The first row is line 2.
@@ -13,3 +14,26 @@ pub fn design_text(rows: [Str]) -> Text {
 pub fn real_surfaces(rows: [Str]) -> List<RealSurface> {
   real.find(design.parse(design_text(rows)))
 }
+
+pub fn stack_of(rows: [Str]) -> Stack { stack.build(real_surfaces(rows)) }
+
+// A cemented doublet, a stop and a single lens.
+pub const objective: List<Str> = [
+  "inf,,inf,",
+  "60,25,4,N-BK7,0.1,+0/-0.05,0.05",
+  "-45,25,2.5,SF5",
+  "-130,25,3,,,,0.02",
+  "inf,12,7,",
+  "30,24,3,F2",
+  "inf,24,50,",
+  "inf,,,",
+]
+
+// The objective's doublet turned around, behind its single lens.
+pub const relay: List<Str> = [
+  "30,24,3,F2",
+  "inf,24,5,",
+  "130,25,2.5,SF5",
+  "45,25,4,N-BK7,,,0.05",
+  "-60,25,,,0.1,+0/-0.05",
+]

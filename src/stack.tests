@@ -1,7 +1,5 @@
-import ./samples { real_surfaces }
+import ./samples { stack_of }
 import ./tolerance { Tolerance }
-
-fn stack_of(rows: [Str]) -> Stack { build(real_surfaces(rows)) }
 
 fn ring_lengths(rows: [Str]) -> Text {
   stack_of(rows).rings.map(spacer => length.text(spacer.length)).join(" ")
