@@ -11,7 +11,7 @@ pub type Length = Int where -kilometer <= it <= kilometer
 pub type Extent = Int where 0 <= it <= kilometer
 
 // Nine places of a millimeter, so its units are picometers.
-type Millimeters = Decimal(9)
+pub type Millimeters = Decimal(9)
 
 // Reads a number of millimeters. Returns none if it's out of range or would have to be rounded.
 pub fn parse(text: Str) -> Length? { Length.of((try Millimeters.read(text)).units) }

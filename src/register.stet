@@ -39,6 +39,11 @@ pub fn Register.find(self, wanted: Part) -> Use? {
   Use { index: try @indexes.get(wanted.reversed()), is_reversed: true }
 }
 
+// Finds a lens of one of the register's groups.
+pub fn Register.find_member(self, member: Lens) -> Use {
+  @find(part.of_lens(member)) else panic("a group's lenses are entered before it")
+}
+
 // Finds the part, or adds it if it's new.
 pub fn Register.enter(edit self, wanted: Part) -> Use {
   claim stands_for(result, @parts, wanted) and extends(@parts, old @parts)
@@ -71,6 +76,11 @@ pub fn Register.number(self, index: Size) -> Text {
   }
 
   "{letter}-{(index + 1).zero_pad(4)}"
+}
+
+pub fn Register.index_of(self, number: Str) -> Size? {
+  ordinal = try (try number.cut('-').1).to_int()
+  if 1 <= ordinal <= @parts.size and @number(ordinal - 1) == number { ordinal - 1 } else { none }
 }
 
 // Said without `reversed`: two lenses with one number have the same glass, thickness and faces.

@@ -1,0 +1,70 @@
+import ./samples { objective, relay, stack_of }
+
+fn sample() -> Catalog {
+  var both = Catalog {}
+  both.record("objective", stack_of(objective))
+  both.record("relay", stack_of(relay))
+  both
+}
+
+// The sample's file, without its line breaks and spaces.
+fn compact_sample() -> Text { encode(sample()).words().list().join("") }
+
+test "the file has each kind of part, and the assembly lists" {
+  expect compact_sample().contains(
+    each(
+      `{"kind":"lens","number":"L-0005","glass":"F2","diameter":24.000000000,`
+        + `"center_thickness":3.000000000,"edge_thickness":0.495000000,`
+        + `"front":{"shape":"convex","radius":30.000000000,"diameter":24.000000000},`
+        + `"back":{"shape":"flat","diameter":24.000000000}}`,
+      `"diameter_tolerance":{"upper":0.000000000,"lower":-0.050000000}`,
+      `{"kind":"group","number":"G-0003",`
+        + `"lenses":[{"part":"L-0001","reversed":false},{"part":"L-0002","reversed":false}]}`,
+      `{"kind":"spacer","number":"S-0006","diameter":24.000000000,`
+        + `"bore":21.600000000,"length":5.449000000}`,
+      `{"design":"relay","items":[{"part":"L-0005","reversed":false,"position":0.000000000},`
+        + `{"part":"S-0006","reversed":false},`
+        + `{"part":"G-0003","reversed":true,"position":8.000000000}]}`,
+    )
+  )
+}
+
+test "a catalog reads back" { expect decode(encode(sample())) == sample() }
+
+fn refusal(from: Str, to: Str) -> Text {
+  contents = compact_sample().replace(from, to)
+  _ = decode(contents) catch damaged { return damaged.reason }
+  "accepted"
+}
+
+test "a file that isn't consistent is refused" {
+  expect refusal(`"number":"L-0002"`, `"number":"L-0001"`)
+    == "entry 2 of its parts isn't consistent"
+  expect refusal(`"lower":-0.1`, `"lower":0.2`) == "entry 1 of its parts isn't consistent"
+  expect refusal(`"part":"L-0002"`, `"part":"L-0005"`) == "entry 3 of its parts isn't consistent"
+  expect refusal(`"radius":30.`, each(`"radius":31.`, `"radius":3.`, `"radius":-30.`))
+    == "entry 5 of its parts isn't consistent"
+  expect refusal(`"part":"S-0006"`, each(`"part":"S-0007"`, `"part":"L-0006"`))
+    == `the assembly "relay" isn't consistent`
+  expect refusal(`"objective"`, `"relay"`) == `the assembly "relay" isn't consistent`
+}
+
+test "a field that would be lost by saving is refused" {
+  expect refusal(`"glass":"F2"`, `"glass":"F2","price":9`).starts_with(`"parts[4].*": isn't known`)
+}
+
+test "a file that's cut short is refused" (position: u16) {
+  contents = compact_sample()
+  cut = contents[..Int(position) % contents.size]
+  expect decode(cut) fails Damaged { .. }
+}
+
+test "a file with one wrong digit is refused, or else is kept exactly as it is" {
+  intact = compact_sample()
+  for index, byte in intact.bytes {
+    if not byte.is_digit() { continue }
+    changed = "{intact[..index]}{if byte == '9' { 8 } else { 9 }}{intact[index + 1..]}"
+    loaded = decode(changed) catch _ { continue }
+    expect encode(loaded).words().list().join("") == changed
+  }
+}
