@@ -1,0 +1,52 @@
+// An assembly list as a table, for the person who runs the command.
+import unicode
+import ./catalog { Item }
+import ./curve { Curve }
+import ./length
+import ./lens { Lens }
+import ./register { Register, Use }
+import ./ring { Ring }
+
+pub fn assembly(known: Register, items: [Item]) -> Text {
+  var rows = List<List<Text>>()
+  for item in items {
+    position = item.position.map(at => length.text(at)) else ""
+    number = label(known, item.use)
+    match known.get(item.use) {
+      :optic(optic) if optic.lenses.size == 1 =>
+        rows.push([position, number, describe_lens(optic.first_lens())])
+      :optic(optic) => {
+        rows.push([position, number, "cemented group"])
+        for member in optic.lenses {
+          rows.push(["", "  {label(known, known.find_member(member))}", describe_lens(member)])
+        }
+      }
+      :spacer(spacer) => rows.push([position, number, describe_ring(spacer)])
+    }
+  }
+
+  header: List<Text> = ["position", "part", "description"]
+  unicode.format_table([header] + rows, [:right])
+}
+
+fn label(known: Register, use: Use) -> Text {
+  known.number(use.index) + if use.is_reversed { " reversed" } else { "" }
+}
+
+// The faces are in the order that the light meets them.
+fn describe_lens(single: Lens) -> Text {
+  edge = length.to_whole_micrometers(single.edge_thickness())
+  "{single.glass}, {describe_face(single.front.curve)} / {describe_face(single.back.curve)}"
+    + ", diameter {length.text(single.diameter())}"
+    + ", center {length.text(single.thickness)}, edge {length.text(edge)}"
+}
+
+fn describe_face(face: Curve) -> Text {
+  if face.radius == 0 { return "flat" }
+  "{if face.radius > 0 { "convex" } else { "concave" }} {length.text(face.radius.abs())}"
+}
+
+fn describe_ring(spacer: Ring) -> Text {
+  "spacer ring, diameter {length.text(spacer.diameter)}, bore {length.text(spacer.bore)}"
+    + ", length {length.text(spacer.length)}"
+}
