@@ -1,0 +1,212 @@
+// Checks the whole way from a design's text to the catalog's JSON, against geometry in floats.
+// The expected answers use none of the program's code. Floats are millimeters.
+import json
+import ./catalog { Catalog }
+import ./catalog_file
+import ./problem { Problem }
+import ./samples { stack_of }
+
+// There are few choices, so that the same lens often comes up twice, and surfaces often collide.
+table Radius | value: F64 {
+  flat       | 0.0
+  tight      | 13.0
+  loose      | 47.123456
+}
+
+table Width | value: F64 {
+  wide      | 24.0
+  medium    | 17.5
+  narrow    | 10.0
+}
+
+table Distance | value: F64 {
+  long         | 21.0
+  odd          | 9.4567891
+  medium       | 5.003
+  short        | 0.4
+}
+
+type Medium = air | crown | flint
+
+data Row { radius: Radius, is_negative: Bool, width: Width, distance: Distance, medium: Medium }
+
+type Rows = List<Row> where it.size <= 12
+
+// A real surface. The radius is positive if its center is behind it.
+data Cap { position: F64, radius: F64, diameter: F64, behind: Text }
+
+fn Row.signed_radius(self) -> F64 {
+  if @is_negative { -@radius.value } else { @radius.value }
+}
+
+// Makes sure that there's some glass, and that it ends.
+fn completed(rows: [Row]) -> List<Row> {
+  last = Row { radius: :flat, is_negative: false, width: :narrow, distance: :long, medium: :air }
+  (copy rows) + [Row { ..last, medium: :crown }, last]
+}
+
+fn designed(rows: [Row]) -> List<Cap> {
+  var caps = List<Cap>(), medium = Medium.air, position = 0.0
+  for row in rows {
+    if row.medium != medium {
+      behind = row.medium.name.upper_ascii()
+      caps.push(Cap { position, radius: row.signed_radius(), diameter: row.width.value, behind })
+    }
+
+    medium = row.medium
+    if not caps.is_empty() { position += row.distance.value }
+  }
+
+  caps
+}
+
+// The same instrument, described from its other end.
+fn turned_around(caps: [Cap]) -> List<Cap> {
+  end = caps[caps.size - 1].position
+  List
+    .filled_by(caps.size, i => Cap {
+      ..caps[i],
+      position: end - caps[i].position,
+      radius: -caps[i].radius,
+      behind: if i == 0 { "AIR" } else { caps[i - 1].behind },
+    })
+    .reversed()
+}
+
+fn Cap.depth(self, diameter: F64) -> F64 {
+  if @radius == 0.0 { return 0.0 }
+  @radius * (1.0 - (min(diameter, @diameter) / 2.0 / @radius).asin().cos())
+}
+
+// Walks along the axis at each diameter, and looks for glass that starts before the last has ended.
+fn collides(caps: [Cap]) -> Bool {
+  for step in 0..=48 {
+    diameter = F64(step) / 2.0
+    var reached = -F64.infinity()
+    for i in 1..caps.size {
+      (front, back) = (caps[i - 1], caps[i])
+      if front.behind == "AIR" or diameter > max(front.diameter, back.diameter) { continue }
+      start = front.position + front.depth(diameter)
+      end = back.position + back.depth(diameter)
+      if start < reached or end < start { return true }
+      reached = end
+    }
+  }
+
+  false
+}
+
+fn part_named(file: json.Node, number: Str) -> json.Node {
+  for part in file.at("parts").items() {
+    if part.at("number").text() == number { return part }
+  }
+
+  panic("{number} isn't in the catalog")
+}
+
+// A face as a cap, where `direction` is 1 if the light enters the glass there and -1 if it leaves.
+fn cap_of(face: json.Node, direction: F64, position: F64, behind: Str) -> Cap {
+  size = face.at("radius").opt_float() else 0.0
+  radius = direction * if face.at("shape").text() == "concave" { -size } else { size }
+  Cap { position, radius, diameter: face.at("diameter").float(), behind }
+}
+
+// The surfaces of a lens or a group, with the first at 0.
+fn caps_of(file: json.Node, number: Str, is_reversed: Bool) -> List<Cap> {
+  part = part_named(file, number)
+  var caps = List<Cap>()
+  if part.at("kind").text() == "lens" {
+    thickness = part.at("center_thickness").float()
+    caps.push(cap_of(part.at("front"), 1.0, 0.0, part.at("glass").text()))
+    caps.push(cap_of(part.at("back"), -1.0, thickness, "AIR"))
+    rim = part.at("diameter").float()
+    edge = thickness + caps[1].depth(rim) - caps[0].depth(rim)
+    expect (part.at("edge_thickness").float() - edge).abs() < 0.000_500_001
+  } else {
+    for member in part.at("lenses").items() {
+      start = caps.pop()?.position else 0.0
+      for cap in caps_of(file, member.at("part").text(), member.at("reversed").bool()) {
+        caps.push(Cap { ..cap, position: start + cap.position })
+      }
+    }
+  }
+
+  if is_reversed { turned_around(caps) } else { caps }
+}
+
+// Pushes the parts of an assembly together until they touch. It doesn't read their positions.
+fn restacked(file: json.Node, assembly: Int) -> List<Cap> {
+  var caps = List<Cap>(), ring_end = 0.0, bore = 0.0, outside = 0.0
+  for item in file.at("assemblies").item(assembly).at("items").items() {
+    number = item.at("part").text()
+    part = part_named(file, number)
+    if part.at("kind").text() == "spacer" {
+      bore = part.at("bore").float()
+      outside = part.at("diameter").float()
+      last = caps[caps.size - 1]
+      ring_end =
+        last.position + max(last.depth(bore), last.depth(outside)) + part.at("length").float()
+    } else {
+      next = caps_of(file, number, item.at("reversed").bool())
+      start = ring_end - min(next[0].depth(bore), next[0].depth(outside))
+      expect (item.at("position").float() - start).abs() < 0.000_500_1
+      for cap in next { caps.push(Cap { ..cap, position: start + cap.position }) }
+    }
+  }
+
+  caps
+}
+
+fn expect_same(built: [Cap], wanted: [Cap]) {
+  expect built.size == wanted.size
+  for i, cap in built {
+    expect (cap.position - wanted[i].position).abs() < 0.000_500_1
+    expect Cap { ..cap, position: 0.0 } == Cap { ..wanted[i], position: 0.0 }
+  }
+}
+
+fn record(edit parts: Catalog, name: Str, rows: [Text]) {
+  parts.record(name, stack_of(rows.map(row => row[..])))
+}
+
+fn check_design(rows: [Row]) {
+  caps = designed(rows)
+  var parts = Catalog {}
+  forward = rows.map(
+    row => "{row.signed_radius()},{row.width.value},{row.distance.value},{row.medium.name}"
+  )
+  if collides(caps) {
+    expect record(edit parts, "forward", forward) fails Problem.intersecting(..)
+    return
+  }
+
+  record(edit parts, "forward", forward)
+  optics = parts.register.parts.count(part => part is :optic(_))
+
+  // A second run adds the same design, written backward, which needs no new glass.
+  parts = catalog_file.decode(catalog_file.encode(parts))
+  turned = turned_around(caps)
+  backward = List.filled_by(turned.size, i => {
+    distance = turned.get(i + 1).map(next => (next.position - turned[i].position).to_fixed(9))
+    "{turned[i].radius},{turned[i].diameter},{distance else ""},{turned[i].behind}"
+  })
+
+  record(edit parts, "backward", backward)
+  expect parts.register.parts.count(part => part is :optic(_)) == optics
+
+  file = json.parse(catalog_file.encode(parts))
+  expect_same(restacked(file.root(), 0), caps)
+  expect_same(restacked(file.root(), 1), turned)
+}
+
+test "a design is withheld if its glass collides, and otherwise restacks as designed" (rows: Rows) {
+  check_design(completed(rows))
+}
+
+test "rounding doesn't add up along 60 lenses" {
+  front = Row { radius: :loose, is_negative: false, width: :wide, distance: :odd, medium: :flint }
+  back = Row { ..front, is_negative: true, distance: :medium, medium: :air }
+  rows = List.filled_by(120, i => if i % 2 == 0 { front } else { back })
+  expect not collides(designed(rows))
+  check_design(rows)
+}
