@@ -55,13 +55,29 @@ fn read_designs(files: [cli.File]) -> Batch {
   batch
 }
 
-// Returns the catalog as it was saved. Other runs wait their turn, so none reuses a number.
-fn add_to_catalog(path: Path, designs: Map<Text, Stack>) -> Catalog {
-  var latest = Catalog {}
+// The catalog as it was saved, and the designs whose earlier lists have changed.
+data Update { catalog: Catalog = Catalog {}, replaced: List<Text> = [] }
+
+fn with_designs(contents: [u8]?, designs: Map<Text, Stack>) -> Update {
+  var update = Update {}
+  if contents is some(saved) { update.catalog = catalog_file.decode(saved) }
+  for name, built in designs {
+    earlier = copy update.catalog.assemblies.get(name)
+    update.catalog.record(name, built)
+    if earlier is some(items) and items != update.catalog.assemblies[name] {
+      update.replaced.push(name)
+    }
+  }
+
+  update
+}
+
+// Other runs wait their turn, so no two give out the same number.
+fn add_to_catalog(path: Path, designs: Map<Text, Stack>) -> Update {
+  var update = Update {}
   io.update(path, contents => {
-    latest = if contents is some(saved) { catalog_file.decode(saved) } else { Catalog {} }
-    for name, built in designs { latest.record(name, built) }
-    catalog_file.encode(latest).into_bytes()
+    update = with_designs(contents, designs)
+    catalog_file.encode(update.catalog).into_bytes()
   }) catch e {
     fail Failure.bad_catalog(match e {
       Damaged(damaged) => "the catalog is damaged, and was left alone: {damaged.reason}"
@@ -69,18 +85,25 @@ fn add_to_catalog(path: Path, designs: Map<Text, Stack>) -> Catalog {
     })
   }
 
-  latest
+  update
 }
 
 fn run(options: Options) -> u8 {
   batch = read_designs(options.designs)
   for name, reason in batch.withheld { complain("{name} is withheld: {reason}") }
-  if not batch.accepted.is_empty() {
-    saved = add_to_catalog(options.catalog.path(), batch.accepted)
-    for name, _ in batch.accepted {
-      Console.print(printf.replace_control_chars(name))
-      Console.print(report.assembly(saved.register, saved.assemblies[name]))
+
+  Update { catalog: saved, replaced } = add_to_catalog(options.catalog.path(), batch.accepted)
+  for name in replaced { complain("{name}: its earlier assembly list was replaced") }
+  for name, _ in batch.withheld {
+    if saved.assemblies.has(name) {
+      complain("{name}: its earlier assembly list is still in the catalog")
     }
+  }
+
+  for name, built in batch.accepted {
+    for caution in report.cautions(built) { complain("{name}: {caution}") }
+    Console.print(printf.replace_control_chars(name))
+    Console.print(report.assembly(saved.register, saved.assemblies[name]))
   }
 
   if batch.withheld.is_empty() { 0 } else { 1 }

@@ -66,7 +66,7 @@ test "a withheld design leaves no trace, and doesn't hold up the others" with sc
   with_tool(() => {
     expect run_command("-c one.json knife.csv")
       == CommandResult { exit_code: 1, stderr: knife_withheld }
-    expect read_file("one.json") is none
+    expect read_file("one.json") == "\{\n  \"parts\": [],\n  \"assemblies\": []\n}\n"
     expect run_command("-c one.json knife.csv objective.csv")
       == CommandResult { exit_code: 1, stdout: objective_list, stderr: knife_withheld }
     _ = run_command("-c two.json objective.csv")
@@ -79,8 +79,35 @@ test "a withheld revision leaves the earlier assembly list in place" with scenar
     _ = run_command("-c parts.json objective.csv relay.csv")
     before = read_file("parts.json")
     write_file("relay.csv", design_text(knife_edge))
-    expect run_command("-c parts.json objective.csv relay.csv").exit_code == 1
+    expect run_command("-c parts.json relay.csv") == CommandResult {
+      exit_code: 1,
+      stderr: knife_withheld.replace("knife", "relay")
+        + "lensparts: relay: its earlier assembly list is still in the catalog\n",
+    }
+
     expect read_file("parts.json") == before
+  })
+}
+
+test "the user is told when a list is replaced" with scenarios {
+  with_tool(() => {
+    _ = run_command("-c parts.json objective.csv relay.csv")
+    write_file("relay.csv", design_text(objective))
+    expect run_command("-c parts.json relay.csv") == CommandResult {
+      stdout: objective_list.replace("objective", "relay"),
+      stderr: "lensparts: relay: its earlier assembly list was replaced\n",
+    }
+  })
+}
+
+test "the user is told when a ring may block light" with scenarios {
+  with_tool(() => {
+    write_file("scope.csv", design_text(["200,50,6,K7", "inf,50,180,", "-20,10,2,F2", "20,10,,"]))
+    result = run_command("-c parts.json scope.csv")
+    expect result.exit_code == 0
+    expect result.stderr
+      == "lensparts: scope: line 3: "
+        + "a ring of diameter 10 rests well inside this surface, and may block light\n"
   })
 }
 

@@ -1,4 +1,4 @@
-// An assembly list as a table, for the person who runs the command.
+// What the person who runs the command is shown of a design.
 import unicode
 import ./catalog { Item }
 import ./curve { Curve }
@@ -6,6 +6,7 @@ import ./length
 import ./lens { Lens }
 import ./register { Register, Use }
 import ./ring { Ring }
+import ./stack { Stack }
 
 pub fn assembly(known: Register, items: [Item]) -> Text {
   var rows = List<List<Text>>()
@@ -27,6 +28,24 @@ pub fn assembly(known: Register, items: [Item]) -> Text {
 
   header: List<Text> = ["position", "part", "description"]
   unicode.format_table([header] + rows, [:right])
+}
+
+// What the designer should look at in a design that was accepted.
+pub fn cautions(design: Stack) -> List<Text> {
+  var found = List<Text>()
+  for index, spacer in design.rings {
+    behind = design.elements[index + 1].first
+    for surface in design.surfaces[behind - 1..behind + 1] {
+      if spacer.is_inside(surface.curve) {
+        found.push(
+          "line {surface.line}: a ring of diameter {length.text(spacer.diameter)} rests well inside "
+            + "this surface, and may block light"
+        )
+      }
+    }
+  }
+
+  found
 }
 
 fn label(known: Register, use: Use) -> Text {

@@ -29,6 +29,11 @@ pub fn Ring.air_gap(self, front: Lens, back: Lens) -> Int {
 // A wall of a twentieth of the diameter leaves the usual clear aperture of 90%.
 fn usual_wall(diameter: Extent) -> Extent { diameter / 20 / micrometer * micrometer }
 
+// True if the ring lies wholly inside the face's usual clear aperture, where it may block light.
+pub fn Ring.is_inside(self, face: Curve) -> Bool {
+  @diameter < face.diameter - 2 * usual_wall(face.diameter)
+}
+
 // Returns the ring, a whole number of micrometers long, that comes nearest to making this air gap.
 pub fn fit(front: Lens, back: Lens, air_gap: Int, length_tolerance: Tolerance?) -> Ring? {
   require -3 * kilometer <= air_gap <= 3 * kilometer
