@@ -6,8 +6,9 @@ SPEC.md is silent on these. Each says what the program does until the owner deci
 - **Which file formats do the designers and the production system use?** Designs are CSV, and the catalog is one JSON file.
 - **Is a surface with the same glass on both sides a cemented joint?** It's taken as a reference surface, so the glass around it is one lens.
 - **Is a diameter the clear aperture or the size of the glass?** The size of the glass. Nothing is added for mounting.
-- **What shape is a spacer ring?** It has square-cut ends, the outer diameter of the smaller of the two lenses that it touches, and a bore of 90% of that. Rings are not stepped to center lenses of different sizes.
+- **What shape is a spacer ring?** It has square-cut ends, the outer diameter of the smaller of the two lenses that it touches, and a bore of 90% of that. Rings aren't stepped or tapered, so between lenses of very different sizes one may block light. The run warns of that.
 - **Are surfaces that only touch intersecting?** Yes: anything closer than a micrometer is withheld. That includes lenses that are meant to rest on each other at the rim.
+- **Is a layer of cement, oil or water a part?** Any named material is taken for a glass, so leave cement layers out of a design. One that ends in a liquid is withheld.
 - **Does an uneven radius tolerance go by the signed radius?** No, by its size: `+0.1/-0` allows a flatter surface, whichever way it curves.
 
 ## Rules that must always hold
@@ -17,3 +18,18 @@ SPEC.md is silent on these. Each says what the program does until the owner deci
 4. The same lens never gets a second number, whether it's used backward or in another design.
 5. A design whose surfaces intersect never reaches the workshop, and doesn't hold up the others.
 6. A part number never changes its meaning, and a crash or a second run at the same time loses nothing from the catalog.
+
+## Other rules
+- A lens is as wide as its wider face. The narrower face has a flat around it, which counts for edge thickness, rings and intersections.
+- Lens dimensions are kept and compared exactly, never rounded. Ring lengths and edge thicknesses are rounded to the micrometer.
+- Each ring makes up for the rounding of those before it, so two equal gaps may get rings that differ by a micrometer, with different numbers.
+- Where a ring of the usual wall can't fit between nested faces, the wall is halved until one does. If no wall of a micrometer or more fits, the design is withheld.
+- A ring's length tolerance is that of its air gap. Where reference surfaces split a distance, the tolerances that are given add up.
+- No tolerance is different from a tolerance of 0. A tolerance that could be misread, such as `+0.05` alone, withholds the design.
+- Glass names are compared without regard to ASCII case, and are written in capitals. Nothing else is taken as equivalent.
+- A distance to or from a reference surface may be negative, as long as the real surfaces are in order.
+- A design is also withheld if it has an unknown column, a cell that can't be read, the material `mirror`, no glass, glass that never ends, a face wider than its sphere, or a length of over a kilometer.
+- Part numbers come from one sequence, in the order that parts are first seen, which also decides a part's front. Parts are never removed.
+- A withheld revision leaves the design's earlier list in the catalog, and the run says so.
+- Two designs with the same name in one run are a mistake on the command line.
+- A missing catalog is created. An empty file, or one with fields that this program doesn't write, counts as damaged.
