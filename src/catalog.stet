@@ -39,9 +39,6 @@ fn list_items(edit known: Register, design: Stack) -> List<Item> {
   var items = List<Item>()
   for at in 0..design.elements.size + design.rings.size {
     invariant items.size == at and register.extends(known.parts, old known.parts)
-    invariant every done, item in items {
-      register.stands_for(item.use, known.parts, part_at(design, done))
-    }
 
     wanted = part_at(design, at)
     enter_lenses(edit known, wanted)

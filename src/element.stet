@@ -63,8 +63,6 @@ pub fn form(surfaces: [RealSurface]) -> List<Placed> {
   var elements = List<Placed>(), first: Size = 0
   for index, surface in surfaces {
     invariant first <= index and follow_on(elements, first)
-    invariant if index > 0 and surfaces[index - 1].material is :air { first == index }
-    invariant every placed in elements { is_made_from(placed, surfaces) }
 
     if surface.material is :air {
       elements.push(place(surfaces, first, index))

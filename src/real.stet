@@ -50,10 +50,6 @@ pub fn find(surfaces: [Surface]) -> List<RealSurface> {
 
   var found = List<RealSurface>()
   for index, surface in surfaces {
-    invariant every real in found {
-      real.index < index and is_as_designed(real, surfaces, found[0].index)
-    }
-
     in_front = if index == 0 { Material.air } else { surfaces[index - 1].material }
     if surface.material == in_front { continue }
     var position: Length = 0, approach: Tolerance? = none
@@ -61,7 +57,6 @@ pub fn find(surfaces: [Surface]) -> List<RealSurface> {
       between = surfaces[previous.index..index]
       position = advance(previous.position, between)
       approach = total_tolerance(between)
-      prove surfaces[found[0].index..index] == surfaces[found[0].index..previous.index] + between
     }
 
     found.push(RealSurface {

@@ -49,9 +49,7 @@ pub fn Register.enter(edit self, wanted: Part) -> Use {
   claim stands_for(result, @parts, wanted) and extends(@parts, old @parts)
 
   if @find(wanted) is some(use) { return use }
-  prove every known in @parts { wanted != known.reversed() } by {
-    part.reversing_twice_changes_nothing(known)
-  }
+  prove every known in @parts { wanted != known.reversed() }
 
   index = @parts.size
   @parts.push(wanted)

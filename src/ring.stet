@@ -17,6 +17,7 @@ pub proof fn ring_rests_on_the_glass(face: Curve, ring: Ring, diameter: Extent) 
   require ring.bore <= diameter <= ring.diameter
   claim seat(face, ring.diameter, ring.bore) <= face.sag(diameter)
 
+  // The first step covers a convex face, and the second a concave one.
   curve.wider_is_deeper(face, ring.bore, diameter)
   curve.wider_is_deeper(face, diameter, ring.diameter)
 }

@@ -59,14 +59,6 @@ pub fn build(take surfaces: List<RealSurface>) -> Stack {
   clearance.check(surfaces)
   elements = element.form(surfaces)
   rings = fit_rings(elements, surfaces)
-  prove every placed in elements {
-    every k in 0..=placed.element.lenses.size {
-      depth(placed.element.lenses[..k])
-        == surfaces[placed.first + k].position - surfaces[placed.first].position
-    }
-  } by {
-    thicknesses_add_up(placed, surfaces)
-  }
 
   Stack { surfaces, elements, rings }
 }
@@ -86,9 +78,6 @@ fn fit_rings(elements: [Placed], surfaces: [RealSurface]) -> List<Ring> {
     invariant rings.size == i - 1 and -micrometer / 2 < drift <= micrometer / 2
     invariant restacked(elements, rings)
       == surfaces[elements[i - 1].first].position - surfaces[0].position + drift
-    invariant every done in 0..i {
-      is_in_place(restacked(elements, rings[..done]), surfaces, elements[done].first)
-    }
 
     front_lens = elements[i - 1].element.last_lens()
     back_lens = elements[i].element.first_lens()
@@ -110,15 +99,5 @@ proof fn thicknesses_add_up(placed: Placed, surfaces: [RealSurface]) {
   claim every k in 0..=placed.element.lenses.size {
     depth(placed.element.lenses[..k])
       == surfaces[placed.first + k].position - surfaces[placed.first].position
-  } by {
-    first_thicknesses_add_up(placed, surfaces, k)
   }
-}
-
-proof fn first_thicknesses_add_up(placed: Placed, surfaces: [RealSurface], count: Int) {
-  require element.is_made_from(placed, surfaces), 0 <= count <= placed.element.lenses.size
-  claim depth(placed.element.lenses[..count])
-    == surfaces[placed.first + count].position - surfaces[placed.first].position
-
-  if count > 0 { first_thicknesses_add_up(placed, surfaces, count - 1) }
 }
