@@ -12,7 +12,12 @@ pub data Catalog { register: Register = Register.new(), assemblies: Map<Text, Li
 // The items are the stack's elements from front to back, with its rings between them.
 spec fn lists(items: [Item], parts: [Part], design: Stack) -> Bool {
   items.size == design.elements.size + design.rings.size
-    and every at, item in items { register.stands_for(item.use, parts, part_at(design, at)) }
+    and every i, placed in design.elements {
+      register.stands_for(items[2 * i].use, parts, :optic(placed.element))
+    }
+    and every i, spacer in design.rings {
+      register.stands_for(items[2 * i + 1].use, parts, :spacer(spacer))
+    }
 }
 
 fn part_at(design: Stack, at: Size) -> Part {
@@ -39,6 +44,9 @@ fn list_items(edit known: Register, design: Stack) -> List<Item> {
   var items = List<Item>()
   for at in 0..design.elements.size + design.rings.size {
     invariant items.size == at and register.extends(known.parts, old known.parts)
+    invariant every done, item in items {
+      register.stands_for(item.use, known.parts, part_at(design, done))
+    }
 
     wanted = part_at(design, at)
     enter_lenses(edit known, wanted)

@@ -32,7 +32,9 @@ fn glass_diameter(surfaces: [RealSurface], index: Size) -> Extent {
 
 spec fn are_apart(front: RealSurface, back: RealSurface, limit: Extent) -> Bool {
   every diameter: Extent {
-    if diameter <= limit { gap(front, back, diameter) > 0 }
+    if diameter <= limit {
+      front.position + front.curve.sag(diameter) < back.position + back.curve.sag(diameter)
+    }
   }
 }
 

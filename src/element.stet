@@ -10,6 +10,9 @@ pub fn Element.first_lens(self) -> read Lens { @lenses[0] }
 pub fn Element.last_lens(self) -> read Lens { @lenses[@lenses.size - 1] }
 
 pub fn Element.reversed(self) -> Element {
+  claim result.lenses.size == @lenses.size
+  claim every i, lens in @lenses { result.lenses[@lenses.size - 1 - i] == lens.reversed() }
+
   Element { lenses: @lenses.reversed().map(lens => lens.reversed()) }
 }
 

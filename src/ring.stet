@@ -24,6 +24,16 @@ pub proof fn ring_rests_on_the_glass(face: Curve, ring: Ring, diameter: Extent) 
 
 // The distance between the vertices of two lenses that rest on this ring.
 pub fn Ring.air_gap(self, front: Lens, back: Lens) -> Int {
+  claim if @bore <= @diameter {
+    result
+      == @length
+        - min(front.back.curve.sag(@bore), front.back.curve.sag(@diameter))
+        - min(back.front.curve.sag(@bore), back.front.curve.sag(@diameter))
+  } by {
+    curve.wider_is_deeper(front.back.curve, @bore, @diameter)
+    curve.wider_is_deeper(back.front.curve, @bore, @diameter)
+  }
+
   @length - seat(front.back.curve, @diameter, @bore) - seat(back.front.curve, @diameter, @bore)
 }
 

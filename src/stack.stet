@@ -26,7 +26,7 @@ spec fn restacked(elements: [Placed], rings: [Ring]) -> Int {
   back = elements[count].element
   restacked(elements, rings[..count - 1])
     + depth(front.lenses)
-    + rings[count - 1].air_gap(front.last_lens(), back.first_lens())
+    + rings[count - 1].air_gap(front.lenses[front.lenses.size - 1], back.lenses[0])
 }
 
 spec fn depth(lenses: [Lens]) -> Int { lenses.sum(lens => Int(lens.thickness)) }
