@@ -112,10 +112,11 @@ proof fn tighter_falls_faster(tight: Extent, loose: Extent, inner: Extent, outer
   spec tight_outer = distance_to_center(tight, outer)
   claim loose_inner - loose_outer <= tight_inner - tight_outer + 1
 
-  // Both spheres lose the same amount from these distances' squares, and the tighter one's
-  // distances are smaller.
   prove tight_outer <= loose_outer
   prove tight_outer <= tight_inner
+
+  // Both spheres lose the same amount from these distances' squares, and the tighter one's
+  // distances are smaller.
   squares_spread(tight_outer, tight_inner + 1, loose_outer + 1, loose_inner)
 }
 

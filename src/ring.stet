@@ -17,9 +17,8 @@ pub proof fn ring_rests_on_the_glass(face: Curve, ring: Ring, diameter: Extent) 
   require ring.bore <= diameter <= ring.diameter
   claim seat(face, ring.diameter, ring.bore) <= face.sag(diameter)
 
-  // The first step covers a convex face, and the second a concave one.
-  curve.wider_is_deeper(face, ring.bore, diameter)
-  curve.wider_is_deeper(face, diameter, ring.diameter)
+  curve.wider_is_deeper(face, ring.bore, diameter)      // For a convex face.
+  curve.wider_is_deeper(face, diameter, ring.diameter)  // For a concave one.
 }
 
 // The distance between the vertices of two lenses that rest on this ring.
