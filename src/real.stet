@@ -26,6 +26,23 @@ spec fn total_distance(surfaces: [Surface]) -> Int {
   surfaces.sum(surface => surface.distance else 0)
 }
 
+// The tolerance is the worst case of those that were given for these distances, if any were.
+spec fn is_total_tolerance(total: Tolerance?, surfaces: [Surface]) -> Bool {
+  (total is none) == (every surface in surfaces { surface.distance_tolerance is none })
+    and (total?.upper else 0)
+      == surfaces.sum(surface => Int(surface.distance_tolerance?.upper else 0))
+    and (total?.lower else 0)
+      == surfaces.sum(surface => Int(surface.distance_tolerance?.lower else 0))
+}
+
+// Every distance between two real surfaces was given, and `back` has the tolerance of them all.
+spec fn is_reached_as_designed(front: RealSurface, back: RealSurface, surfaces: [Surface]) -> Bool {
+  if not (front.index < back.index < surfaces.size) { return false }
+  between = surfaces[front.index..back.index]
+  is_total_tolerance(back.approach_tolerance, between)
+    and every surface in between { surface.distance is not none }
+}
+
 // The surface is as it was designed, and where the distances from the first real one put it.
 spec fn is_as_designed(real: RealSurface, surfaces: [Surface], first: Size) -> Bool {
   if not (first <= real.index < surfaces.size) { return false }
@@ -46,6 +63,10 @@ pub fn find(surfaces: [Surface]) -> List<RealSurface> {
 
   claim if succeeds {
     every real in result { is_as_designed(real, surfaces, result[0].index) }
+  }
+
+  claim if succeeds {
+    every i in 1..result.size { is_reached_as_designed(result[i - 1], result[i], surfaces) }
   }
 
   var found = List<RealSurface>()
@@ -89,6 +110,9 @@ fn curve_of(surface: Surface) -> Curve {
 // A distance may be negative, as it is when a designer steps back to a pupil.
 fn advance(start: Length, surfaces: [Surface]) -> Length {
   claim if succeeds { result == start + total_distance(surfaces) }
+  claim if succeeds {
+    every surface in surfaces { surface.distance is not none }
+  }
 
   var position = start
   for surface in surfaces {
@@ -101,6 +125,8 @@ fn advance(start: Length, surfaces: [Surface]) -> Length {
 
 // Adds up the distance tolerances that were given. Returns none if there aren't any.
 fn total_tolerance(surfaces: [Surface]) -> Tolerance? {
+  claim if succeeds { is_total_tolerance(result, surfaces) }
+
   var total: Tolerance? = none
   for surface in surfaces {
     given = surface.distance_tolerance else continue

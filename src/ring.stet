@@ -52,6 +52,7 @@ pub fn fit(front: Lens, back: Lens, air_gap: Int, length_tolerance: Tolerance?) 
   }
 
   claim if result is some(ring) { can_be_made(ring, front, back) }
+  claim if result is some(ring) { ring.length_tolerance == length_tolerance }
 
   diameter = min(front.diameter(), back.diameter())
   var wall = usual_wall(diameter)

@@ -16,6 +16,15 @@ pub type Stack {
   claim clearance.is_clear(@surfaces)
   claim element.covers(@elements, @surfaces)
   claim @elements.size == @rings.size + 1
+  claim every i, spacer in @rings { suits(spacer, @elements[i], @elements[i + 1], @surfaces) }
+
+// The ring can be made to go between these elements, and has the tolerance of the gap that it
+// keeps.
+pub spec fn suits(spacer: Ring, front: Placed, back: Placed, surfaces: [RealSurface]) -> Bool {
+  ring.can_be_made(spacer, front.element.last_lens(), back.element.first_lens())
+    and back.first < surfaces.size
+    and spacer.length_tolerance == surfaces[back.first].approach_tolerance
+}
 
 // Stacks the parts from the front, going by their own dimensions alone. Returns where that puts the
 // front vertex of the element that's behind the last of these rings.
@@ -71,6 +80,10 @@ fn fit_rings(elements: [Placed], surfaces: [RealSurface]) -> List<Ring> {
     result.size == elements.size - 1 and every i, placed in elements {
       is_in_place(restacked(elements, result[..i]), surfaces, placed.first)
     }
+  }
+
+  claim if succeeds {
+    every i, spacer in result { suits(spacer, elements[i], elements[i + 1], surfaces) }
   }
 
   var rings = List<Ring>(), drift = 0
