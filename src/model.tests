@@ -28,15 +28,52 @@ table Distance | value: F64 {
 
 type Medium = air | crown | flint
 
-data Row { radius: Radius, is_negative: Bool, width: Width, distance: Distance, medium: Medium }
+// The upper and lower limits of a tolerance, in micrometers.
+type Limits = (Int, Int)
+
+table Allowance | cell: Str  | limits: Limits? {
+  blank         | ""         | none
+  exact         | "0"        | (0, 0)
+  even          | "0.05"     | (50, -50)
+  under         | "+0/-0.05" | (0, -50)
+}
+
+data Row {
+  radius: Radius,
+  is_negative: Bool,
+  width: Width,
+  distance: Distance,
+  medium: Medium,
+  radius_allowance: Allowance = :blank,
+  width_allowance: Allowance = :blank,
+  distance_allowance: Allowance = :blank,
+}
 
 type Rows = List<Row> where it.size <= 12
 
 // A real surface. The radius is positive if its center is behind it.
-data Cap { position: F64, radius: F64, diameter: F64, behind: Text }
+data Cap {
+  position: F64,
+  radius: F64,
+  diameter: F64,
+  behind: Text,
+  radius_limits: Limits?,
+  diameter_limits: Limits?,
+  distance_limits: Limits? = none,  // Of the distance to the next one, if there is one.
+}
 
 fn Row.signed_radius(self) -> F64 {
   if @is_negative { -@radius.value } else { @radius.value }
+}
+
+fn Row.text(self) -> Text {
+  "{@signed_radius()},{@width.value},{@distance.value},{@medium.name}"
+    + ",{@radius_allowance.cell},{@width_allowance.cell},{@distance_allowance.cell}"
+}
+
+fn limits_text(limits: Limits?) -> Text {
+  (upper, lower) = limits else return ""
+  "{F64(upper) / 1000.0}/{F64(lower) / 1000.0}"
 }
 
 // Makes sure that there's some glass, and that it ends.
@@ -49,14 +86,26 @@ fn designed(rows: [Row]) -> List<Cap> {
   var caps = List<Cap>(), medium = Medium.air, position = 0.0
   for row in rows {
     if row.medium != medium {
-      behind = row.medium.name.upper_ascii()
-      caps.push(Cap { position, radius: row.signed_radius(), diameter: row.width.value, behind })
+      caps.push(Cap {
+        position,
+        radius: row.signed_radius(),
+        diameter: row.width.value,
+        behind: row.medium.name.upper_ascii(),
+        radius_limits: row.radius_allowance.limits,
+        diameter_limits: row.width_allowance.limits,
+      })
     }
 
     medium = row.medium
-    if not caps.is_empty() { position += row.distance.value }
+    if caps.is_empty() { continue }
+    position += row.distance.value
+    if row.distance_allowance.limits is some((upper, lower)) {
+      so_far = caps[caps.size - 1].distance_limits else (0, 0)
+      caps[caps.size - 1].distance_limits = (so_far.0 + upper, so_far.1 + lower)
+    }
   }
 
+  caps[caps.size - 1].distance_limits = none
   caps
 }
 
@@ -69,6 +118,7 @@ fn turned_around(caps: [Cap]) -> List<Cap> {
       position: end - caps[i].position,
       radius: -caps[i].radius,
       behind: if i == 0 { "AIR" } else { caps[i - 1].behind },
+      distance_limits: if i == 0 { none } else { caps[i - 1].distance_limits },
     })
     .reversed()
 }
@@ -104,11 +154,24 @@ fn part_named(file: json.Node, number: Str) -> json.Node {
   panic("{number} isn't in the catalog")
 }
 
+fn limits_of(tolerance: json.Node) -> Limits? {
+  upper = try tolerance.at("upper").opt_float()
+  lower = tolerance.at("lower").float()
+  (try (upper * 1000.0).round().to_int(), try (lower * 1000.0).round().to_int())
+}
+
 // A face as a cap, where `direction` is 1 if the light enters the glass there and -1 if it leaves.
 fn cap_of(face: json.Node, direction: F64, position: F64, behind: Str) -> Cap {
   size = face.at("radius").opt_float() else 0.0
   radius = direction * if face.at("shape").text() == "concave" { -size } else { size }
-  Cap { position, radius, diameter: face.at("diameter").float(), behind }
+  Cap {
+    position,
+    radius,
+    diameter: face.at("diameter").float(),
+    behind,
+    radius_limits: limits_of(face.at("radius_tolerance")),
+    diameter_limits: limits_of(face.at("diameter_tolerance")),
+  }
 }
 
 // The surfaces of a lens or a group, with the first at 0.
@@ -119,6 +182,7 @@ fn caps_of(file: json.Node, number: Str, is_reversed: Bool) -> List<Cap> {
     thickness = part.at("center_thickness").float()
     caps.push(cap_of(part.at("front"), 1.0, 0.0, part.at("glass").text()))
     caps.push(cap_of(part.at("back"), -1.0, thickness, "AIR"))
+    caps[0].distance_limits = limits_of(part.at("center_thickness_tolerance"))
     rim = part.at("diameter").float()
     edge = thickness + caps[1].depth(rim) - caps[0].depth(rim)
     expect (part.at("edge_thickness").float() - edge).abs() < 0.000_500_001
@@ -143,7 +207,8 @@ fn restacked(file: json.Node, assembly: Int) -> List<Cap> {
     if part.at("kind").text() == "spacer" {
       bore = part.at("bore").float()
       outside = part.at("diameter").float()
-      last = caps[caps.size - 1]
+      edit last = caps[caps.size - 1]
+      last.distance_limits = limits_of(part.at("length_tolerance"))
       ring_end =
         last.position + max(last.depth(bore), last.depth(outside)) + part.at("length").float()
     } else {
@@ -172,9 +237,7 @@ fn record(edit parts: Catalog, name: Str, rows: [Text]) {
 fn check_design(rows: [Row]) {
   caps = designed(rows)
   var parts = Catalog {}
-  forward = rows.map(
-    row => "{row.signed_radius()},{row.width.value},{row.distance.value},{row.medium.name}"
-  )
+  forward = rows.map(row => row.text())
   if collides(caps) {
     expect record(edit parts, "forward", forward) fails Problem.intersecting(..)
     return
@@ -188,7 +251,9 @@ fn check_design(rows: [Row]) {
   turned = turned_around(caps)
   backward = List.filled_by(turned.size, i => {
     distance = turned.get(i + 1).map(next => (next.position - turned[i].position).to_fixed(9))
-    "{turned[i].radius},{turned[i].diameter},{distance else ""},{turned[i].behind}"
+    cap = turned[i]
+    tolerances = [cap.radius_limits, cap.diameter_limits, cap.distance_limits].map(limits_text)
+    "{cap.radius},{cap.diameter},{distance else ""},{cap.behind},{tolerances.join(",")}"
   })
 
   record(edit parts, "backward", backward)
@@ -209,4 +274,35 @@ test "rounding doesn't add up along 60 lenses" {
   rows = List.filled_by(120, i => if i % 2 == 0 { front } else { back })
   expect not collides(designed(rows))
   check_design(rows)
+}
+
+// Every face that can be made from one curve and the tolerances.
+fn faces() -> List<Row> {
+  face = Row { radius: :loose, is_negative: false, width: :wide, distance: :long, medium: :crown }
+  Allowance.all.flat_map(radius_allowance => Allowance.all.map(width_allowance => Row {
+    ..face,
+    radius_allowance,
+    width_allowance,
+  }))
+}
+
+test "lenses that differ only in their tolerances share a number only with their own reverse" {
+  var parts = Catalog {}, wanted = List<List<Cap>>()
+  for front in faces() {
+    for back in faces() {
+      for distance_allowance in Allowance.all {
+        rows = [
+          Row { ..front, distance_allowance },
+          Row { ..back, is_negative: true, medium: :air },
+        ]
+        record(edit parts, "{wanted.size}", rows.map(row => row.text()))
+        wanted.push(designed(rows))
+      }
+    }
+  }
+
+  // There are 16 faces, which make 136 pairs, and 4 tolerances of the thickness.
+  file = json.parse(catalog_file.encode(parts))
+  expect file.root().at("parts").items().count() == 136 * 4
+  for index, caps in wanted { expect_same(restacked(file.root(), index), caps) }
 }
