@@ -13,10 +13,27 @@ fn gap(front: RealSurface, back: RealSurface, diameter: Extent) -> Int {
   back.position - front.position + curve.widening(front.curve, back.curve, diameter)
 }
 
+// There's a lens behind this surface, and one of its faces reaches out to this diameter.
+spec fn lens_reaches(surfaces: [RealSurface], front: Int, diameter: Int) -> Bool {
+  0 <= front < surfaces.size - 1
+    and surfaces[front].material != :air
+    and (diameter <= surfaces[front].curve.diameter
+      or diameter <= surfaces[front + 1].curve.diameter)
+}
+
+// At this diameter the surface is either polished, or is the flat around a face of a wider lens.
+pub spec fn has_glass(surfaces: [RealSurface], index: Int, diameter: Int) -> Bool {
+  0 <= index < surfaces.size
+    and (diameter <= surfaces[index].curve.diameter
+      or lens_reaches(surfaces, index - 1, diameter)
+      or lens_reaches(surfaces, index, diameter))
+}
+
 // The diameter of the glass at a surface. A lens is as wide as the wider of its faces, and a
 // cemented surface belongs to two lenses.
 fn glass_diameter(surfaces: [RealSurface], index: Size) -> Extent {
   require index < surfaces.size
+  claim every diameter: Extent { has_glass(surfaces, index, diameter) == (diameter <= result) }
 
   var widest = surfaces[index].curve.diameter
   if index > 0 and surfaces[index - 1].material is :glass(_) {
@@ -30,11 +47,14 @@ fn glass_diameter(surfaces: [RealSurface], index: Size) -> Extent {
   widest
 }
 
+// Where the surface is along the axis, on the circle of this diameter.
+pub spec fn level(surface: RealSurface, diameter: Extent) -> Int {
+  surface.position + surface.curve.sag(diameter)
+}
+
 spec fn are_apart(front: RealSurface, back: RealSurface, limit: Extent) -> Bool {
   every diameter: Extent {
-    if diameter <= limit {
-      front.position + front.curve.sag(diameter) < back.position + back.curve.sag(diameter)
-    }
+    if diameter <= limit { level(front, diameter) < level(back, diameter) }
   }
 }
 
@@ -62,11 +82,25 @@ fn contact(front: RealSurface, back: RealSurface, limit: Extent) -> Extent? {
 pub spec fn is_clear(surfaces: [RealSurface]) -> Bool {
   every back in 0..surfaces.size {
     every front in 0..back {
-      are_apart(
-        surfaces[front],
-        surfaces[back],
-        min(glass_diameter(surfaces, front), glass_diameter(surfaces, back)),
-      )
+      every diameter: Extent {
+        if has_glass(surfaces, front, diameter) and has_glass(surfaces, back, diameter) {
+          level(surfaces[front], diameter) < level(surfaces[back], diameter)
+        }
+      }
+    }
+  }
+}
+
+// The surfaces on these lines both have glass at this diameter, and less than a micrometer between
+// them.
+spec fn meet(surfaces: [RealSurface], front_line: Int, back_line: Int, diameter: Int) -> Bool {
+  0 <= diameter <= length.kilometer and any back in 0..surfaces.size {
+    any front in 0..back {
+      surfaces[front].line == front_line
+        and surfaces[back].line == back_line
+        and has_glass(surfaces, front, diameter)
+        and has_glass(surfaces, back, diameter)
+        and level(surfaces[back], diameter) - level(surfaces[front], diameter) < micrometer
     }
   }
 }
@@ -74,6 +108,9 @@ pub spec fn is_clear(surfaces: [RealSurface]) -> Bool {
 // Fails if any two of the surfaces intersect.
 pub fn check(surfaces: [RealSurface]) {
   claim if succeeds { is_clear(surfaces) }
+  claim succeeds
+    or (fails Problem.intersecting(front_line, back_line, diameter)
+      and meet(surfaces, front_line, back_line, diameter))
 
   for back in 0..surfaces.size {
     // Going backward reports the nearest pair.

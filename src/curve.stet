@@ -54,6 +54,12 @@ pub proof fn sag_is_on_the_sphere(curve: Curve, diameter: Extent) {
     > 4 * curve.radius * curve.radius
 }
 
+// A flat has no sag, and beyond its rim every curve goes on as a flat.
+pub proof fn sag_is_level_off_the_sphere(curve: Curve, diameter: Extent) {
+  claim if curve.radius == 0 { curve.sag(diameter) == 0 }
+  claim if diameter > curve.diameter { curve.sag(diameter) == curve.sag(curve.diameter) }
+}
+
 // Up to `limit`, the gap between two curves is least on the axis or at one of their rims, give or
 // take a picometer of rounding.
 pub proof fn gap_is_least_at_axis_or_rim(
