@@ -22,6 +22,7 @@ spec fn lists(items: [Item], parts: [Part], design: Stack) -> Bool {
 
 fn part_at(design: Stack, at: Size) -> Part {
   require at < design.elements.size + design.rings.size
+  claim result.can_be_made()
 
   if at % 2 == 0 { :optic(design.elements[at / 2].element) } else { :spacer(design.rings[at / 2]) }
 }
@@ -64,6 +65,7 @@ fn list_items(edit known: Register, design: Stack) -> List<Item> {
 
 // The lenses of a cemented group are parts too, and get their numbers before it does.
 fn enter_lenses(edit known: Register, wanted: Part) {
+  proved require wanted.can_be_made()
   claim register.extends(known.parts, old known.parts)
 
   :optic(optic) = wanted else return

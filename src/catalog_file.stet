@@ -132,6 +132,7 @@ pub fn decode(contents: [u8]) -> Catalog {
   var loaded = Catalog {}
   for index, saved in file.parts {
     is_intact = read_part(loaded.register, saved) is some(found)
+      and found.can_be_made()
       and loaded.register.enter(found).index == index
       and entry(loaded.register, index) == saved
     if not is_intact {

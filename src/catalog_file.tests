@@ -49,6 +49,28 @@ test "a file that isn't consistent is refused" {
   expect refusal(`"objective"`, `"relay"`) == `the assembly "relay" isn't consistent`
 }
 
+test "a ring that can't be made is refused" {
+  (from, to) = each(
+    (`"bore":21.6`, `"bore":31.6`),
+    (`"bore":21.6`, `"bore":24.0`),
+    (`"bore":21.6`, `"bore":0.0`),
+    (`"length":12.461`, `"length":0.000`),
+    (`"length":12.4610`, `"length":12.4611`),
+  )
+  expect refusal(from, to) == "entry 4 of its parts isn't consistent"
+}
+
+test "a lens with no edge is refused, even if its entry says so" {
+  expect refusal(`3.000000000,"edge_thickness":0.495`, `2.000000000,"edge_thickness":-0.505`)
+    == "entry 5 of its parts isn't consistent"
+}
+
+test "a group whose cemented faces don't mate is refused" {
+  member = each(`"part":"L-0001"`, `"part":"L-0002"`)
+  expect refusal(member + `,"reversed":false`, member + `,"reversed":true`)
+    == "entry 3 of its parts isn't consistent"
+}
+
 test "a field that would be lost by saving is refused" {
   expect refusal(`"glass":"F2"`, `"glass":"F2","price":9`).starts_with(`"parts[4].*": isn't known`)
 }

@@ -16,6 +16,11 @@ pub fn Element.reversed(self) -> Element {
   Element { lenses: @lenses.reversed().map(lens => lens.reversed()) }
 }
 
+pub fn Element.can_be_made(self) -> Bool {
+  (@lenses.all(lens => lens.can_be_made()))
+    and every k in 1..@lenses.size { @lenses[k - 1].back.mates_with(@lenses[k].front) }
+}
+
 // An element in a design. `first` is the index of its front surface among the real ones.
 pub data Placed { element: Element, first: Size }
 

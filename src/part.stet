@@ -15,6 +15,13 @@ pub fn Part.reversed(self) -> Part {
   }
 }
 
+pub fn Part.can_be_made(self) -> Bool {
+  match self {
+    :optic(optic) => optic.can_be_made()
+    :spacer(spacer) => spacer.can_be_made()
+  }
+}
+
 pub proof fn reversing_twice_changes_nothing(part: Part) {
   claim part.reversed().reversed() == part
 }

@@ -9,6 +9,8 @@ pub type Register {
   claim every index, part in @parts { @indexes.get(part) == index }
   claim every part, index in @indexes { index < @parts.size and @parts[index] == part }
 
+  claim every part in @parts { part.can_be_made() }
+
   // No part is here twice, either way round.
   claim every i in 0..@parts.size {
     every j in 0..@parts.size {
@@ -46,6 +48,7 @@ pub fn Register.find_member(self, member: Lens) -> Use {
 
 // Finds the part, or adds it if it's new.
 pub fn Register.enter(edit self, wanted: Part) -> Use {
+  proved require wanted.can_be_made()
   claim stands_for(result, @parts, wanted) and extends(@parts, old @parts)
 
   if @find(wanted) is some(use) { return use }

@@ -51,7 +51,7 @@ pub fn fit(front: Lens, back: Lens, air_gap: Int, length_tolerance: Tolerance?) 
     -micrometer / 2 < ring.air_gap(front, back) - air_gap <= micrometer / 2
   }
 
-  claim if result is some(ring) { can_be_made(ring, front, back) }
+  claim if result is some(ring) { ring.goes_between(front, back) }
   claim if result is some(ring) { ring.length_tolerance == length_tolerance }
 
   diameter = min(front.diameter(), back.diameter())
@@ -71,9 +71,12 @@ pub fn fit(front: Lens, back: Lens, air_gap: Int, length_tolerance: Tolerance?) 
   none
 }
 
-// The ring has a length, a wall and a hole, and is no wider than either lens.
-pub spec fn can_be_made(ring: Ring, front: Lens, back: Lens) -> Bool {
-  ring.length > 0
-    and ring.length % micrometer == 0
-    and 0 < ring.bore < ring.diameter <= min(front.diameter(), back.diameter())
+// The ring has a length of whole micrometers, a wall and a hole.
+pub fn Ring.can_be_made(self) -> Bool {
+  @length > 0 and @length % micrometer == 0 and 0 < @bore < @diameter
+}
+
+// The ring can be made, and is no wider than either lens.
+pub fn Ring.goes_between(self, front: Lens, back: Lens) -> Bool {
+  @can_be_made() and @diameter <= min(front.diameter(), back.diameter())
 }

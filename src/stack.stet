@@ -16,12 +16,13 @@ pub type Stack {
   claim clearance.is_clear(@surfaces)
   claim element.covers(@elements, @surfaces)
   claim @elements.size == @rings.size + 1
+  claim every placed in @elements { placed.element.can_be_made() }
   claim every i, spacer in @rings { suits(spacer, @elements[i], @elements[i + 1], @surfaces) }
 
 // The ring can be made to go between these elements, and has the tolerance of the gap that it
 // keeps.
 pub spec fn suits(spacer: Ring, front: Placed, back: Placed, surfaces: [RealSurface]) -> Bool {
-  ring.can_be_made(spacer, front.element.last_lens(), back.element.first_lens())
+  spacer.goes_between(front.element.last_lens(), back.element.first_lens())
     and back.first < surfaces.size
     and spacer.length_tolerance == surfaces[back.first].approach_tolerance
 }
@@ -68,6 +69,9 @@ pub fn build(take surfaces: List<RealSurface>) -> Stack {
   clearance.check(surfaces)
   elements = element.form(surfaces)
   rings = fit_rings(elements, surfaces)
+  prove every placed in elements { placed.element.can_be_made() } by {
+    clear_glass_can_be_made(placed, surfaces)
+  }
 
   Stack { surfaces, elements, rings }
 }
@@ -112,5 +116,28 @@ proof fn thicknesses_add_up(placed: Placed, surfaces: [RealSurface]) {
   claim every k in 0..=placed.element.lenses.size {
     depth(placed.element.lenses[..k])
       == surfaces[placed.first + k].position - surfaces[placed.first].position
+  }
+}
+
+// A lens's edge thickness is the distance between its two surfaces at its rim.
+pub proof fn edges_are_as_designed(placed: Placed, surfaces: [RealSurface]) {
+  require element.is_made_from(placed, surfaces)
+  claim every k, lens in placed.element.lenses {
+    lens.edge_thickness()
+      == clearance.level(surfaces[placed.first + k + 1], lens.diameter())
+        - clearance.level(surfaces[placed.first + k], lens.diameter())
+  }
+}
+
+proof fn clear_glass_can_be_made(placed: Placed, surfaces: [RealSurface]) {
+  require element.is_made_from(placed, surfaces), clearance.is_clear(surfaces)
+  claim placed.element.can_be_made()
+
+  edges_are_as_designed(placed, surfaces)
+  prove every k, lens in placed.element.lenses { lens.can_be_made() } by {
+    spec front = placed.first + k
+    prove clearance.level(surfaces[front], 0) < clearance.level(surfaces[front + 1], 0)
+    prove clearance.level(surfaces[front], lens.diameter())
+      < clearance.level(surfaces[front + 1], lens.diameter())
   }
 }
