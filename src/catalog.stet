@@ -1,30 +1,23 @@
 // The shared parts, and each design's assembly list.
+import ./assembly { Item, lists }
 import ./length { Length }
 import ./part { Part }
-import ./register { Register, Use }
+import ./register { Register }
 import ./stack { Stack }
 
-// A lens or a group has the designed position of its front vertex. A ring has none.
-pub data Item { use: Use, position: Length? }
-
 pub data Catalog { register: Register = Register.new(), assemblies: Map<Text, List<Item>> = Map() }
-
-// The items are the stack's elements from front to back, with its rings between them.
-spec fn lists(items: [Item], parts: [Part], design: Stack) -> Bool {
-  items.size == design.elements.size + design.rings.size
-    and every i, placed in design.elements {
-      register.stands_for(items[2 * i].use, parts, :optic(placed.element))
-    }
-    and every i, spacer in design.rings {
-      register.stands_for(items[2 * i + 1].use, parts, :spacer(spacer))
-    }
-}
 
 fn part_at(design: Stack, at: Size) -> Part {
   require at < design.elements.size + design.rings.size
   claim result.can_be_made()
 
   if at % 2 == 0 { :optic(design.elements[at / 2].element) } else { :spacer(design.rings[at / 2]) }
+}
+
+fn position_at(design: Stack, at: Size) -> Length? {
+  require at < design.elements.size + design.rings.size
+
+  if at % 2 == 0 { design.surfaces[design.elements[at / 2].first].position } else { none }
 }
 
 // Adds a design, in place of any that had this name. Parts that only the old one used are kept,
@@ -47,17 +40,12 @@ fn list_items(edit known: Register, design: Stack) -> List<Item> {
     invariant items.size == at and register.extends(known.parts, old known.parts)
     invariant every done, item in items {
       register.stands_for(item.use, known.parts, part_at(design, done))
+        and item.position == position_at(design, done)
     }
 
     wanted = part_at(design, at)
     enter_lenses(edit known, wanted)
-    position: Length? = if at % 2 == 0 {
-      design.surfaces[design.elements[at / 2].first].position
-    } else {
-      none
-    }
-
-    items.push(Item { use: known.enter(wanted), position })
+    items.push(Item { use: known.enter(wanted), position: position_at(design, at) })
   }
 
   items

@@ -1,6 +1,7 @@
 // The catalog as JSON. The production system reads it, and so does the next run of this program.
 import json { Json }
-import ./catalog { Catalog, Item }
+import ./assembly { Item }
+import ./catalog { Catalog }
 import ./curve { Curve }
 import ./element { Element }
 import ./length { Extent, Length, Millimeters }

@@ -1,6 +1,6 @@
 // What the person who runs the command is shown of a design.
 import unicode
-import ./catalog { Item }
+import ./assembly { Item }
 import ./curve { Curve }
 import ./length
 import ./lens { Lens }

@@ -19,6 +19,17 @@ pub type Stack {
   claim every placed in @elements { placed.element.can_be_made() }
   claim every i, spacer in @rings { suits(spacer, @elements[i], @elements[i + 1], @surfaces) }
 
+  // Restacking puts every surface of every element where it was designed.
+  claim every i, placed in @elements {
+    every k in 0..=placed.element.lenses.size {
+      is_in_place(
+        restacked(@elements, @rings[..i]) + depth(placed.element.lenses[..k]),
+        @surfaces,
+        placed.first + k,
+      )
+    }
+  }
+
 // The ring can be made to go between these elements, and has the tolerance of the gap that it
 // keeps.
 pub spec fn suits(spacer: Ring, front: Placed, back: Placed, surfaces: [RealSurface]) -> Bool {
@@ -29,7 +40,7 @@ pub spec fn suits(spacer: Ring, front: Placed, back: Placed, surfaces: [RealSurf
 
 // Stacks the parts from the front, going by their own dimensions alone. Returns where that puts the
 // front vertex of the element that's behind the last of these rings.
-spec fn restacked(elements: [Placed], rings: [Ring]) -> Int {
+pub spec fn restacked(elements: [Placed], rings: [Ring]) -> Int {
   count = rings.size
   if count == 0 or count >= elements.size { return 0 }
   front = elements[count - 1].element
@@ -39,10 +50,10 @@ spec fn restacked(elements: [Placed], rings: [Ring]) -> Int {
     + rings[count - 1].air_gap(front.lenses[front.lenses.size - 1], back.lenses[0])
 }
 
-spec fn depth(lenses: [Lens]) -> Int { lenses.sum(lens => Int(lens.thickness)) }
+pub spec fn depth(lenses: [Lens]) -> Int { lenses.sum(lens => Int(lens.thickness)) }
 
 // The position rounds to that of the real surface with this index.
-spec fn is_in_place(position: Int, surfaces: [RealSurface], index: Int) -> Bool {
+pub spec fn is_in_place(position: Int, surfaces: [RealSurface], index: Int) -> Bool {
   0 <= index < surfaces.size
     and -micrometer / 2
       < position - (surfaces[index].position - surfaces[0].position)
@@ -52,19 +63,6 @@ spec fn is_in_place(position: Int, surfaces: [RealSurface], index: Int) -> Bool 
 pub fn build(take surfaces: List<RealSurface>) -> Stack {
   require surfaces.size > 0 and surfaces[surfaces.size - 1].material is :air
   claim if succeeds { result.surfaces == old surfaces }
-
-  // Restacking puts every surface of every element where it was designed.
-  claim if succeeds {
-    every i, placed in result.elements {
-      every k in 0..=placed.element.lenses.size {
-        is_in_place(
-          restacked(result.elements, result.rings[..i]) + depth(placed.element.lenses[..k]),
-          result.surfaces,
-          placed.first + k,
-        )
-      }
-    }
-  }
 
   clearance.check(surfaces)
   elements = element.form(surfaces)
