@@ -1,8 +1,9 @@
 // A design's assembly list, and what the workshop gets when it stacks the parts that are listed.
+import ./element { Element }
 import ./length { Length, micrometer }
 import ./lens { Lens }
 import ./part { Part }
-import ./register { Use }
+import ./register { Register, Use }
 import ./ring { Ring }
 import ./stack { Stack, depth }
 
@@ -33,6 +34,76 @@ spec fn restacked(items: [Item], parts: [Part], rings: Int) -> Int {
   spacer = ring_of(items[2 * rings - 1], parts) else return 0
   if front.size == 0 or back.size == 0 { return 0 }
   restacked(items, parts, rings - 1) + depth(front) + spacer.air_gap(front[front.size - 1], back[0])
+}
+
+// The item is a lens or a group, and restacking puts it at its listed position.
+spec fn is_in_place(items: [Item], parts: [Part], rings: Int) -> Bool {
+  0 <= 2 * rings < items.size
+    and lenses_of(items[2 * rings], parts).size > 0
+    and items[2 * rings].position is some(listed)
+    and -micrometer / 2 < restacked(items, parts, rings) - listed <= micrometer / 2
+}
+
+// The item is a ring that can go between its neighbors.
+spec fn is_ring_between(items: [Item], parts: [Part], at: Int) -> Bool {
+  if not (0 < at < items.size - 1) { return false }
+  front = lenses_of(items[at - 1], parts)
+  back = lenses_of(items[at + 1], parts)
+  front.size > 0
+    and back.size > 0
+    and items[at].position is none
+    and ring_of(items[at], parts) is some(spacer)
+    and spacer.goes_between(front[front.size - 1], back[0])
+}
+
+// Elements and rings take turns, and stacking them puts each element where the list says it is.
+pub spec fn restacks(items: [Item], parts: [Part]) -> Bool {
+  items.size % 2 == 1
+    and every rings in 0..=items.size / 2 { is_in_place(items, parts, rings) }
+    and every rings in 0..items.size / 2 { is_ring_between(items, parts, 2 * rings + 1) }
+}
+
+// Checks a list that was read from a file.
+pub fn is_consistent(items: [Item], known: Register) -> Bool {
+  claim result == restacks(items, known.parts)
+
+  if items.size % 2 == 0 or not items[0].is_listed_at(0) { return false }
+  var front = element_of(items[0], known) else return false
+  var position = i128(0)
+  for ring in 0..items.size / 2 {
+    invariant position == restacked(items, known.parts, ring)
+    invariant front.lenses == lenses_of(items[2 * ring], known.parts)
+    invariant every done in 0..=ring { is_in_place(items, known.parts, done) }
+    invariant every done in 0..ring { is_ring_between(items, known.parts, 2 * done + 1) }
+
+    between = items[2 * ring + 1]
+    :spacer(spacer) = known.parts.get(between.use.index) else return false
+    behind = items[2 * ring + 2]
+    back = element_of(behind, known) else return false
+    if between.position is not none
+        or not spacer.goes_between(front.last_lens(), back.first_lens()) {
+      return false
+    }
+
+    position += front.lenses.sum(lens => i128(lens.thickness))
+      + spacer.air_gap(front.last_lens(), back.first_lens())
+    if not behind.is_listed_at(position) { return false }
+    front = back
+  }
+
+  true
+}
+
+fn element_of(item: Item, known: Register) -> Element? {
+  claim if result is some(optic) { optic.lenses == lenses_of(item, known.parts) }
+  claim if result is none { lenses_of(item, known.parts).size == 0 }
+
+  :optic(optic) = known.parts.get(item.use.index) else return none
+  if item.use.is_reversed { optic.reversed() } else { optic }
+}
+
+fn Item.is_listed_at(self, position: i128) -> Bool {
+  @position is some(listed) and listed - micrometer / 2 < position <= listed + micrometer / 2
 }
 
 // The items are the stack's elements from front to back, with its rings between them.
@@ -72,6 +143,47 @@ pub proof fn listed_parts_restack_as_designed(items: [Item], parts: [Part], desi
   prove every i, placed in design.elements {
     lenses_of(items[2 * i], parts) == placed.element.lenses
   }
+}
+
+pub proof fn a_design_restacks(items: [Item], parts: [Part], design: Stack) {
+  require lists(items, parts, design)
+  claim restacks(items, parts)
+
+  listed_parts_restack_as_designed(items, parts, design)
+  prove every i in 0..design.elements.size { is_in_place(items, parts, i) } by {
+    restacks_like_the_stack(items, parts, design, i)
+    prove stack.is_in_place(
+      stack.restacked(design.elements, design.rings[..i])
+        + depth(design.elements[i].element.lenses[..0]),
+      design.surfaces,
+      design.elements[i].first + 0,
+    )
+  }
+
+  prove every i in 0..design.rings.size { is_ring_between(items, parts, 2 * i + 1) }
+}
+
+pub proof fn new_parts_change_no_list(items: [Item], parts: [Part], before: [Part]) {
+  require restacks(items, before), register.extends(parts, before)
+  claim restacks(items, parts)
+
+  prove every at in 0..items.size { items[at].use.index < before.size } by {
+    prove is_in_place(items, before, at / 2)
+    prove at % 2 == 0 or is_ring_between(items, before, 2 * (at / 2) + 1)
+  }
+
+  prove every rings in 0..=items.size / 2 {
+    restacked(items, parts, rings) == restacked(items, before, rings)
+  } by {
+    same_parts_restack_alike(items, parts, before, rings)
+  }
+}
+
+proof fn same_parts_restack_alike(items: [Item], parts: [Part], others: [Part], rings: Int) {
+  require every item in items { parts.get(item.use.index) == others.get(item.use.index) }
+  claim restacked(items, parts, rings) == restacked(items, others, rings)
+
+  if rings > 0 { same_parts_restack_alike(items, parts, others, rings - 1) }
 }
 
 proof fn restacks_like_the_stack(items: [Item], parts: [Part], design: Stack, rings: Int) {

@@ -5,7 +5,23 @@ import ./part { Part }
 import ./register { Register }
 import ./stack { Stack }
 
-pub data Catalog { register: Register = Register.new(), assemblies: Map<Text, List<Item>> = Map() }
+pub type Catalog { pub readonly register: Register, pub readonly assemblies: Map<Text, List<Item>> }
+  // Every list restacks, whether it comes from this run or from a file.
+  claim every _, items in @assemblies { assembly.restacks(items, @register.parts) }
+
+pub fn Catalog.new(take register: Register = Register.new()) -> Catalog {
+  Catalog { register, assemblies: Map() }
+}
+
+// Puts back a list that was saved. Returns false if it doesn't restack, or if its name is taken.
+pub fn Catalog.restore(edit self, name: Str, take items: List<Item>) -> Bool {
+  claim result
+    == (assembly.restacks(old items, @register.parts) and not (old @assemblies).has(name))
+
+  if @assemblies.has(name) or not assembly.is_consistent(items, @register) { return false }
+  @assemblies[name] = items
+  true
+}
 
 fn part_at(design: Stack, at: Size) -> Part {
   require at < design.elements.size + design.rings.size
@@ -29,7 +45,13 @@ pub fn Catalog.record(edit self, name: Str, design: Stack) {
     other == name or @assemblies.get(other) == (old @assemblies).get(other)
   }
 
-  @assemblies[name] = list_items(edit @register, design)
+  items = list_items(edit @register, design)
+  proof assembly.a_design_restacks(items, @register.parts, design)
+  prove every _, earlier in @assemblies { assembly.restacks(earlier, @register.parts) } by {
+    assembly.new_parts_change_no_list(earlier, @register.parts, old @register.parts)
+  }
+
+  @assemblies[name] = items
 }
 
 fn list_items(edit known: Register, design: Stack) -> List<Item> {

@@ -8,7 +8,7 @@ fn Catalog.listing(self, name: Str) -> Text {
 }
 
 test "two designs share their lenses and groups" {
-  var catalog = Catalog {}
+  var catalog = Catalog()
   catalog.record("objective", stack_of(objective))
   catalog.record("relay", stack_of(relay))
   expect catalog.listing("objective") == "G-0003 S-0004 L-0005"
@@ -17,14 +17,14 @@ test "two designs share their lenses and groups" {
 }
 
 test "a lens from a group keeps its number when it's used alone" {
-  var catalog = Catalog {}
+  var catalog = Catalog()
   catalog.record("objective", stack_of(objective))
   catalog.record("flint", stack_of(["130,25,2.5,SF5", "45,25,,"]))
   expect catalog.listing("flint") == "L-0002r"
 }
 
 test "a revised design replaces its list, and its old numbers aren't used again" {
-  var catalog = Catalog {}
+  var catalog = Catalog()
   catalog.record("window", stack_of(["0,20,3,F2", "0,20,,"]))
   catalog.record("window", stack_of(["0,20,4,F2", "0,20,,"]))
   expect catalog.listing("window") == "L-0002"

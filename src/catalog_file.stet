@@ -126,31 +126,35 @@ fn reference(known: Register, use: Use, position: Length?) -> Reference {
 
 pub data Damaged { reason: Text }
 
-// Reads only what `encode` could have written. To go on from anything else, such as a file that has
-// had a part deleted, could give a number a second meaning.
+// Refuses a file that doesn't agree with itself. To go on from one that has had a part deleted
+// could give a number a second meaning, and a list that doesn't restack would make a wrong
+// instrument.
 pub fn decode(contents: [u8]) -> Catalog {
   file = json.decode_saved<File>(contents) catch e { fail Damaged { reason: "{e}" } }
-  var loaded = Catalog {}
-  for index, saved in file.parts {
-    is_intact = read_part(loaded.register, saved) is some(found)
+  var loaded = Catalog(read_parts(file.parts))
+  for saved in file.assemblies {
+    items = saved.items.filter_map(item => read_item(loaded.register, item))
+    if items.size < saved.items.size or not loaded.restore(saved.design, items) {
+      fail Damaged { reason: "the assembly \"{saved.design}\" isn't consistent" }
+    }
+  }
+
+  loaded
+}
+
+fn read_parts(entries: [Entry]) -> Register {
+  var known = Register.new()
+  for index, saved in entries {
+    is_intact = read_part(known, saved) is some(found)
       and found.can_be_made()
-      and loaded.register.enter(found).index == index
-      and entry(loaded.register, index) == saved
+      and known.enter(found).index == index
+      and entry(known, index) == saved
     if not is_intact {
       fail Damaged { reason: "entry {index + 1} of its parts isn't consistent" }
     }
   }
 
-  for assembly in file.assemblies {
-    items = assembly.items.filter_map(item => read_item(loaded.register, item))
-    if items.size < assembly.items.size or loaded.assemblies.has(assembly.design) {
-      fail Damaged { reason: "the assembly \"{assembly.design}\" isn't consistent" }
-    }
-
-    loaded.assemblies[assembly.design] = items
-  }
-
-  loaded
+  known
 }
 
 // What this skips or can't read is noticed when `decode` writes the part again and compares.

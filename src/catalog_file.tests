@@ -1,14 +1,16 @@
 import ./samples { objective, relay, stack_of }
 
 fn sample() -> Catalog {
-  var both = Catalog {}
+  var both = Catalog()
   both.record("objective", stack_of(objective))
   both.record("relay", stack_of(relay))
   both
 }
 
-// The sample's file, without its line breaks and spaces.
-fn compact_sample() -> Text { encode(sample()).words().list().join("") }
+// The catalog's file, without its line breaks and spaces.
+fn compact(saved: Catalog) -> Text { encode(saved).words().list().join("") }
+
+fn compact_sample() -> Text { compact(sample()) }
 
 test "the file has each kind of part, and the assembly lists" {
   expect compact_sample().contains(
@@ -71,6 +73,51 @@ test "a group whose cemented faces don't mate is refused" {
     == "entry 3 of its parts isn't consistent"
 }
 
+const objective_refused = `the assembly "objective" isn't consistent`
+
+test "a list that no longer restacks is refused" {
+  (from, to) = each(
+    (`"length":12.461`, each(`"length":12.961`, `"length":12.462`, `"length":12.460`)),
+    (`"bore":21.6`, `"bore":21.0`),
+    (`"position":16.500`, each(`"position":16.501`, `"position":16.499`)),
+    (`"G-0003","reversed":false`, `"G-0003","reversed":true`),
+    (`false,"position":16.5`, `true,"position":16.5`),
+    (`"G-0003","reversed":false,"position":0.0`, `"G-0003","reversed":false,"position":1.0`),
+    (`"part":"S-0004"`, `"part":"S-0006"`),
+  )
+  expect refusal(from, to) == objective_refused
+}
+
+test "a ring that's wider than a lens it touches is refused, though it restacks" {
+  expect refusal(`"S-0004","diameter":24.`, `"S-0004","diameter":25.`) == objective_refused
+}
+
+test "a list has to have a ring between each two elements, and none at its ends" {
+  group = `{"part":"G-0003","reversed":false,"position":0.000000000}`
+  spacer = `{"part":"S-0004","reversed":false}`
+  single = `{"part":"L-0005","reversed":false,"position":16.500000000}`
+  items = each(
+    "",
+    spacer,
+    "{group},{spacer}",
+    "{group},{single}",
+    "{group},{single},{single}",
+    "{group},{spacer},{spacer}",
+    "{group},{spacer.replace("false", `false,"position":6.5`)},{single}",
+    "{group},{spacer},{single.replace(`,"position":16.500000000`, "")}",
+  )
+  expect refusal("{group},{spacer},{single}", items) == objective_refused
+}
+
+test "a group that's too deep for an Int is refused without a panic" {
+  var windows = Catalog()
+  windows.record("deep", stack_of(["0,9,999990,F2", "0,9,1,K7", "0,9,1,", "0,9,1,K7", "0,9,,"]))
+  member = `{"part":"L-0001","reversed":false},`
+  expect decode(compact(windows).replace(member, member.repeat(10_000))) fails Damaged {
+    reason: `the assembly "deep" isn't consistent`,
+  }
+}
+
 test "a field that would be lost by saving is refused" {
   expect refusal(`"glass":"F2"`, `"glass":"F2","price":9`).starts_with(`"parts[4].*": isn't known`)
 }
@@ -87,6 +134,6 @@ test "a file with one wrong digit is refused, or else is kept exactly as it is" 
     if not byte.is_digit() { continue }
     changed = "{intact[..index]}{if byte == '9' { 8 } else { 9 }}{intact[index + 1..]}"
     loaded = decode(changed) catch _ { continue }
-    expect encode(loaded).words().list().join("") == changed
+    expect compact(loaded) == changed
   }
 }

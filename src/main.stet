@@ -56,7 +56,7 @@ fn read_designs(files: [cli.File]) -> Batch {
 }
 
 // The catalog as it was saved, and the designs whose earlier lists have changed.
-data Update { catalog: Catalog = Catalog {}, replaced: List<Text> = [] }
+data Update { catalog: Catalog = Catalog(), replaced: List<Text> = [] }
 
 fn with_designs(contents: [u8]?, designs: Map<Text, Stack>) -> Update {
   var update = Update {}

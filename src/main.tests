@@ -134,6 +134,30 @@ test "a file that isn't a catalog is left alone" with scenarios {
   })
 }
 
+test "a catalog that no longer restacks is left alone" with scenarios {
+  with_tool(() => {
+    _ = run_command("-c parts.json objective.csv")
+    intact = read_file("parts.json") else panic("the run saves it")
+    (from, to, culprit) = each(
+      ("12.461", "12.961", `the assembly "objective"`),
+      ("21.6", "31.6", "entry 4 of its parts"),
+      (
+        `"G-0003",` + "\n          \"reversed\": false",
+        `"G-0003", "reversed": true`,
+        `the assembly "objective"`,
+      ),
+    )
+    damaged = intact.replace(from, to)
+    write_file("parts.json", damaged)
+    expect run_command("-c parts.json relay.csv") == CommandResult {
+      exit_code: 3,
+      stderr: "lensparts: the catalog is damaged, and was left alone: {culprit} isn't consistent\n",
+    }
+
+    expect read_file("parts.json") == damaged
+  })
+}
+
 test "two runs at once act as if one ran after the other" with scenarios {
   with_tool(() => check_concurrent("-c parts.json objective.csv", "-c parts.json relay.csv"))
 }

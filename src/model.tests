@@ -236,7 +236,7 @@ fn record(edit parts: Catalog, name: Str, rows: [Text]) {
 
 fn check_design(rows: [Row]) {
   caps = designed(rows)
-  var parts = Catalog {}
+  var parts = Catalog()
   forward = rows.map(row => row.text())
   if collides(caps) {
     expect record(edit parts, "forward", forward) fails Problem.intersecting(..)
@@ -287,7 +287,7 @@ fn faces() -> List<Row> {
 }
 
 test "lenses that differ only in their tolerances share a number only with their own reverse" {
-  var parts = Catalog {}, wanted = List<List<Cap>>()
+  var parts = Catalog(), wanted = List<List<Cap>>()
   for front in faces() {
     for back in faces() {
       for distance_allowance in Allowance.all {

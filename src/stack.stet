@@ -13,6 +13,7 @@ pub type Stack {
   pub readonly elements: List<Placed>,
   pub readonly rings: List<Ring>,
 }
+  claim @surfaces.size > 0 and @surfaces[0].position == 0
   claim clearance.is_clear(@surfaces)
   claim element.covers(@elements, @surfaces)
   claim @elements.size == @rings.size + 1
@@ -62,6 +63,7 @@ pub spec fn is_in_place(position: Int, surfaces: [RealSurface], index: Int) -> B
 
 pub fn build(take surfaces: List<RealSurface>) -> Stack {
   require surfaces.size > 0 and surfaces[surfaces.size - 1].material is :air
+  require surfaces[0].position == 0
   claim if succeeds { result.surfaces == old surfaces }
 
   clearance.check(surfaces)
