@@ -4,7 +4,7 @@ import ./assembly { Item }
 import ./catalog { Catalog }
 import ./curve { Curve }
 import ./element { Element }
-import ./length { Extent, Length, Millimeters }
+import ./length { Extent, Length, Millimeters, micrometer }
 import ./lens { Face, Lens }
 import ./part { Part }
 import ./register { Register, Use }
@@ -52,22 +52,126 @@ data Limits { upper: Millimeters, lower: Millimeters }
 data Assembly { design: Text, items: List<Reference> }
 data Reference { part: Text, reversed: Bool, position: Millimeters? = none }
 
+// What a file says
+
+// The text is JSON with exactly the catalog's parts and lists.
+pub spec fn holds(contents: [u8], saved: Catalog) -> Bool {
+  any file: File {
+    json.means_as_saved(contents, file) and describes(file, saved)
+  }
+}
+
+spec fn describes(file: File, saved: Catalog) -> Bool {
+  file.parts.size == saved.register.parts.size
+    and file.assemblies.size == saved.assemblies.size
+    and every index, written in file.parts { describes_part(written, saved.register, index) }
+    and every i, list in saved.assemblies.entry_list() {
+      file.assemblies[i].design == list.key
+        and describes_items(file.assemblies[i].items, saved.register, list.value)
+    }
+}
+
+spec fn describes_part(written: Entry, known: Register, index: Int) -> Bool {
+  if not (0 <= index < known.parts.size) { return false }
+  match (written, known.parts[index]) {
+    (:lens(single), :optic(optic)) => single.number == known.number(index)
+      and optic.lenses.size == 1
+      and describes_lens(single, optic.lenses[0])
+    (:group(group), :optic(optic)) => group.number == known.number(index)
+      and group.lenses.size == optic.lenses.size
+      and every k, member in optic.lenses { names_lens(group.lenses[k], known, member) }
+    (:spacer(written_ring), :spacer(spacer)) =>
+      written_ring.number == known.number(index) and describes_ring(written_ring, spacer)
+    else => false
+  }
+}
+
+spec fn describes_lens(written: LensEntry, single: Lens) -> Bool {
+  written.glass == single.glass
+    and written.diameter.units == single.diameter()
+    and written.center_thickness.units == single.thickness
+    and describes_limits(written.center_thickness_tolerance, single.thickness_tolerance)
+    and written.edge_thickness.units % micrometer == 0
+    and -micrometer / 2 < written.edge_thickness.units - single.edge_thickness() <= micrometer / 2
+    and describes_face(written.front, single.front)
+    and describes_face(written.back, single.back)
+}
+
+spec fn describes_face(written: FaceEntry, face: Face) -> Bool {
+  has_radius = match written.shape {
+    :convex => written.radius is some(size) and size.units > 0 and face.curve.radius == size.units
+    :concave => written.radius is some(size) and size.units > 0 and face.curve.radius == -size.units
+    :flat => written.radius is none and face.curve.radius == 0
+  }
+
+  has_radius
+    and written.diameter.units == face.curve.diameter
+    and describes_limits(written.radius_tolerance, face.radius_tolerance)
+    and describes_limits(written.diameter_tolerance, face.diameter_tolerance)
+}
+
+spec fn describes_ring(written: SpacerEntry, spacer: Ring) -> Bool {
+  written.diameter.units == spacer.diameter
+    and written.bore.units == spacer.bore
+    and written.length.units == spacer.length
+    and describes_limits(written.length_tolerance, spacer.length_tolerance)
+}
+
+spec fn describes_limits(written: Limits?, given: Tolerance?) -> Bool {
+  stated = written else return given is none
+  given is some(wanted)
+    and stated.upper.units == wanted.upper
+    and stated.lower.units == wanted.lower
+}
+
+spec fn describes_items(written: [Reference], known: Register, items: [Item]) -> Bool {
+  written.size == items.size
+    and every at, item in items { describes_item(written[at], known, item) }
+}
+
+spec fn describes_item(written: Reference, known: Register, item: Item) -> Bool {
+  names(written, known, item.use)
+    and (written.position is none) == (item.position is none)
+    and (written.position?.units else 0) == (item.position else 0)
+}
+
+// The entry that's named, turned the way that's said, is this lens.
+spec fn names_lens(written: Reference, known: Register, member: Lens) -> Bool {
+  any use: Use {
+    names(written, known, use) and register.stands_for(use, known.parts, part.of_lens(member))
+  }
+}
+
+spec fn names(written: Reference, known: Register, use: Use) -> Bool {
+  use.index < known.parts.size
+    and written.part == known.number(use.index)
+    and written.reversed == use.is_reversed
+}
+
 // Writing
 
 pub fn encode(saved: Catalog) -> Text {
+  claim holds(result, saved)
+
+  json.pretty(json.encode(file_of(saved))) + "\n"
+}
+
+fn file_of(saved: Catalog) -> File {
+  claim describes(result, saved)
+
   known = saved.register
-  file = File {
+  File {
     parts: List.filled_by(known.parts.size, index => entry(known, index)),
     assemblies: saved.assemblies.map((design, items) => Assembly {
       design,
       items: items.map(item => reference(known, item.use, item.position)),
     }),
   }
-
-  json.pretty(json.encode(file)) + "\n"
 }
 
 fn entry(known: Register, index: Size) -> Entry {
+  claim describes_part(result, known, index)
+
   number = known.number(index)
   match known.parts[index] {
     :optic(optic) if optic.lenses.size == 1 => :lens(lens_entry(number, optic.first_lens()))

@@ -43,6 +43,8 @@ pub fn Register.find(self, wanted: Part) -> Use? {
 
 // Finds a lens of one of the register's groups.
 pub fn Register.find_member(self, member: Lens) -> Use {
+  claim stands_for(result, @parts, part.of_lens(member))
+
   @find(part.of_lens(member)) else panic("a group's lenses are entered before it")
 }
 
@@ -82,6 +84,16 @@ pub fn Register.number(self, index: Size) -> Text {
 pub fn Register.index_of(self, number: Str) -> Size? {
   ordinal = try (try number.cut('-').1).to_int()
   if 1 <= ordinal <= @parts.size and @number(ordinal - 1) == number { ordinal - 1 } else { none }
+}
+
+pub proof fn no_two_parts_have_one_number(known: Register, a: Size, b: Size) {
+  require a < known.parts.size, b < known.parts.size
+  claim if known.number(a) == known.number(b) { a == b }
+
+  int_reads_back(a + 1, 4)
+  int_reads_back(b + 1, 4)
+  prove known.number(a)[2..] == zero_padded(a + 1, 4)
+  prove known.number(b)[2..] == zero_padded(b + 1, 4)
 }
 
 // Said without `reversed`: two lenses with one number have the same glass, thickness and faces.
