@@ -17,6 +17,11 @@ pub fn Catalog.new(take register: Register = Register.new()) -> Catalog {
 pub fn Catalog.restore(edit self, name: Str, take items: List<Item>) -> Bool {
   claim result
     == (assembly.restacks(old items, @register.parts) and not (old @assemblies).has(name))
+  claim identical(@register, old @register)
+  claim if result {
+    @assemblies.entry_list()
+      == (old @assemblies).entry_list() + [MapEntry { key: name, value: old items }]
+  }
 
   if @assemblies.has(name) or not assembly.is_consistent(items, @register) { return false }
   @assemblies[name] = items

@@ -62,13 +62,18 @@ pub spec fn holds(contents: [u8], saved: Catalog) -> Bool {
 }
 
 spec fn describes(file: File, saved: Catalog) -> Bool {
-  file.parts.size == saved.register.parts.size
-    and file.assemblies.size == saved.assemblies.size
-    and every index, written in file.parts { describes_part(written, saved.register, index) }
-    and every i, list in saved.assemblies.entry_list() {
-      file.assemblies[i].design == list.key
-        and describes_items(file.assemblies[i].items, saved.register, list.value)
-    }
+  describes_parts(file.parts, saved.register) and describes_lists(file.assemblies, saved)
+}
+
+spec fn describes_parts(entries: [Entry], known: Register) -> Bool {
+  entries.size == known.parts.size
+    and every index, written in entries { describes_part(written, known, index) }
+}
+
+spec fn describes_lists(written: [Assembly], saved: Catalog) -> Bool {
+  written.size == saved.assemblies.size and every i, list in saved.assemblies.entry_list() {
+    written[i].design == list.key and describes_items(written[i].items, saved.register, list.value)
+  }
 }
 
 spec fn describes_part(written: Entry, known: Register, index: Int) -> Bool {
@@ -146,6 +151,19 @@ spec fn names(written: Reference, known: Register, use: Use) -> Bool {
   use.index < known.parts.size
     and written.part == known.number(use.index)
     and written.reversed == use.is_reversed
+}
+
+// However many parts are added, an entry stands for the same part, under the same number.
+proof fn an_entry_keeps_its_meaning(
+  written: Entry,
+  index: Size,
+  before: Register,
+  after: Register,
+) {
+  require describes_part(written, before, index), register.extends(after.parts, before.parts)
+  claim describes_part(written, after, index)
+
+  prove every i in 0..before.parts.size { after.number(i) == before.number(i) }
 }
 
 // Writing
@@ -234,11 +252,23 @@ pub data Damaged { reason: Text }
 // could give a number a second meaning, and a list that doesn't restack would make a wrong
 // instrument.
 pub fn decode(contents: [u8]) -> Catalog {
+  claim if succeeds { holds(json.unmarked(contents), result) }
+
   file = json.decode_saved<File>(contents) catch e { fail Damaged { reason: "{e}" } }
+  read_file(file)
+}
+
+fn read_file(file: File) -> Catalog {
+  claim if succeeds { describes(file, result) }
+
   var loaded = Catalog(read_parts(file.parts))
-  for saved in file.assemblies {
-    items = saved.items.filter_map(item => read_item(loaded.register, item))
-    if items.size < saved.items.size or not loaded.restore(saved.design, items) {
+  for at, saved in file.assemblies {
+    invariant describes_parts(file.parts, loaded.register)
+    invariant describes_lists(file.assemblies[..at], loaded)
+
+    is_intact = read_items(loaded.register, saved.items) is some(items)
+      and loaded.restore(saved.design, items)
+    if not is_intact {
       fail Damaged { reason: "the assembly \"{saved.design}\" isn't consistent" }
     }
   }
@@ -247,14 +277,23 @@ pub fn decode(contents: [u8]) -> Catalog {
 }
 
 fn read_parts(entries: [Entry]) -> Register {
+  claim if succeeds { describes_parts(entries, result) }
+
   var known = Register.new()
   for index, saved in entries {
+    invariant describes_parts(entries[..index], known)
+
+    spec before = known
     is_intact = read_part(known, saved) is some(found)
       and found.can_be_made()
       and known.enter(found).index == index
       and entry(known, index) == saved
     if not is_intact {
       fail Damaged { reason: "entry {index + 1} of its parts isn't consistent" }
+    }
+
+    prove every done in 0..index { describes_part(entries[done], known, done) } by {
+      an_entry_keeps_its_meaning(entries[done], done, before, known)
     }
   }
 
@@ -305,6 +344,14 @@ fn read_limits(saved: Limits?) -> Tolerance? {
 fn read_member(known: Register, saved: Reference) -> Lens? {
   :optic(optic) = known.get(try read_use(known, saved)) else return none
   optic.first_lens()
+}
+
+fn read_items(known: Register, saved: [Reference]) -> List<Item>? {
+  claim if result is some(items) { describes_items(saved, known, items) }
+
+  var items = List<Item>()
+  for item in saved { items.push(try read_item(known, item)) }
+  items
 }
 
 fn read_item(known: Register, saved: Reference) -> Item? {
