@@ -41,10 +41,14 @@ fn position_at(design: Stack, at: Size) -> Length? {
   if at % 2 == 0 { design.surfaces[design.elements[at / 2].first].position } else { none }
 }
 
+pub spec fn Catalog.has_list_of(self, name: Str, design: Stack) -> Bool {
+  @assemblies.get(name) is some(items) and lists(items, @register.parts, design)
+}
+
 // Adds a design, in place of any that had this name. Parts that only the old one used are kept,
 // since the workshop may have made them.
 pub fn Catalog.record(edit self, name: Str, design: Stack) {
-  claim @assemblies.get(name) is some(items) and lists(items, @register.parts, design)
+  claim @has_list_of(name, design)
   claim register.extends(@register.parts, old @register.parts)
   claim every other: Text {
     other == name or @assemblies.get(other) == (old @assemblies).get(other)

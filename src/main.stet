@@ -3,14 +3,20 @@
 // Turns each design into parts, and adds them and its assembly list to the catalog.
 import cli
 import io
+import json
 import printf
 import system
 import ./catalog { Catalog }
 import ./catalog_file { Damaged }
 import ./design
 import ./real
+import ./register
 import ./report
 import ./stack { Stack }
+
+// Only `add_to_catalog` writes, and it replaces the whole file while other runs wait.
+claim never uses files except [files.read, io.update]
+claim never uses io.update except [add_to_catalog]
 
 // Turns optical designs into lenses, cemented groups and spacer rings.
 data Options {
@@ -58,25 +64,53 @@ fn read_designs(files: [cli.File]) -> Batch {
 // The catalog as it was saved, and the designs whose earlier lists have changed.
 data Update { catalog: Catalog = Catalog(), replaced: List<Text> = [] }
 
-fn with_designs(contents: [u8]?, designs: Map<Text, Stack>) -> Update {
-  var update = Update {}
-  if contents is some(saved) { update.catalog = catalog_file.decode(saved) }
-  for name, built in designs {
-    earlier = copy update.catalog.assemblies.get(name)
-    update.catalog.record(name, built)
-    if earlier is some(items) and items != update.catalog.assemblies[name] {
-      update.replaced.push(name)
+// `after` is `before` with these designs' lists. No part and no other list is lost or changed.
+spec fn adds(before: Catalog, designs: Map<Text, Stack>, after: Catalog) -> Bool {
+  register.extends(after.register.parts, before.register.parts)
+    and every name, built in designs { after.has_list_of(name, built) }
+    and every other: Text {
+      designs.has(other) or after.assemblies.get(other) == before.assemblies.get(other)
     }
+}
+
+fn with_designs(take catalog: Catalog, designs: Map<Text, Stack>) -> Update {
+  claim adds(old catalog, designs, result.catalog)
+
+  var replaced = List<Text>()
+  for name, built in designs {
+    invariant register.extends(catalog.register.parts, (old catalog).register.parts)
+    invariant every done, design in designs { _rest.has(done) or catalog.has_list_of(done, design) }
+    invariant every other: Text {
+      designs.has(other) or catalog.assemblies.get(other) == (old catalog).assemblies.get(other)
+    }
+
+    earlier = copy catalog.assemblies.get(name)
+    catalog.record(name, built)
+    if earlier is some(items) and items != catalog.assemblies[name] { replaced.push(name) }
   }
 
-  update
+  Update { catalog, replaced }
+}
+
+// A missing file stands for an empty catalog.
+spec fn was_saved(before: Catalog, contents: [u8]?) -> Bool {
+  saved = contents else return before.register.parts.is_empty() and before.assemblies.is_empty()
+  catalog_file.holds(json.unmarked(saved), before)
 }
 
 // Other runs wait their turn, so no two give out the same number.
 fn add_to_catalog(path: Path, designs: Map<Text, Stack>) -> Update {
   var update = Update {}
   io.update(path, contents => {
-    update = with_designs(contents, designs)
+    // What's saved is what the file held, with the designs added.
+    claim if succeeds {
+      catalog_file.holds(result, update.catalog) and any before: Catalog {
+        was_saved(before, contents) and adds(before, designs, update.catalog)
+      }
+    }
+
+    before = if contents is some(saved) { catalog_file.decode(saved) } else { Catalog() }
+    update = with_designs(before, designs)
     catalog_file.encode(update.catalog).into_bytes()
   }) catch e {
     fail Failure.bad_catalog(match e {
