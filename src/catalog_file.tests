@@ -31,6 +31,15 @@ test "the file has each kind of part, and the assembly lists" {
   )
 }
 
+test "a group says which of its lenses go in backward" {
+  var parts = Catalog()
+  parts.record("flint", stack_of(["130,25,2.5,SF5", "45,25,,"]))
+  parts.record("objective", stack_of(objective))
+  expect compact(parts)
+    .contains(`"lenses":[{"part":"L-0002","reversed":false},{"part":"L-0001","reversed":true}]`)
+  expect decode(encode(parts)) == parts
+}
+
 test "a catalog reads back" { expect decode(encode(sample())) == sample() }
 
 fn refusal(from: Str, to: Str) -> Text {
@@ -65,6 +74,13 @@ test "a ring that can't be made is refused" {
 test "a lens with no edge is refused, even if its entry says so" {
   expect refusal(`3.000000000,"edge_thickness":0.495`, `2.000000000,"edge_thickness":-0.505`)
     == "entry 5 of its parts isn't consistent"
+}
+
+test "a lens with no center is refused, though it has an edge" {
+  var hollow = Catalog()
+  hollow.record("hollow", stack_of(["-13,10,1,F2", "13,10,,"]))
+  contents = compact(hollow).replace(`1.000000000,"edge_thickness":3`, `0,"edge_thickness":2`)
+  expect decode(contents) fails Damaged { reason: "entry 1 of its parts isn't consistent" }
 }
 
 test "a group whose cemented faces don't mate is refused" {
