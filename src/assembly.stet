@@ -139,38 +139,19 @@ pub proof fn listed_parts_restack_as_designed(items: [Item], parts: [Part], desi
   } by {
     restacks_like_the_stack(items, parts, design, i)
   }
-
-  prove every i, placed in design.elements {
-    lenses_of(items[2 * i], parts) == placed.element.lenses
-  }
 }
 
+// So a list that this program makes is never refused for not restacking.
 pub proof fn a_design_restacks(items: [Item], parts: [Part], design: Stack) {
   require lists(items, parts, design)
   claim restacks(items, parts)
 
   listed_parts_restack_as_designed(items, parts, design)
-  prove every i in 0..design.elements.size { is_in_place(items, parts, i) } by {
-    restacks_like_the_stack(items, parts, design, i)
-    prove stack.is_in_place(
-      stack.restacked(design.elements, design.rings[..i])
-        + depth(design.elements[i].element.lenses[..0]),
-      design.surfaces,
-      design.elements[i].first + 0,
-    )
-  }
-
-  prove every i in 0..design.rings.size { is_ring_between(items, parts, 2 * i + 1) }
 }
 
 pub proof fn new_parts_change_no_list(items: [Item], parts: [Part], before: [Part]) {
   require restacks(items, before), register.extends(parts, before)
   claim restacks(items, parts)
-
-  prove every at in 0..items.size { items[at].use.index < before.size } by {
-    prove is_in_place(items, before, at / 2)
-    prove at % 2 == 0 or is_ring_between(items, before, 2 * (at / 2) + 1)
-  }
 
   prove every rings in 0..=items.size / 2 {
     restacked(items, parts, rings) == restacked(items, before, rings)

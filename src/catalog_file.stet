@@ -162,8 +162,6 @@ proof fn an_entry_keeps_its_meaning(
 ) {
   require describes_part(written, before, index), register.extends(after.parts, before.parts)
   claim describes_part(written, after, index)
-
-  prove every i in 0..before.parts.size { after.number(i) == before.number(i) }
 }
 
 // Writing
@@ -262,10 +260,7 @@ fn read_file(file: File) -> Catalog {
   claim if succeeds { describes(file, result) }
 
   var loaded = Catalog(read_parts(file.parts))
-  for at, saved in file.assemblies {
-    invariant describes_parts(file.parts, loaded.register)
-    invariant describes_lists(file.assemblies[..at], loaded)
-
+  for saved in file.assemblies {
     is_intact = read_items(loaded.register, saved.items) is some(items)
       and loaded.restore(saved.design, items)
     if not is_intact {

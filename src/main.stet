@@ -78,7 +78,6 @@ fn with_designs(take catalog: Catalog, designs: Map<Text, Stack>) -> Update {
 
   var replaced = List<Text>()
   for name, built in designs {
-    invariant register.extends(catalog.register.parts, (old catalog).register.parts)
     invariant every done, design in designs { _rest.has(done) or catalog.has_list_of(done, design) }
     invariant every other: Text {
       designs.has(other) or catalog.assemblies.get(other) == (old catalog).assemblies.get(other)

@@ -90,10 +90,8 @@ pub proof fn no_two_parts_have_one_number(known: Register, a: Size, b: Size) {
   require a < known.parts.size, b < known.parts.size
   claim if known.number(a) == known.number(b) { a == b }
 
-  int_reads_back(a + 1, 4)
-  int_reads_back(b + 1, 4)
-  prove known.number(a)[2..] == zero_padded(a + 1, 4)
-  prove known.number(b)[2..] == zero_padded(b + 1, 4)
+  int_reads_back(a + 1, 4)  // The digits give the index back,
+  int_reads_back(b + 1, 4)  // however many of them there are.
 }
 
 // Said without `reversed`: two lenses with one number have the same glass, thickness and faces.
