@@ -10,6 +10,7 @@ SPEC.md is silent on these. Each says what the program does until the owner deci
 - **Are surfaces that only touch intersecting?** Yes: anything closer than a micrometer is withheld. That includes lenses that are meant to rest on each other at the rim.
 - **Is a layer of cement, oil or water a part?** Any named material is taken for a glass, so leave cement layers out of a design. One that ends in a liquid is withheld.
 - **Does an uneven radius tolerance go by the signed radius?** No, by its size: `+0.1/-0` allows a flatter surface, whichever way it curves.
+- **May a run go on if one saved list no longer restacks?** No. The whole catalog counts as damaged, even in a run that would replace that list. It has to be restored, or the list or its parts mended by hand.
 
 ## Rules that must always hold
 1. When I stack the listed parts, every real surface is where I designed it, to the micrometer, however many spacers come before it.
@@ -18,6 +19,8 @@ SPEC.md is silent on these. Each says what the program does until the owner deci
 4. The same lens never gets a second number, whether it's used backward or in another design.
 5. A design whose surfaces intersect never reaches the workshop, and doesn't hold up the others.
 6. A part number never changes its meaning, and a crash or a second run at the same time loses nothing from the catalog.
+7. Every part in the catalog can be made, and has the tolerances that were designed.
+8. A run never builds on a catalog whose lists don't restack to their positions.
 
 ## Other rules
 - A lens is as wide as its wider face. The narrower face has a flat around it, which counts for edge thickness, rings and intersections.

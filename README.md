@@ -54,16 +54,36 @@ It's a JSON object with two lists. Lengths are millimeters, and a tolerance, if 
 - Each of the `assemblies` has a `design` and its `items` from front to back, each with `part` and `reversed`. A lens or a group also has the designed `position` of its first vertex, measured from the first real surface.
 
 ## What's proved
-- The real surfaces are all kept, as they were designed and where the distances put them, and no others are. Each lens has the glass, thickness and faces of the two surfaces that it comes from.
-- Stacking an accepted design's lenses and rings by their own dimensions puts every real surface within half a micrometer of its designed position, however many rings there are. A ring's ends never reach into the faces that it rests on. The depth of a curve is taken to the picometer.
-- In an accepted design, each real surface is behind all the earlier ones, at every diameter where both have glass. Working out how far the glass extends is only tested, and so is that sound designs are accepted.
-- Two lenses get the same catalog entry only if their glass, thickness, faces and tolerances match, one way round or the other. No part has two entries, either way round.
-- Adding a design lists exactly its parts, in order, and changes no existing entry and no other design's list.
+The proofs start from a design's surfaces once they've been read from CSV, and end at the text of the JSON that's saved. The depth of a curve is taken to the picometer.
+
+**From surfaces to parts**
+- The real surfaces are all kept, as they were designed and where the distances put them, and no others are. Each lens has the glass, thickness and faces of the two surfaces that it comes from, with their tolerances. Its edge thickness is the distance between them at its rim.
+- A lens's thickness tolerance and a ring's length tolerance are the sum of those given for the distances that they span, and are absent only if none was given.
+- In an accepted design, each real surface is behind all the earlier ones, at every diameter where both have glass. A design is only said to intersect if two of its surfaces come within a micrometer, at the lines and the diameter that are reported.
+- Every lens has a center and an edge, and cemented faces mate. Every ring has a length of whole micrometers, a wall and a hole, and is no wider than the lenses that it touches. Its ends never reach into their faces.
+
+**In the catalog**
+- A design's list has exactly its parts, in order, and the designed position of each lens or group.
+- Taking those parts from the catalog, turning them as the list says and stacking them by their own dimensions puts every real surface within half a micrometer of its designed position, however many rings there are. Adding other designs doesn't change that.
+- Two lenses get the same entry only if their glass, thickness, faces and tolerances match, one way round or the other. No part has two entries, either way round, and no two entries have one number.
+
+**In the file**
+- The JSON that's saved has exactly the catalog's parts and lists: each dimension and tolerance, each edge thickness to the nearest micrometer, the lenses and directions that a group names, and each item's number, direction and position.
+- What a run saves is what the file held, with that run's lists put in. Every earlier part keeps its number and its meaning, and no other design's list changes.
+
+## What's checked on every run
+A catalog that's read is refused as damaged unless:
+- its numbers are in sequence, no part is there twice, the parts that it refers to exist, and its edge thicknesses fit their curves;
+- its lenses, groups and rings can be made, as above;
+- each list has a ring between each lens or group and the next, and restacks to the positions that it gives.
+
+It's proved that no catalog is used without meeting the last two, and that the parts and lists which this program makes do meet them. The checks can't notice an edit that leaves the file agreeing with itself, such as another glass or tolerance, or the only lens of a design turned around. Nor do they look again for intersecting surfaces, beyond each lens's own center and edge.
+
+That each lens of a group has an entry of its own is checked as the file is written.
 
 ## What's only tested
-- Reading designs, adding up tolerances, edge thicknesses, the text of part numbers, the positions in the lists, the printed tables, and writing and reading the JSON.
-- The whole way from CSV to JSON. Generated designs are restacked from the JSON by separate floating-point geometry, which also says which ones should be withheld.
+- Reading designs from CSV, naming them after their files, the printed tables and warnings, and the exit codes.
+- That sound designs are accepted, and that a catalog which this program saved is read again.
+- The whole way from CSV to JSON. Generated designs, with tolerances, are restacked from the JSON by separate floating-point geometry, which also says which ones should be withheld.
 - That a crash, a power cut or a second run at the same time loses nothing from the catalog.
 - Size: 2,000 designs with 21,000 different lenses take about a second. The time for one design grows with the square of its surfaces, and 20,000 of them took 37 seconds.
-
-Each run checks that the catalog it reads is consistent: its numbers are in sequence, the parts that it refers to exist, and its edge thicknesses fit their curves.
