@@ -176,3 +176,25 @@ test "a reader that goes away ends the tool with 141" with scenarios {
     expect process.wait_for_exit(1m) == 141
   })
 }
+
+test "a material that names no glass doesn't fill an air gap with a lens" with scenarios {
+  with_tool(() => {
+    material = each("\u{200b}", "air\u{200b}", "-", "—")
+    write_file("pair.csv", design_text(["50,20,4,F2", "0,20,3,{material}", "50,20,4,F2", "0,20,,"]))
+    expect run_command("-c parts.json pair.csv") == CommandResult {
+      exit_code: 1,
+      stderr: "lensparts: pair is withheld: line 3: "
+        + "material must be blank, or a name with a letter or digit and no invisible characters\n",
+    }
+  })
+}
+
+test "an invisible character in its glass doesn't give a lens a second number" with scenarios {
+  with_tool(() => {
+    _ = run_command("-c parts.json relay.csv")
+    before = read_file("parts.json")
+    write_file("relay.csv", design_text(relay).replace("N-BK7", "N-BK7\u{200b}"))
+    expect run_command("-c parts.json relay.csv").exit_code == 1
+    expect read_file("parts.json") == before
+  })
+}
