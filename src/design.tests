@@ -52,3 +52,47 @@ test "a mistake is named, with its line" {
   expect refusal("radius_tol," + header + "1%,50,25,4,F2\n")
     == "line 2: radius_tol must be written like 0.05 or +0/-0.05"
 }
+
+// Every character that has this Unicode property.
+fn characters(property: Str) -> List<Char> {
+  ranges = unicode.property_ranges(property) else panic("{property} is a property")
+  var found = List<Char>()
+  for range in ranges.chunks(2) {
+    for code in range[0]..=range[1] { found.push(Char.of(u32(code)) else continue) }
+  }
+
+  found
+}
+
+fn surfaces_of(cells: [Text]) -> List<Surface> {
+  parse("distance_tol,{header}{cells.map(cell => "\"{cell.replace("\"", "\"\"")}\"").join(",")}\n")
+}
+
+test "a character that can't be seen never changes a surface, whichever cell it's in" {
+  cells: List<Text> = ["0.05", "50", "20", "4", each("", "air", "N-BK7")]
+  wanted = surfaces_of(cells)
+  for hidden in characters(each("Control", "Format", "Default_Ignorable_Code_Point")) {
+    for column, cell in cells {
+      for at in [0, cell.size / 2, cell.size] {
+        var changed = copy cells
+        changed[column] = "{cell[..at]}{hidden}{cell[at..]}"
+        found = surfaces_of(changed) catch _ { continue }
+        expect found == wanted
+      }
+    }
+  }
+}
+
+test "punctuation and symbols alone are never a glass" {
+  for mark in characters(each("Punctuation", "Symbol")) {
+    for material in ["{mark}", "{mark} {mark}"] {
+      expect surfaces_of(["", "50", "20", "4", material]) fails Problem.bad_cell(2, "material", _)
+    }
+  }
+}
+
+test "a glass may be named as any maker names it" {
+  name =
+    each("N-BK7", "S-LAH58", "FUSED SILICA", "F_SILICA", "517642", "1.5168/64.2", "ТФ1", "石英")
+  expect surfaces_of(["", "50", "20", "4", name])[0].material == :glass(name)
+}
