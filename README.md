@@ -38,7 +38,7 @@ A design is a CSV file with a header, and a row for each surface in the order th
 | `radius` | Positive if the center of the sphere is behind the surface. `inf` or `0` is flat. |
 | `diameter` | The size of the polished face. A reference surface needs none. |
 | `distance` | To the next surface, along the axis. Before the first real surface, and from the last one on, it may be blank or `inf`. |
-| `material` | The glass behind the surface. Blank, `air` and `vacuum` mean none. |
+| `material` | The glass behind the surface. Blank, `air` and `vacuum` mean none. A name needs a letter or a digit, and can't hold invisible characters. |
 | `radius_tol`, `diameter_tol`, `distance_tol` | Optional. Write `0.05` for ±0.05, or both limits, as in `+0/-0.05`. |
 | `surface`, `note` | Optional, and not read. |
 

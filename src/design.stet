@@ -99,8 +99,19 @@ fn read_material(row: csv.Reader) -> Material {
   match name {
     "" | "AIR" | "VACUUM" => :air
     "MIRROR" => fail Problem.mirror(row.line)
-    else => :glass(name)
+    _ if is_legible(name) => :glass(name)
+    else => fail bad_cell(
+      row,
+      :material,
+      "blank, or a name with a letter or digit and no invisible characters",
+    )
   }
+}
+
+// A dash may have been meant as air, and a name with a hidden character looks like another.
+fn is_legible(name: Str) -> Bool {
+  name.chars.any(c => unicode.is_letter(c) or unicode.is_digit(c))
+    and name.chars.all(c => unicode.is_printable(c) and not unicode.is_default_ignorable(c))
 }
 
 fn read_tolerance(row: csv.Reader, column: Column) -> Tolerance? {
