@@ -198,3 +198,19 @@ test "an invisible character in its glass doesn't give a lens a second number" w
     expect read_file("parts.json") == before
   })
 }
+
+test "respelling a glass in the catalog doesn't give its lens a second number" with scenarios {
+  with_tool(() => {
+    _ = run_command("-c parts.json objective.csv")
+    intact = read_file("parts.json") else panic("the run saves it")
+    respelled = intact.replace("SF5", each("Sf5", "SF5 "))
+    write_file("parts.json", respelled)
+    expect run_command("-c parts.json relay.csv") == CommandResult {
+      exit_code: 3,
+      stderr: "lensparts: the catalog is damaged, and was left alone: "
+        + "entry 2 of its parts isn't consistent\n",
+    }
+
+    expect read_file("parts.json") == respelled
+  })
+}
