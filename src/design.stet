@@ -1,11 +1,12 @@
 // Reads a design as its designer wrote it: a CSV file with a row for each surface.
 import csv
 import unicode
+import ./glass { Glass }
 import ./length { Extent, Length }
 import ./problem { Problem }
 import ./tolerance { Tolerance }
 
-pub type Material = air | glass(Text)
+pub type Material = air | glass(Glass)
 
 pub data Surface {
   line: Int,
@@ -95,7 +96,7 @@ fn read_diameter(row: csv.Reader) -> Extent? {
 }
 
 fn read_material(row: csv.Reader) -> Material {
-  name = cell(row, :material).upper_ascii()
+  name = glass.spelling(cell(row, :material))
   match name {
     "" | "AIR" | "VACUUM" => :air
     "MIRROR" => fail Problem.mirror(row.line)

@@ -1,5 +1,6 @@
 // A lens as the workshop makes it, which has no position or direction in a design.
 import ./curve { Curve }
+import ./glass { Glass }
 import ./length { Extent }
 import ./tolerance { Tolerance }
 
@@ -8,7 +9,7 @@ import ./tolerance { Tolerance }
 pub data Face { curve: Curve, radius_tolerance: Tolerance?, diameter_tolerance: Tolerance? }
 
 pub data Lens {
-  glass: Text,
+  glass: Glass,
   front: Face,
   back: Face,
   thickness: Extent,  // On the axis.
