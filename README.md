@@ -73,7 +73,7 @@ The proofs start from a design's surfaces once they've been read from CSV, and e
 
 ## What's checked on every run
 A catalog that's read is refused as damaged unless:
-- its numbers are in sequence, no part is there twice, the parts that it refers to exist, and its edge thicknesses fit their curves;
+- its numbers are in sequence, its glasses are in capitals with no space around them, no part is there twice, the parts that it refers to exist, and its edge thicknesses fit their curves;
 - its lenses, groups and rings can be made, as above;
 - each list has a ring between each lens or group and the next, and restacks to the positions that it gives.
 

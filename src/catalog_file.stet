@@ -4,6 +4,7 @@ import ./assembly { Item }
 import ./catalog { Catalog }
 import ./curve { Curve }
 import ./element { Element }
+import ./glass { Glass }
 import ./length { Extent, Length, Millimeters, micrometer }
 import ./lens { Face, Lens }
 import ./part { Part }
@@ -299,7 +300,7 @@ fn read_parts(entries: [Entry]) -> Register {
 fn read_part(known: Register, saved: Entry) -> Part? {
   match saved {
     :lens(single) => part.of_lens(Lens {
-      glass: single.glass,
+      glass: try Glass.of(single.glass),
       front: try read_face(single.front),
       back: try read_face(single.back),
       thickness: try Extent.of(single.center_thickness.units),

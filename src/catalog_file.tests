@@ -60,6 +60,16 @@ test "a file that isn't consistent is refused" {
   expect refusal(`"objective"`, `"relay"`) == `the assembly "relay" isn't consistent`
 }
 
+test "a glass is refused unless it's spelled as a design's would be" {
+  spelling = each("f2", " F2", "F2\u{a0}")
+  expect refusal(`"F2"`, "\"{spelling}\"") == "entry 5 of its parts isn't consistent"
+}
+
+// Earlier versions saved these, and parts are never removed.
+test "a glass whose name would withhold a design is still read" {
+  expect refusal(`"F2"`, each(`"-"`, `"F2\u200b"`)) == "accepted"
+}
+
 test "a ring that can't be made is refused" {
   (from, to) = each(
     (`"bore":21.6`, `"bore":31.6`),
