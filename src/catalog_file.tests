@@ -99,6 +99,13 @@ test "a group whose cemented faces don't mate is refused" {
     == "entry 3 of its parts isn't consistent"
 }
 
+test "a group whose cemented faces differ only in a tolerance is refused" {
+  face = `"shape":"concave",`
+  field = each("radius_tolerance", "diameter_tolerance")
+  expect refusal(face, face + "\"{field}\":" + `{"upper":0.1,"lower":0},`)
+    == "entry 3 of its parts isn't consistent"
+}
+
 const objective_refused = `the assembly "objective" isn't consistent`
 
 test "a list that no longer restacks is refused" {

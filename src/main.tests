@@ -214,3 +214,11 @@ test "respelling a glass in the catalog doesn't give its lens a second number" w
     expect read_file("parts.json") == respelled
   })
 }
+
+test "designs whose names differ only in case each keep their own list" with scenarios {
+  with_tool(() => {
+    write_file("Relay.csv", design_text(objective))
+    expect run_command("-c parts.json Relay.csv relay.csv")
+      == CommandResult { stdout: objective_list.replace("objective", "Relay") + relay_list }
+  })
+}
