@@ -3,14 +3,20 @@
 ## Open questions
 SPEC.md is silent on these. Each says what the program does until the owner decides.
 
+- **Should a design be withheld if its tolerances allow an impossible part?** Only nominal sizes are checked, and there's no least size but a micrometer. An air gap of 0.1 ±0.05 between nested faces of radius 30 and diameter 25 gets a ring that's 0.029 ±0.05 long, with a wall of 0.156, and no warning.
+- **Does a diameter tolerance belong to a face or to the whole lens?** To the face on whose row it's written. So a lens with two faces of one diameter gets a second number if another design gives that tolerance on its other face, or on both. Two that contradict each other are both kept.
+- **Is there a list of the glasses that the workshop stocks?** None is used. `1.0`, `n/a`, `oil` or `cement` makes a lens of that material, so leave cement layers out of a design. One that ends in a liquid is withheld. `N-BK7` with another kind of hyphen is another glass.
 - **Which file formats do the designers and the production system use?** Designs are CSV, and the catalog is one JSON file.
 - **Is a surface with the same glass on both sides a cemented joint?** It's taken as a reference surface, so the glass around it is one lens.
 - **Is a diameter the clear aperture or the size of the glass?** The size of the glass. Nothing is added for mounting.
-- **What shape is a spacer ring?** It has square-cut ends, the outer diameter of the smaller of the two lenses that it touches, and a bore of 90% of that. Rings aren't stepped or tapered, so between lenses of very different sizes one may block light. The run warns of that.
+- **What shape is a spacer ring?** It has square-cut ends, the outer diameter of the smaller of the two lenses that it touches, and a bore of 90% of that. Rings aren't stepped or tapered, so between lenses of very different sizes one may block light. The run warns of that only if the whole ring is inside 90% of the face's diameter.
 - **Are surfaces that only touch intersecting?** Yes: anything closer than a micrometer is withheld. That includes lenses that are meant to rest on each other at the rim.
-- **Is a layer of cement, oil or water a part?** Any named material is taken for a glass, so leave cement layers out of a design. One that ends in a liquid is withheld.
-- **Does an uneven radius tolerance go by the signed radius?** No, by its size: `+0.1/-0` allows a flatter surface, whichever way it curves.
+- **Does an uneven radius tolerance go by the signed radius?** No, by its size: `+0.1/-0` allows a flatter surface, whichever way it curves. A designer who means the signed radius gets the wrong limits on a negative one, and may share a number with a different lens.
 - **May a run go on if one saved list no longer restacks?** No. The whole catalog counts as damaged, even in a run that would replace that list. It has to be restored, or the list or its parts mended by hand.
+- **Is the catalog ever edited by hand?** An edit that leaves it agreeing with itself is trusted. That includes a shorter ring with positions to match, even if the lenses then intersect, and deleting the last part when no list uses it, whose number is then given out again.
+- **May a note run over several lines?** Yes, as CSV allows. So in a file that's typed by hand, a lone `"` as the note of two rows makes one note of all between them, and those surfaces are dropped with no warning.
+- **Should numbers straight from a design program be accepted?** One with over 9 decimals, or `1e10` for infinity, withholds the design, even on a reference surface.
+- **Should replacing a list need a flag?** It only gets a warning, so `a/lens.csv` and `b/lens.csv` in separate runs replace each other.
 
 ## Rules that must always hold
 1. When I stack the listed parts, every real surface is where I designed it, to the micrometer, however many spacers come before it.

@@ -29,6 +29,7 @@ Later runs add to the same catalog. A design is named after its file, and replac
 | 1 | Some were withheld, for the reasons on standard error. The others are in the catalog. |
 | 2 | The command line is wrong, or a design's file can't be read. Nothing was changed. |
 | 3 | The catalog is damaged, or couldn't be saved. |
+| 101, 141 | The tables couldn't be printed, as on a full disk or a closed pipe. The catalog is saved before they are. |
 
 ## Designs
 A design is a CSV file with a header, and a row for each surface in the order that light meets them. Lengths are millimeters, up to 1,000,000 and with at most 9 decimals.
@@ -54,7 +55,7 @@ It's a JSON object with two lists. Lengths are millimeters, and a tolerance, if 
 - Each of the `assemblies` has a `design` and its `items` from front to back, each with `part` and `reversed`. A lens or a group also has the designed `position` of its first vertex, measured from the first real surface.
 
 ## What's proved
-The proofs start from a design's surfaces once they've been read from CSV, and end at the text of the JSON that's saved. The depth of a curve is taken to the picometer.
+The proofs start from a design's surfaces once they've been read from CSV, and end at the text of the JSON that's saved. The depth of a curve is taken to the picometer. They're about nominal sizes: tolerances are carried along, but nothing checks that parts at their limits still fit or can be made.
 
 **From surfaces to parts**
 - The real surfaces are all kept, as they were designed and where the distances put them, and no others are. Each lens has the glass, thickness and faces of the two surfaces that it comes from, with their tolerances. Its edge thickness is the distance between them at its rim.
@@ -65,7 +66,7 @@ The proofs start from a design's surfaces once they've been read from CSV, and e
 **In the catalog**
 - A design's list has exactly its parts, in order, and the designed position of each lens or group.
 - Taking those parts from the catalog, turning them as the list says and stacking them by their own dimensions puts every real surface within half a micrometer of its designed position, however many rings there are. Adding other designs doesn't change that.
-- Two lenses get the same entry only if their glass, thickness, faces and tolerances match, one way round or the other. No part has two entries, either way round, and no two entries have one number.
+- Two lenses get the same entry only if their glass, thickness, faces and tolerances match, one way round or the other. A face's tolerances turn around with it. No part has two entries, either way round, and no two entries have one number.
 
 **In the file**
 - The JSON that's saved has exactly the catalog's parts and lists: each dimension and tolerance, each edge thickness to the nearest micrometer, the lenses and directions that a group names, and each item's number, direction and position.
@@ -82,7 +83,8 @@ It's proved that no catalog is used without meeting the last two, and that the p
 That each lens of a group has an entry of its own is checked as the file is written.
 
 ## What's only tested
-- Reading designs from CSV, naming them after their files, the printed tables and warnings, and the exit codes.
+- Reading designs from CSV, giving each glass one spelling, saving each design under its file's name, the printed tables and warnings, and the exit codes.
+- That a ring is as wide as the smaller lens, with a bore of 90% where that fits, and that surfaces less than a micrometer apart are withheld even if they don't touch.
 - That sound designs are accepted, and that a catalog which this program saved is read again.
 - The whole way from CSV to JSON. Generated designs, with tolerances, are restacked from the JSON by separate floating-point geometry, which also says which ones should be withheld.
 - That a crash, a power cut or a second run at the same time loses nothing from the catalog.
