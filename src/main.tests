@@ -222,3 +222,124 @@ test "designs whose names differ only in case each keep their own list" with sce
       == CommandResult { stdout: objective_list.replace("objective", "Relay") + relay_list }
   })
 }
+
+test "a lens keeps its number, whichever of its rows has the rim's tolerance" with scenarios {
+  with_tool(() => {
+    write_file("pair.csv", design_text([
+      "50,25,5,BK7,,+0/-0.05", "inf,25,10,", "inf,25,5,BK7,,+0/-0.05", "-50,25,,",
+    ]))
+    expect run_command("-c c.json pair.csv") == CommandResult {
+      stdout: """
+        pair
+        position  part             description
+               0  L-0001           BK7, convex 50 / flat, diameter 25, center 5, edge 3.412
+                  S-0002           spacer ring, diameter 25, bore 22.5, length 10
+              15  L-0001 reversed  BK7, flat / convex 50, diameter 25, center 5, edge 3.412
+
+
+        """,
+    }
+
+    expect compact_file("c.json")
+      .starts_with(`{"parts":[` + plano_convex("L-0001", convex + rim, flat + rim) + `,{"kind":"sp`)
+  })
+}
+
+// A JSON file, without its line breaks and spaces.
+fn compact_file(path: Str) -> Text {
+  contents = read_file(path) else panic("the run saves it")
+  contents.words().list().join("")
+}
+
+// The fields of a saved face.
+const convex = `"shape":"convex","radius":50.000000000,"diameter":25.000000000`
+const flat = `"shape":"flat","diameter":25.000000000`
+const rim = `,"diameter_tolerance":{"upper":0.000000000,"lower":-0.050000000}`
+
+fn plano_convex(number: Str, front: Str, back: Str) -> Text {
+  "\{\"kind\":\"lens\",\"number\":\"{number}\","
+    + `"glass":"BK7","diameter":25.000000000,`
+    + `"center_thickness":5.000000000,"edge_thickness":3.412000000,`
+    + "\"front\":\{{front}},\"back\":\{{back}}}"
+}
+
+test "a cemented row's diameter tolerance counts for both lenses, and no further" with scenarios {
+  with_tool(() => {
+    write_file("joint.csv", design_text(["60,25,4,N-BK7", "-45,25,2.5,SF5,,+0/-0.05", "-130,25,,"]))
+    write_file("back.csv", design_text([
+      "130,25,2.5,SF5,,+0/-0.05", "45,25,4,N-BK7", "-60,25,,,,+0/-0.05",
+    ]))
+    write_file("crown.csv", design_text(["60,25,4,N-BK7,,+0/-0.05", "-45,25,2.5,SF5", "-130,25,,"]))
+    expect run_command("-c c.json joint.csv back.csv crown.csv") == CommandResult {
+      stdout: """
+        joint
+        position  part      description
+               0  G-0003    cemented group
+                    L-0001  N-BK7, convex 60 / convex 45, diameter 25, center 4, edge 0.913
+                    L-0002  SF5, concave 45 / convex 130, diameter 25, center 2.5, edge 3.669
+
+        back
+        position  part               description
+               0  G-0003 reversed    cemented group
+                    L-0002 reversed  SF5, convex 130 / concave 45, diameter 25, center 2.5, edge 3.669
+                    L-0001 reversed  N-BK7, convex 45 / convex 60, diameter 25, center 4, edge 0.913
+
+        crown
+        position  part      description
+               0  G-0005    cemented group
+                    L-0001  N-BK7, convex 60 / convex 45, diameter 25, center 4, edge 0.913
+                    L-0004  SF5, concave 45 / convex 130, diameter 25, center 2.5, edge 3.669
+
+
+        """,
+    }
+  })
+}
+
+test "two diameter tolerances withhold a design, unless its faces differ in size" with scenarios {
+  with_tool(() => {
+    write_file("clash.csv", design_text(["50,25,5,BK7,,+0.1/+0.05", "inf,25,,,,+0/-0.05"]))
+    write_file("stepped.csv", design_text(["50,25,5,BK7,,+0.1/+0.05", "inf,20,,,,+0/-0.05"]))
+    expect run_command("-c c.json clash.csv stepped.csv") == CommandResult {
+      exit_code: 1,
+      stdout: """
+        stepped
+        position  part    description
+               0  L-0001  BK7, convex 50 / flat, diameter 25, center 5, edge 3.412
+
+
+        """,
+      stderr: "lensparts: clash is withheld: "
+        + "line 2 and line 3 give one rim different values of diameter_tol\n",
+    }
+  })
+}
+
+test "a lens that was saved under two numbers keeps both, and the lowest is used" with scenarios {
+  with_tool(() => {
+    saved = `{"parts":[`
+      + plano_convex("L-0001", convex + rim, flat)
+      + `,{"kind":"spacer","number":"S-0002",`
+      + `"diameter":25.000000000,"bore":22.500000000,"length":10.000000000},`
+      + plano_convex("L-0003", flat + rim, convex)
+      + `],"assemblies":[{"design":"old","items":[`
+      + `{"part":"L-0001","reversed":false,"position":0.000000000},`
+      + `{"part":"S-0002","reversed":false},`
+      + `{"part":"L-0003","reversed":false,"position":15.000000000}]}`
+    write_file("c.json", saved + "]}")
+    write_file("new.csv", design_text(["inf,25,5,BK7,,+0/-0.05", "-50,25,,"]))
+    expect run_command("-c c.json new.csv") == CommandResult {
+      stdout: """
+        new
+        position  part             description
+               0  L-0001 reversed  BK7, flat / convex 50, diameter 25, center 5, edge 3.412
+
+
+        """,
+    }
+
+    expect compact_file("c.json")
+      == saved
+        + `,{"design":"new","items":[{"part":"L-0001","reversed":true,"position":0.000000000}]}]}`
+  })
+}
