@@ -58,8 +58,9 @@ data Cap {
   diameter: F64,
   behind: Text,
   radius_limits: Limits?,
-  diameter_limits: Limits?,
+  diameter_limits: Limits? = none,  // As written on its row. The catalog doesn't keep these.
   distance_limits: Limits? = none,  // Of the distance to the next one, if there is one.
+  face_limits: (Limits?, Limits?) = (none, none),  // Of the diameters of the lens behind it.
 }
 
 fn Row.signed_radius(self) -> F64 {
@@ -106,7 +107,23 @@ fn designed(rows: [Row]) -> List<Cap> {
   }
 
   caps[caps.size - 1].distance_limits = none
+  for i in 1..caps.size {
+    if caps[i - 1].behind == "AIR" { continue }
+    rim = rim_limits(caps[i - 1], caps[i])
+    caps[i - 1].face_limits = if rim.size == 1 {
+      (rim[0], rim[0])
+    } else {
+      (caps[i - 1].diameter_limits, caps[i].diameter_limits)
+    }
+  }
+
   caps
+}
+
+// The different tolerances that are given for the rim between two surfaces, if there's one rim.
+fn rim_limits(front: Cap, back: Cap) -> List<Limits> {
+  if front.behind == "AIR" or front.diameter != back.diameter { return [] }
+  Set.of([front, back].filter_map(cap => cap.diameter_limits)).keys()
 }
 
 // The same instrument, described from its other end.
@@ -119,6 +136,11 @@ fn turned_around(caps: [Cap]) -> List<Cap> {
       radius: -caps[i].radius,
       behind: if i == 0 { "AIR" } else { caps[i - 1].behind },
       distance_limits: if i == 0 { none } else { caps[i - 1].distance_limits },
+      face_limits: if i == 0 {
+        (none, none)
+      } else {
+        (caps[i - 1].face_limits.1, caps[i - 1].face_limits.0)
+      },
     })
     .reversed()
 }
@@ -170,7 +192,6 @@ fn cap_of(face: json.Node, direction: F64, position: F64, behind: Str) -> Cap {
     diameter: face.at("diameter").float(),
     behind,
     radius_limits: limits_of(face.at("radius_tolerance")),
-    diameter_limits: limits_of(face.at("diameter_tolerance")),
   }
 }
 
@@ -183,6 +204,10 @@ fn caps_of(file: json.Node, number: Str, is_reversed: Bool) -> List<Cap> {
     caps.push(cap_of(part.at("front"), 1.0, 0.0, part.at("glass").text()))
     caps.push(cap_of(part.at("back"), -1.0, thickness, "AIR"))
     caps[0].distance_limits = limits_of(part.at("center_thickness_tolerance"))
+    caps[0].face_limits = (
+      limits_of(part.at("front").at("diameter_tolerance")),
+      limits_of(part.at("back").at("diameter_tolerance")),
+    )
     rim = part.at("diameter").float()
     edge = thickness + caps[1].depth(rim) - caps[0].depth(rim)
     expect (part.at("edge_thickness").float() - edge).abs() < 0.000_500_001
@@ -226,12 +251,23 @@ fn expect_same(built: [Cap], wanted: [Cap]) {
   expect built.size == wanted.size
   for i, cap in built {
     expect (cap.position - wanted[i].position).abs() < 0.000_500_1
-    expect Cap { ..cap, position: 0.0 } == Cap { ..wanted[i], position: 0.0 }
+    expect Cap { ..cap, position: 0.0 } == Cap { ..wanted[i], position: 0.0, diameter_limits: none }
   }
 }
 
 fn record(edit parts: Catalog, name: Str, rows: [Text]) {
   parts.record(name, stack_of(rows.map(row => row[..])))
+}
+
+fn expect_two_tolerances(rows: [Text]) {
+  reason = {
+    _ = stack_of(rows.map(row => row[..]))
+    "accepted"
+  } catch problem {
+    problem.message()
+  }
+
+  expect reason.contains("diameter_tol")
 }
 
 fn check_design(rows: [Row]) {
@@ -240,6 +276,11 @@ fn check_design(rows: [Row]) {
   forward = rows.map(row => row.text())
   if collides(caps) {
     expect record(edit parts, "forward", forward) fails Problem.intersecting(..)
+    return
+  }
+
+  if any i in 1..caps.size { rim_limits(caps[i - 1], caps[i]).size > 1 } {
+    expect_two_tolerances(forward)
     return
   }
 
@@ -264,7 +305,7 @@ fn check_design(rows: [Row]) {
   expect_same(restacked(file.root(), 1), turned)
 }
 
-test "a design is withheld if its glass collides, and otherwise restacks as designed" (rows: Rows) {
+test "a design restacks as designed, unless its glass or its tolerances collide" (rows: Rows) {
   check_design(completed(rows))
 }
 
@@ -287,22 +328,30 @@ fn faces() -> List<Row> {
 }
 
 test "lenses that differ only in their tolerances share a number only with their own reverse" {
+  // Each face has 4 tolerances of its radius, and each lens has 4 of its thickness. Like faces make
+  // 10 pairs, with 4 tolerances of the rim. Faces that differ in size have 4 each.
+  (width, count) = each((Width.wide, 10 * 4 * 4), (Width.medium, 16 * 16 * 4))
   var parts = Catalog(), wanted = List<List<Cap>>()
   for front in faces() {
     for back in faces() {
       for distance_allowance in Allowance.all {
         rows = [
           Row { ..front, distance_allowance },
-          Row { ..back, is_negative: true, medium: :air },
+          Row { ..back, is_negative: true, width, medium: :air },
         ]
+        caps = designed(rows)
+        if rim_limits(caps[0], caps[1]).size > 1 {
+          expect_two_tolerances(rows.map(row => row.text()))
+          continue
+        }
+
         record(edit parts, "{wanted.size}", rows.map(row => row.text()))
-        wanted.push(designed(rows))
+        wanted.push(caps)
       }
     }
   }
 
-  // There are 16 faces, which make 136 pairs, and 4 tolerances of the thickness.
   file = json.parse(catalog_file.encode(parts))
-  expect file.root().at("parts").items().count() == 136 * 4
+  expect file.root().at("parts").items().count() == count
   for index, caps in wanted { expect_same(restacked(file.root(), index), caps) }
 }

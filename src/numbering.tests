@@ -1,0 +1,149 @@
+// Checks the numbers that lenses and groups get against a plain list, starting from a catalog that
+// was saved while each face had its own diameter tolerance. The list uses none of the program's
+// code.
+import random
+import ./catalog_file
+import ./samples { stack_of }
+
+table Allowance | cell: Str  | limits: Str {
+  blank         | ""         | ""
+  exact         | "0"        | `{"upper":0.000000000,"lower":0.000000000}`
+  under         | "+0/-0.05" | `{"upper":0.000000000,"lower":-0.050000000}`
+}
+
+// Every face is flat, and a radius tolerance tells one from another.
+data Side { width: Int, radius_allowance: Allowance, width_allowance: Allowance }
+data Window { glass: Text, front: Side, back: Side }
+
+// One window, or several that are cemented.
+type Optic = List<Window>
+
+fn turned_around(optic: [Window]) -> Optic {
+  optic.reversed().map(window => Window { ..window, front: window.back, back: window.front })
+}
+
+// The different tolerances that are given for the window's rim, if it has just one rim.
+fn Window.rim_allowances(self) -> List<Allowance> {
+  given = [@front.width_allowance, @back.width_allowance]
+  Allowance.all.filter(one => @front.width == @back.width and one != :blank and given.has(one))
+}
+
+fn Window.as_ground(self) -> Window {
+  [width_allowance] = @rim_allowances() else return self
+  Window {
+    ..self,
+    front: Side { ..@front, width_allowance },
+    back: Side { ..@back, width_allowance },
+  }
+}
+
+fn field(name: Str, allowance: Allowance) -> Text {
+  if allowance is :blank { "" } else { ",\"{name}\":{allowance.limits}" }
+}
+
+fn Side.json(self) -> Text {
+  `{"shape":"flat"`
+    + field("radius_tolerance", @radius_allowance)
+    + ",\"diameter\":{@width}.000000000{field("diameter_tolerance", @width_allowance)}}"
+}
+
+fn Window.json(self) -> Text {
+  "\"glass\":\"{@glass}\",\"diameter\":{max(@front.width, @back.width)}.000000000,"
+    + `"center_thickness":5.000000000,"edge_thickness":5.000000000,`
+    + "\"front\":{@front.json()},\"back\":{@back.json()}"
+}
+
+fn Side.row(self, material: Str) -> Text {
+  "0,{@width},5,{material},{@radius_allowance.cell},{@width_allowance.cell}"
+}
+
+data Shop {
+  knows_rims: Bool = false,
+  optics: List<Optic> = [],
+  entries: List<Text> = [],
+  lists: List<Text> = [],
+}
+
+fn Shop.as_understood(self, optic: [Window]) -> Optic {
+  optic.map(window => if @knows_rims { window.as_ground() } else { window })
+}
+
+// Returns the fields that name the first entry for this optic, after adding one if there's none.
+fn Shop.name(edit self, optic: [Window]) -> Text {
+  wanted = @as_understood(optic)
+  letter = if optic.size == 1 { "L" } else { "G" }
+  for index, saved in @optics {
+    known = @as_understood(saved)
+    if known == wanted or turned_around(known) == wanted {
+      return "\"part\":\"{letter}-{(index + 1).zero_pad(4)}\",\"reversed\":{known != wanted}"
+    }
+  }
+
+  var members = List<Text>()
+  if optic.size > 1 {
+    for window in optic { members.push("\{{@name([window])}}") }
+  }
+
+  @optics.push(wanted)
+  number = "\"number\":\"{letter}-{@optics.size.zero_pad(4)}\""
+  @entries.push(
+    if optic.size == 1 {
+      "\{\"kind\":\"lens\",{number},{wanted[0].json()}}"
+    } else {
+      "\{\"kind\":\"group\",{number},\"lenses\":[{members.join(",")}]}"
+    }
+  )
+
+  @name(optic)
+}
+
+// Adds a design that has just this optic, and returns the design's name.
+fn Shop.add(edit self, optic: [Window]) -> Text {
+  design = "{@lists.size}"
+  item = @name(optic)
+  @lists.push("\{\"design\":\"{design}\",\"items\":[\{{item},\"position\":0.000000000}]}")
+  design
+}
+
+fn Shop.json(self) -> Text {
+  "\{\"parts\":[{@entries.join(",")}],\"assemblies\":[{@lists.join(",")}]}"
+}
+
+// There are few choices, so that the same optic often comes up with its tolerances on other rows.
+fn draw_optic(edit rng: random.Rng) -> Optic {
+  var sides = List<Side>()
+  for _ in 0..2 + rng.below(3) {
+    sides.push(Side {
+      width: if rng.below(8) == 0 { 20 } else { 25 },
+      radius_allowance: if rng.below(8) == 0 { :exact } else { :blank },
+      width_allowance: [Allowance.blank, :blank, :under, :under, :exact][rng.below(5)],
+    })
+  }
+
+  optic = List.filled_by(sides.size - 1, k => Window {
+    glass: if k % 2 == 0 { "F2" } else { "K7" },
+    front: sides[k],
+    back: sides[k + 1],
+  })
+
+  if rng.below(2) == 0 { optic } else { turned_around(optic) }
+}
+
+test "saved entries stay as they are, and an optic gets the lowest that fits it" (seed: u32) {
+  var rng = random.new(seed), shop = Shop {}
+  for _ in 0..rng.below(30) { _ = shop.add(draw_optic(edit rng)) }
+  var parts = catalog_file.decode(shop.json())
+
+  shop.knows_rims = true
+  for _ in 0..30 {
+    optic = draw_optic(edit rng)
+    if optic.any(window => window.rim_allowances().size > 1) { continue }
+    rows =
+      optic.map(window => window.front.row(window.glass)) + [optic[optic.size - 1].back.row("")]
+    parts.record(shop.add(optic), stack_of(rows.map(row => row[..])))
+  }
+
+  saved = catalog_file.encode(parts)
+  expect saved.words().list().join("") == shop.json()
+  expect catalog_file.decode(saved) == parts
+}
