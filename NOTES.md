@@ -4,7 +4,6 @@
 SPEC.md is silent on these. Each says what the program does until the owner decides.
 
 - **Should a design be withheld if its tolerances allow an impossible part?** Only nominal sizes are checked, and there's no least size but a micrometer. An air gap of 0.1 ±0.05 between nested faces of radius 30 and diameter 25 gets a ring that's 0.029 ±0.05 long, with a wall of 0.156, and no warning.
-- **Does a diameter tolerance belong to a face or to the whole lens?** To the face on whose row it's written. So a lens with two faces of one diameter gets a second number if another design gives that tolerance on its other face, or on both. Two that contradict each other are both kept.
 - **Is there a list of the glasses that the workshop stocks?** None is used. `1.0`, `n/a`, `oil` or `cement` makes a lens of that material, so leave cement layers out of a design. One that ends in a liquid is withheld. `N-BK7` with another kind of hyphen is another glass.
 - **Which file formats do the designers and the production system use?** Designs are CSV, and the catalog is one JSON file.
 - **Is a surface with the same glass on both sides a cemented joint?** It's taken as a reference surface, so the glass around it is one lens.
@@ -21,8 +20,8 @@ SPEC.md is silent on these. Each says what the program does until the owner deci
 ## Rules that must always hold
 1. When I stack the listed parts, every real surface is where I designed it, to the micrometer, however many spacers come before it.
 2. No real surface is lost, and no reference surface becomes a part or moves one.
-3. Two lenses share a part number only if their glass, dimensions and tolerances match, one way round or the other.
-4. The same lens never gets a second number, whether it's used backward or in another design.
+3. Two lenses share a part number only if their glass, dimensions and tolerances match, one way round or the other. Lenses whose rims have different tolerances never share one.
+4. The same lens never gets a new number, whether it's used backward, in another design, or with its rim's tolerance on another row.
 5. A design whose surfaces intersect never reaches the workshop, and doesn't hold up the others.
 6. A part number never changes its meaning, and a crash or a second run at the same time loses nothing from the catalog.
 7. Every part in the catalog can be made, and has the tolerances that were designed.
@@ -30,6 +29,8 @@ SPEC.md is silent on these. Each says what the program does until the owner deci
 
 ## Other rules
 - A lens is as wide as its wider face. The narrower face has a flat around it, which counts for edge thickness, rings and intersections.
+- A saved lens that gives one rim two different tolerances keeps its entry, and no new lens gets its number.
+- A saved group keeps the lenses that it names, even where one of them also has a lower number.
 - Lens dimensions are kept and compared exactly, never rounded. Ring lengths and edge thicknesses are rounded to the micrometer.
 - Each ring makes up for the rounding of those before it, so two equal gaps may get rings that differ by a micrometer, with different numbers.
 - Where a ring of the usual wall can't fit between nested faces, the wall is halved until one does. If no wall of a micrometer or more fits, the design is withheld.

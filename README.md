@@ -45,6 +45,8 @@ A design is a CSV file with a header, and a row for each surface in the order th
 
 A surface with the same material on both sides, such as a stop or the image, is a reference surface, and is dropped. Where one glass meets another, the lenses are cemented.
 
+A lens whose faces have the same diameter has one rim. Give its `diameter_tol` on either of its rows, or the same on both. Two different ones withhold the design. One on a cemented row counts for both lenses and passes no further, so cemented lenses may differ in it. A lens with faces of different diameters has a tolerance for each.
+
 ## The catalog
 It's a JSON object with two lists. Lengths are millimeters, and a tolerance, if there is one, is an object with `upper` and `lower`.
 
@@ -54,6 +56,8 @@ It's a JSON object with two lists. Lengths are millimeters, and a tolerance, if 
   - A `spacer` has `diameter`, `bore`, `length` and `length_tolerance`.
 - Each of the `assemblies` has a `design` and its `items` from front to back, each with `part` and `reversed`. A lens or a group also has the designed `position` of its first vertex, measured from the first real surface.
 
+A new lens gives its rim's tolerance on both faces. An older entry may give it on just one, so an older catalog may have one lens or group under several numbers. They all stay as they are, and new lists and new groups use the lowest.
+
 ## What's proved
 The proofs start from a design's surfaces once they've been read from CSV, and end at the text of the JSON that's saved. The depth of a curve is taken to the picometer. They're about nominal sizes: tolerances are carried along, but nothing checks that parts at their limits still fit or can be made.
 
@@ -61,12 +65,13 @@ The proofs start from a design's surfaces once they've been read from CSV, and e
 - The real surfaces are all kept, as they were designed and where the distances put them, and no others are. Each lens has the glass, thickness and faces of the two surfaces that it comes from, with their tolerances. Its edge thickness is the distance between them at its rim.
 - A lens's thickness tolerance and a ring's length tolerance are the sum of those given for the distances that they span, and are absent only if none was given.
 - In an accepted design, each real surface is behind all the earlier ones, at every diameter where both have glass. A design is only said to intersect if two of its surfaces come within a micrometer, at the lines and the diameter that are reported.
-- Every lens has a center and an edge, and cemented faces mate. Every ring has a length of whole micrometers, a wall and a hole, and is no wider than the lenses that it touches. Its ends never reach into their faces.
+- Every lens has a center and an edge, no rim has two different tolerances, and cemented faces mate. Every ring has a length of whole micrometers, a wall and a hole, and is no wider than the lenses that it touches. Its ends never reach into their faces.
 
 **In the catalog**
-- A design's list has exactly its parts, in order, and the designed position of each lens or group.
+- A design's list has its parts and no others, in order, and the designed position of each lens or group.
 - Taking those parts from the catalog, turning them as the list says and stacking them by their own dimensions puts every real surface within half a micrometer of its designed position, however many rings there are. Adding other designs doesn't change that.
-- Two lenses get the same entry only if their glass, thickness, faces and tolerances match, one way round or the other. A face's tolerances turn around with it. No part has two entries, either way round, and no two entries have one number.
+- Two lenses get the same entry only if their glass, thickness, faces and tolerances match, one way round or the other. A face's tolerances turn around with it, and a single rim's counts the same on either face or on both.
+- A part that has an entry never gets another, either way round and whichever row has its rim's tolerance. If it has several, it's given the lowest. No two entries have one number.
 
 **In the file**
 - The JSON that's saved has exactly the catalog's parts and lists: each dimension and tolerance, each edge thickness to the nearest micrometer, the lenses and directions that a group names, and each item's number, direction and position.
@@ -74,7 +79,7 @@ The proofs start from a design's surfaces once they've been read from CSV, and e
 
 ## What's checked on every run
 A catalog that's read is refused as damaged unless:
-- its numbers are in sequence, its glasses are in capitals with no space around them, no part is there twice, the parts that it refers to exist, and its edge thicknesses fit their curves;
+- its numbers are in sequence, its glasses are in capitals with no space around them, no entry is there twice, the parts that it refers to exist, and its edge thicknesses fit their curves;
 - its lenses, groups and rings can be made, as above;
 - each list has a ring between each lens or group and the next, and restacks to the positions that it gives.
 
@@ -85,6 +90,7 @@ That each lens of a group has an entry of its own is checked as the file is writ
 ## What's only tested
 - Reading designs from CSV, giving each glass one spelling, saving each design under its file's name, the printed tables and warnings, and the exit codes.
 - That a ring is as wide as the smaller lens, with a bore of 90% where that fits, and that surfaces less than a micrometer apart are withheld even if they don't touch.
+- That a new entry gives its rim's tolerance on both faces, and that a new group names the lowest number of each lens.
 - That sound designs are accepted, and that a catalog which this program saved is read again.
 - The whole way from CSV to JSON. Generated designs, with tolerances, are restacked from the JSON by separate floating-point geometry, which also says which ones should be withheld.
 - That a crash, a power cut or a second run at the same time loses nothing from the catalog.

@@ -119,12 +119,30 @@ pub spec fn lists(items: [Item], parts: [Part], design: Stack) -> Bool {
     }
 }
 
+// They differ at most in which faces give a rim's tolerance.
+spec fn are_alike(lenses: [Lens], others: [Lens]) -> Bool {
+  lenses.size == others.size
+    and every k, lens in lenses { lens.normalized() == others[k].normalized() }
+}
+
+proof fn listed_lenses_are_as_designed(items: [Item], parts: [Part], design: Stack, i: Int) {
+  require lists(items, parts, design), 0 <= i < design.elements.size
+  claim are_alike(lenses_of(items[2 * i], parts), design.elements[i].element.lenses)
+}
+
+proof fn alike_lenses_are_as_deep(lenses: [Lens], others: [Lens], count: Int) {
+  require are_alike(lenses, others), 0 <= count <= lenses.size
+  claim depth(lenses[..count]) == depth(others[..count])
+
+  if count > 0 { alike_lenses_are_as_deep(lenses, others, count - 1) }
+}
+
 // Stacking the catalog's parts as a design's list says puts every real surface where it was
 // designed.
 pub proof fn listed_parts_restack_as_designed(items: [Item], parts: [Part], design: Stack) {
   require lists(items, parts, design)
   claim every i, placed in design.elements {
-    lenses_of(items[2 * i], parts) == placed.element.lenses
+    are_alike(lenses_of(items[2 * i], parts), placed.element.lenses)
       and every k in 0..=placed.element.lenses.size {
         stack.is_in_place(
           restacked(items, parts, i) + depth(lenses_of(items[2 * i], parts)[..k]),
@@ -138,6 +156,20 @@ pub proof fn listed_parts_restack_as_designed(items: [Item], parts: [Part], desi
     restacked(items, parts, i) == stack.restacked(design.elements, design.rings[..i])
   } by {
     restacks_like_the_stack(items, parts, design, i)
+  }
+
+  prove every i, placed in design.elements {
+    are_alike(lenses_of(items[2 * i], parts), placed.element.lenses)
+  } by {
+    listed_lenses_are_as_designed(items, parts, design, i)
+  }
+
+  prove every i, placed in design.elements {
+    every k in 0..=placed.element.lenses.size {
+      depth(lenses_of(items[2 * i], parts)[..k]) == depth(placed.element.lenses[..k])
+    }
+  } by {
+    alike_lenses_are_as_deep(lenses_of(items[2 * i], parts), placed.element.lenses, k)
   }
 }
 
@@ -173,8 +205,10 @@ proof fn restacks_like_the_stack(items: [Item], parts: [Part], design: Stack, ri
 
   if rings > 0 {
     restacks_like_the_stack(items, parts, design, rings - 1)
-    prove lenses_of(items[2 * rings - 2], parts) == design.elements[rings - 1].element.lenses
-    prove lenses_of(items[2 * rings], parts) == design.elements[rings].element.lenses
+    listed_lenses_are_as_designed(items, parts, design, rings - 1)
+    listed_lenses_are_as_designed(items, parts, design, rings)
+    spec front = design.elements[rings - 1].element.lenses
+    alike_lenses_are_as_deep(lenses_of(items[2 * rings - 2], parts), front, front.size)
     prove ring_of(items[2 * rings - 1], parts) == design.rings[rings - 1]
   }
 }

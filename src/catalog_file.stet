@@ -144,7 +144,7 @@ spec fn describes_item(written: Reference, known: Register, item: Item) -> Bool 
 // The entry that's named, turned the way that's said, is this lens.
 spec fn names_lens(written: Reference, known: Register, member: Lens) -> Bool {
   any use: Use {
-    names(written, known, use) and register.stands_for(use, known.parts, part.of_lens(member))
+    names(written, known, use) and register.is_exactly(use, known.parts, part.of_lens(member))
   }
 }
 
@@ -282,7 +282,7 @@ fn read_parts(entries: [Entry]) -> Register {
     spec before = known
     is_intact = read_part(known, saved) is some(found)
       and found.can_be_made()
-      and known.enter(found).index == index
+      and known.restore(found)
       and entry(known, index) == saved
     if not is_intact {
       fail Damaged { reason: "entry {index + 1} of its parts isn't consistent" }

@@ -99,11 +99,13 @@ test "a group whose cemented faces don't mate is refused" {
     == "entry 3 of its parts isn't consistent"
 }
 
-test "a group whose cemented faces differ only in a tolerance is refused" {
+test "cemented faces may differ in their diameter's tolerance, but not in their radius's" {
   face = `"shape":"concave",`
-  field = each("radius_tolerance", "diameter_tolerance")
-  expect refusal(face, face + "\"{field}\":" + `{"upper":0.1,"lower":0},`)
-    == "entry 3 of its parts isn't consistent"
+  (field, verdict) = each(
+    ("radius_tolerance", "entry 3 of its parts isn't consistent"),
+    ("diameter_tolerance", "accepted"),
+  )
+  expect refusal(face, face + "\"{field}\":" + `{"upper":0.1,"lower":0},`) == verdict
 }
 
 const objective_refused = `the assembly "objective" isn't consistent`

@@ -31,7 +31,30 @@ pub fn Lens.edge_thickness(self) -> Int {
 
 pub fn Lens.can_be_made(self) -> Bool { @thickness > 0 and @edge_thickness() > 0 }
 
-// The two faces are one surface, seen from either side, so they can be cemented.
+fn Lens.has_one_rim(self) -> Bool { @front.curve.diameter == @back.curve.diameter }
+
+// The faces give one rim two different tolerances.
+pub fn Lens.has_rim_conflict(self) -> Bool {
+  @has_one_rim()
+    and @front.diameter_tolerance is some(front)
+    and @back.diameter_tolerance is some(back)
+    and front != back
+}
+
+// The same lens with its rim's tolerance on both faces, whichever of them it was given on. A saved
+// lens may have a conflict, which it keeps, so that it's never taken for a lens that has none.
+pub fn Lens.normalized(self) -> Lens {
+  if not @has_one_rim() { return self }
+  (front, back) = (@front.diameter_tolerance, @back.diameter_tolerance)
+  Lens {
+    ..self,
+    front: Face { ..@front, diameter_tolerance: front else back },
+    back: Face { ..@back, diameter_tolerance: back else front },
+  }
+}
+
+// The two faces are one surface, seen from either side, so they can be cemented. Each lens is edged
+// by itself, so their diameter tolerances may differ.
 pub fn Face.mates_with(self, other: Face) -> Bool {
-  other == Face { ..self, curve: @curve.reversed() }
+  other.curve == @curve.reversed() and other.radius_tolerance == @radius_tolerance
 }

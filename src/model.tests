@@ -259,17 +259,6 @@ fn record(edit parts: Catalog, name: Str, rows: [Text]) {
   parts.record(name, stack_of(rows.map(row => row[..])))
 }
 
-fn expect_two_tolerances(rows: [Text]) {
-  reason = {
-    _ = stack_of(rows.map(row => row[..]))
-    "accepted"
-  } catch problem {
-    problem.message()
-  }
-
-  expect reason.contains("diameter_tol")
-}
-
 fn check_design(rows: [Row]) {
   caps = designed(rows)
   var parts = Catalog()
@@ -280,7 +269,7 @@ fn check_design(rows: [Row]) {
   }
 
   if any i in 1..caps.size { rim_limits(caps[i - 1], caps[i]).size > 1 } {
-    expect_two_tolerances(forward)
+    expect record(edit parts, "forward", forward) fails Problem.rim_conflict(..)
     return
   }
 
@@ -341,7 +330,10 @@ test "lenses that differ only in their tolerances share a number only with their
         ]
         caps = designed(rows)
         if rim_limits(caps[0], caps[1]).size > 1 {
-          expect_two_tolerances(rows.map(row => row.text()))
+          expect record(edit parts, "", rows.map(row => row.text())) fails Problem.rim_conflict(
+            2,
+            3,
+          )
           continue
         }
 

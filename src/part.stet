@@ -1,5 +1,5 @@
-// Something that has a part number. It's equal to another only if every dimension, tolerance and
-// glass is.
+// Something that has a part number. Two are the same part if they're equal once they're normalized,
+// one way round or the other.
 import ./element { Element }
 import ./lens { Lens }
 import ./ring { Ring }
@@ -15,6 +15,13 @@ pub fn Part.reversed(self) -> Part {
   }
 }
 
+pub fn Part.normalized(self) -> Part {
+  match self {
+    :optic(optic) => :optic(Element { lenses: optic.lenses.map(lens => lens.normalized()) })
+    :spacer(_) => self
+  }
+}
+
 pub fn Part.can_be_made(self) -> Bool {
   match self {
     :optic(optic) => optic.can_be_made()
@@ -24,4 +31,8 @@ pub fn Part.can_be_made(self) -> Bool {
 
 pub proof fn reversing_twice_changes_nothing(part: Part) {
   claim part.reversed().reversed() == part
+}
+
+pub proof fn normalizing_works_either_way_round(part: Part) {
+  claim part.reversed().normalized() == part.normalized().reversed()
 }

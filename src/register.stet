@@ -1,17 +1,26 @@
 // Gives each distinct part a number, which it keeps for good.
-import ./lens { Lens }
+import ./element { Element }
+import ./lens { Face, Lens }
 import ./part { Part }
 
+// A saved catalog may give a rim's tolerance on just one face, and so have one part under several
+// numbers. Its entries are kept as they were written, and the lowest is the one that's used.
 pub type Register {
   pub readonly parts: List<Part> = [],  // Each is the way round that it was first seen.
   indexes: Map<Part, Size> = Map(),
+  lowest: Map<Part, Size> = Map(),  // The keys are normalized.
 }
   claim every index, part in @parts { @indexes.get(part) == index }
   claim every part, index in @indexes { index < @parts.size and @parts[index] == part }
 
+  claim every index, part in @parts {
+    @lowest.get(part.normalized()) is some(first) and first <= index
+  }
+  claim every part, index in @lowest { index < @parts.size and @parts[index].normalized() == part }
+
   claim every part in @parts { part.can_be_made() }
 
-  // No part is here twice, either way round.
+  // No entry is here twice, either way round.
   claim every i in 0..@parts.size {
     every j in 0..@parts.size {
       if @parts[i] == @parts[j] or @parts[i] == @parts[j].reversed() { i == j }
@@ -21,7 +30,15 @@ pub type Register {
 // One of the register's parts, and which way round it goes. A symmetric part is never reversed.
 pub data Use { index: Size, is_reversed: Bool }
 
+// The entry, turned as the use says, is this part.
 pub spec fn stands_for(use: Use, parts: [Part], wanted: Part) -> Bool {
+  use.index < parts.size
+    and parts[use.index].normalized()
+      == if use.is_reversed { wanted.normalized().reversed() } else { wanted.normalized() }
+}
+
+// It also gives each rim's tolerance on the same faces.
+pub spec fn is_exactly(use: Use, parts: [Part], wanted: Part) -> Bool {
   use.index < parts.size
     and parts[use.index] == if use.is_reversed { wanted.reversed() } else { wanted }
 }
@@ -33,8 +50,8 @@ pub spec fn extends(parts: [Part], before: [Part]) -> Bool {
 
 pub fn Register.new() -> Register { Register {} }
 
-pub fn Register.find(self, wanted: Part) -> Use? {
-  claim if result is some(use) { stands_for(use, @parts, wanted) }
+fn Register.find_exactly(self, wanted: Part) -> Use? {
+  claim if result is some(use) { is_exactly(use, @parts, wanted) }
   claim if result is none { not @parts.has(wanted) and not @parts.has(wanted.reversed()) }
 
   if @indexes.get(wanted) is some(index) { return Use { index, is_reversed: false } }
@@ -43,9 +60,25 @@ pub fn Register.find(self, wanted: Part) -> Use? {
 
 // Finds a lens of one of the register's groups.
 pub fn Register.find_member(self, member: Lens) -> Use {
-  claim stands_for(result, @parts, part.of_lens(member))
+  claim is_exactly(result, @parts, part.of_lens(member))
 
-  @find(part.of_lens(member)) else panic("a group's lenses are entered before it")
+  @find_exactly(part.of_lens(member)) else panic("a group's lenses are entered before it")
+}
+
+// Finds the lowest entry that stands for the part.
+fn Register.find(self, wanted: Part) -> Use? {
+  claim if result is some(use) { stands_for(use, @parts, wanted) }
+  claim every other: Use {
+    if stands_for(other, @parts, wanted) { result is some(use) and use.index <= other.index }
+  }
+
+  key = wanted.normalized()
+  forward = @lowest.get(key)
+  if @lowest.get(key.reversed()) is some(index) and index < (forward else @parts.size) {
+    return Use { index, is_reversed: true }
+  }
+
+  Use { index: try forward, is_reversed: false }
 }
 
 // Finds the part, or adds it if it's new.
@@ -53,13 +86,57 @@ pub fn Register.enter(edit self, wanted: Part) -> Use {
   proved require wanted.can_be_made()
   claim stands_for(result, @parts, wanted) and extends(@parts, old @parts)
 
+  // A part that's here already gets no new number, and the lowest of those that it has.
+  claim every other: Use {
+    if stands_for(other, old @parts, wanted) {
+      result.index <= other.index and @parts == old @parts
+    }
+  }
+
   if @find(wanted) is some(use) { return use }
-  prove every known in @parts { wanted != known.reversed() }
+  entry = @new_entry(wanted)
+  proof part.normalizing_works_either_way_round(entry)
+  prove not @lowest.has(entry.reversed().normalized())
+  Use { index: @add(entry), is_reversed: false }
+}
+
+// A group is made of the entries that its lenses have, as they're written. Any other lens is new,
+// and gives its rim's tolerance on both faces.
+fn Register.new_entry(self, wanted: Part) -> Part {
+  claim result.normalized() == wanted.normalized()
+
+  :optic(optic) = wanted else return wanted
+  :optic(Element { lenses: optic.lenses.map(lens => @as_entered(lens) else lens.normalized()) })
+}
+
+fn Register.as_entered(self, lens: Lens) -> Lens? {
+  claim if result is some(found) { found.normalized() == lens.normalized() }
+
+  :optic(optic) = @get(try @find(part.of_lens(lens))) else panic("only a lens stands for a lens")
+  optic.first_lens()
+}
+
+// Puts back an entry that was saved. Returns false if there's one just like it.
+pub fn Register.restore(edit self, take saved: Part) -> Bool {
+  proved require saved.can_be_made()
+  claim @parts == if result { old @parts + [old saved] } else { old @parts }
+
+  if @find_exactly(saved) is not none { return false }
+  _ = @add(saved)
+  true
+}
+
+fn Register.add(edit self, take entry: Part) -> Size {
+  proved require entry.can_be_made() and not @parts.has(entry) and not @parts.has(entry.reversed())
+  claim result == (old @parts).size and @parts == old @parts + [old entry]
+
+  prove every known in @parts { entry != known.reversed() }
 
   index = @parts.size
-  @parts.push(wanted)
-  @indexes[wanted] = index
-  Use { index, is_reversed: false }
+  _ = @lowest.get_or_insert(entry.normalized(), index)
+  @indexes[entry] = index
+  @parts.push(entry)
+  index
 }
 
 // The part as it goes into an assembly.
@@ -94,7 +171,8 @@ pub proof fn no_two_parts_have_one_number(known: Register, a: Size, b: Size) {
   int_reads_back(b + 1, 4)  // however many of them there are.
 }
 
-// Said without `reversed`: two lenses with one number have the same glass, thickness and faces.
+// Said without `reversed` or `normalized`: two lenses with one number have the same glass,
+// thickness and faces.
 pub proof fn lenses_that_share_a_number_match(
   parts: [Part],
   a: Lens,
@@ -108,8 +186,30 @@ pub proof fn lenses_that_share_a_number_match(
     and a.thickness == b.thickness
     and a.thickness_tolerance == b.thickness_tolerance
   claim if a_use.is_reversed == b_use.is_reversed {
-    a.front == b.front and a.back == b.back
+    has_faces(a, b.front, b.back)
   } else {
-    a.front == b.back and a.back == b.front
+    has_faces(a, b.back, b.front)
   }
+}
+
+// And the other way: whatever entry stands for a lens does so wherever its rim's tolerance is
+// given.
+pub proof fn a_rims_row_changes_no_number(parts: [Part], use: Use, a: Lens, b: Lens) {
+  require b == Lens { ..a, front: b.front, back: b.back }, has_faces(a, b.front, b.back)
+  require not a.has_rim_conflict()
+  claim stands_for(use, parts, part.of_lens(a)) == stands_for(use, parts, part.of_lens(b))
+}
+
+// The lens has these faces, except that a single rim's tolerance may be on either, or on both.
+spec fn has_faces(single: Lens, front: Face, back: Face) -> Bool {
+  if front.curve.diameter != back.curve.diameter {
+    return single.front == front and single.back == back
+  }
+
+  own = [single.front.diameter_tolerance, single.back.diameter_tolerance]
+  given = [front.diameter_tolerance, back.diameter_tolerance]
+  single.front == Face { ..front, diameter_tolerance: own[0] }
+    and single.back == Face { ..back, diameter_tolerance: own[1] }
+    and every limits in own { limits is none or given.has(limits) }
+    and every limits in given { limits is none or own.has(limits) }
 }

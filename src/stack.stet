@@ -18,6 +18,7 @@ pub type Stack {
   claim element.covers(@elements, @surfaces)
   claim @elements.size == @rings.size + 1
   claim every placed in @elements { placed.element.can_be_made() }
+  claim every placed in @elements { has_no_rim_conflict(placed) }
   claim every i, spacer in @rings { suits(spacer, @elements[i], @elements[i + 1], @surfaces) }
 
   // Restacking puts every surface of every element where it was designed.
@@ -69,11 +70,27 @@ pub fn build(take surfaces: List<RealSurface>) -> Stack {
   clearance.check(surfaces)
   elements = element.form(surfaces)
   rings = fit_rings(elements, surfaces)
+  for placed in elements { check_rims(placed, surfaces) }
   prove every placed in elements { placed.element.can_be_made() } by {
     clear_glass_can_be_made(placed, surfaces)
   }
 
   Stack { surfaces, elements, rings }
+}
+
+spec fn has_no_rim_conflict(placed: Placed) -> Bool {
+  every lens in placed.element.lenses { not lens.has_rim_conflict() }
+}
+
+fn check_rims(placed: Placed, surfaces: [RealSurface]) {
+  claim succeeds == has_no_rim_conflict(placed)
+
+  for k, lens in placed.element.lenses {
+    if lens.has_rim_conflict() {
+      front = placed.first + k
+      fail Problem.rim_conflict(surfaces[front].line, surfaces[front + 1].line)
+    }
+  }
 }
 
 // A ring is a whole number of micrometers long, so it moves what's behind it by a fraction of one.
