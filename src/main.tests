@@ -343,3 +343,24 @@ test "a lens that was saved under two numbers keeps both, and the lowest is used
         + `,{"design":"new","items":[{"part":"L-0001","reversed":true,"position":0.000000000}]}]}`
   })
 }
+
+test "ditto marks withhold a design, and don't swallow a lens" with scenarios {
+  with_tool(() => {
+    write_file(
+      "ditto.csv",
+      """
+        radius,diameter,distance,material,note
+        50,25,5,BK7,coat
+        -50,25,10,,"
+        30,24,3,F2,"
+        inf,24,,,
+
+        """,
+    )
+    expect run_command("-c c.json ditto.csv") == CommandResult {
+      exit_code: 1,
+      stderr: "lensparts: ditto is withheld: line 3: "
+        + "a cell holds a line break, as it does after a lone quote\n",
+    }
+  })
+}
