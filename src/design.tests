@@ -96,3 +96,55 @@ test "a glass may be named as any maker names it" {
     each("N-BK7", "S-LAH58", "FUSED SILICA", "F_SILICA", "517642", "1.5168/64.2", "ТФ1", "石英")
   expect surfaces_of(["", "50", "20", "4", name])[0].material == :glass(name)
 }
+
+type Note = plain | quoted | ditto | opens | closes | inches | doubled
+type Notes = List<(Note, Note)> where it.size <= 6
+
+table note_text(note: Note) -> Str {
+  :plain   => "coat"
+  :quoted  => `"coat, edge"`
+  :ditto   => `"`
+  :opens   => `"coat`
+  :closes  => `coat"`
+  :inches  => `1" stock`
+  :doubled => `""`
+}
+
+test "each line of an accepted design is a surface, whatever its notes are" (notes: Notes) {
+  var text = "surface,radius,diameter,distance,material,note\n"
+  for (first, last) in notes {
+    text.add("{note_text(first)},50,20,4,F2,{note_text(last)}\n")
+  }
+
+  surfaces = parse(text) catch _ {
+    expect notes.any(
+      ((first, last)) => [first, last].any(note => note is not :plain | :quoted | :doubled)
+    )
+    return
+  }
+
+  expect surfaces.map(surface => surface.line) == List.filled_by(notes.size, i => i + 2)
+}
+
+test "a line break in any cell withholds a design, and its row's first line is named" {
+  var rows: List<List<Text>> = [
+    Column.all.map(column => "{column.name}"),
+    ["50", "20", "4", "F2", "0.1", "0.1", "0.1", "1", "coat"],
+    List.filled(Column.all.size, ""),
+    ["0", "20", "", "", "", "", "", "", ""],
+  ]
+  row = each(0..4)
+  line_break = each("\n", "\r\n", "\r")
+  edit broken = rows[row][each(0..9)]
+  broken = each("\"{broken}{line_break}\"", "\"{line_break}{broken}\"")
+
+  // There's an empty line before each row.
+  expect refusal(rows.map(cells => "\n{cells.join(",")}\n").join(""))
+    == "line {2 * row + 2}: a cell holds a line break, as it does after a lone quote"
+}
+
+test "a row that runs over several lines is named by its first, whatever else is wrong with it" {
+  ending = each(`"coat"`, `",extra`, `","`)
+  expect refusal("{header}50,20,4,F2\n0,20,4,\"\n50,20,4,F2\n0,20,4,{ending}\n")
+    == "line 3: a cell holds a line break, as it does after a lone quote"
+}
