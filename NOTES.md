@@ -13,13 +13,12 @@ SPEC.md is silent on these. Each says what the program does until the owner deci
 - **Does an uneven radius tolerance go by the signed radius?** No, by its size: `+0.1/-0` allows a flatter surface, whichever way it curves. A designer who means the signed radius gets the wrong limits on a negative one, and may share a number with a different lens.
 - **May a run go on if one saved list no longer restacks?** No. The whole catalog counts as damaged, even in a run that would replace that list. It has to be restored, or the list or its parts mended by hand.
 - **Is the catalog ever edited by hand?** An edit that leaves it agreeing with itself is trusted. That includes a shorter ring with positions to match, even if the lenses then intersect, and deleting the last part when no list uses it, whose number is then given out again.
-- **May a note run over several lines?** Yes, as CSV allows. So in a file that's typed by hand, a lone `"` as the note of two rows makes one note of all between them, and those surfaces are dropped with no warning.
 - **Should numbers straight from a design program be accepted?** One with over 9 decimals, or `1e10` for infinity, withholds the design, even on a reference surface.
 - **Should replacing a list need a flag?** It only gets a warning, so `a/lens.csv` and `b/lens.csv` in separate runs replace each other.
 
 ## Rules that must always hold
 1. When I stack the listed parts, every real surface is where I designed it, to the micrometer, however many spacers come before it.
-2. No real surface is lost, and no reference surface becomes a part or moves one.
+2. No real surface is lost, and no reference surface becomes a part or moves one. No line of an accepted design is swallowed by another row.
 3. Two lenses share a part number only if their glass, dimensions and tolerances match, one way round or the other. Lenses whose rims have different tolerances never share one.
 4. The same lens never gets a new number, whether it's used backward, in another design, or with its rim's tolerance on another row.
 5. A design whose surfaces intersect never reaches the workshop, and doesn't hold up the others.

@@ -32,7 +32,7 @@ Later runs add to the same catalog. A design is named after its file, and replac
 | 101, 141 | The tables couldn't be printed, as on a full disk or a closed pipe. The catalog is saved before they are. |
 
 ## Designs
-A design is a CSV file with a header, and a row for each surface in the order that light meets them. Lengths are millimeters, up to 1,000,000 and with at most 9 decimals.
+A design is a CSV file with a header, and a row for each surface in the order that light meets them. Lengths are millimeters, up to 1,000,000 and with at most 9 decimals. A line break in any cell withholds the design, so don't use `"` as a ditto mark: CSV takes it to open a cell that runs on to the next one.
 
 | Column | What it holds |
 |-|-|

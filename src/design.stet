@@ -33,7 +33,24 @@ table Column   | is_required: Bool {
 
 pub fn parse(contents: [u8]) -> List<Surface> {
   text = contents.utf8() else fail Problem.not_text
+  if find_line_break(text) is some(line) { fail Problem.line_break(line) }
   read_rows(text) catch csv.ParseError(e) { fail Problem.bad_csv(e.line, "{e.kind.message()}") }
+}
+
+// Returns the first line of the first row that has a line break in a cell. CSV allows that, but a
+// stray quote, such as a ditto mark, would then hide every row up to the next one.
+fn find_line_break(text: Str) -> Int? {
+  var reader = csv.reader(text, ',')
+  loop {
+    // A mistake on a later line than its row's first comes after a break. `read_rows` reports
+    // others.
+    has_row = reader.next() catch e {
+      return if e.line > reader.line { reader.line } else { none }
+    }
+
+    if not has_row { return none }
+    if reader.row.any(cell => cell.has('\n') or cell.has('\r')) { return reader.line }
+  }
 }
 
 fn read_rows(text: Str) -> List<Surface> {

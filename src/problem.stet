@@ -4,6 +4,7 @@ import ./length
 pub type Problem =
   | not_text
   | bad_csv(line: Int, reason: Text)
+  | line_break(line: Int)
   | missing_column(Text)
   | unknown_column(Text)
   | bad_cell(line: Int, column: Text, expected: Text)
@@ -22,6 +23,7 @@ pub fn Problem.message(self) -> Text {
   match self {
     :not_text => "the file isn't UTF-8 text"
     :bad_csv(line, reason) => "line {line}: {reason}"
+    :line_break(line) => "line {line}: a cell holds a line break, as it does after a lone quote"
     :missing_column(name) => "the column \"{name}\" is missing"
     :unknown_column(name) => "the column \"{name}\" is unknown"
     :bad_cell(line, column, expected) => "line {line}: {column} must be {expected}"
