@@ -364,3 +364,24 @@ test "ditto marks withhold a design, and don't swallow a lens" with scenarios {
     }
   })
 }
+
+test "an index or a word for no glass withholds a design, but a glass code doesn't" with scenarios {
+  with_tool(() => {
+    write_file("index.csv", design_text(["50,25,5,BK7", "-50,25,10,1.0", "30,24,3,F2", "inf,24,,"]))
+    write_file("na.csv", design_text(["50,25,5,BK7", "-50,25,10,n/a", "30,24,3,F2", "inf,24,,"]))
+    write_file("code.csv", design_text(["50,25,5,517.642", "inf,25,,"]))
+    expect run_command("-c c.json index.csv na.csv code.csv") == CommandResult {
+      exit_code: 1,
+      stdout: """
+        code
+        position  part    description
+               0  L-0001  517.642, convex 50 / flat, diameter 25, center 5, edge 3.412
+
+
+        """,
+      stderr: "lensparts: index is withheld: line 3: "
+        + "material must be a glass, or blank for air, and not an index\n"
+        + "lensparts: na is withheld: line 3: material must be a glass, or blank for air, and not N/A\n",
+    }
+  })
+}
