@@ -67,7 +67,8 @@ test "a glass is refused unless it's spelled as a design's would be" {
 
 // Earlier versions saved these, and parts are never removed.
 test "a glass whose name would withhold a design is still read" {
-  expect refusal(`"F2"`, each(`"-"`, `"F2\u200b"`)) == "accepted"
+  expect refusal(`"F2"`, each(`"-"`, `"F2\u200b"`, `"1.0"`, `"N/A"`, `"NONE"`, `"OIL"`, `"CEMENT"`))
+    == "accepted"
 }
 
 test "a ring that can't be made is refused" {

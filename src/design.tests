@@ -148,3 +148,45 @@ test "a row that runs over several lines is named by its first, whatever else is
   expect refusal("{header}50,20,4,F2\n0,20,4,\"\n50,20,4,F2\n0,20,4,{ending}\n")
     == "line 3: a cell holds a line break, as it does after a lone quote"
 }
+
+type Digit = Int where 0 <= it <= 9
+type Digits = List<Digit> where it.size <= 24
+
+test "a plain number is a glass code from 10 up, and never a glass below" (
+  whole: u8,
+  fraction: Digits,
+) {
+  digits = fraction.map(digit => "{digit}").join("")
+  for number in ["{whole}", "{whole}.{digits}", "00{whole}.{digits}", "+{whole}.{digits}"] {
+    cells: List<Text> = ["", "50", "20", "4", number]
+    if whole < 10 {
+      expect surfaces_of(cells) fails Problem.bad_cell(2, "material", _)
+    } else {
+      expect surfaces_of(cells)[0].material == :glass(number)
+    }
+  }
+}
+
+test "an index is never a glass, however it's written" {
+  index = each("0", ".5", "-1", "-1.5168", " 1.0 ", "9.99999999999999999999999")
+  expect surfaces_of(["", "50", "20", "4", index]) fails Problem.bad_cell(2, "material", _)
+}
+
+test "a word for no glass is refused in every mix of cases, but not as part of a name" {
+  word = each("n/a", "none", "oil", "cement")
+  for capitals in 0..(1 << word.size) {
+    var spelled = ""
+    for at in 0..word.size {
+      letter = word[at..at + 1]
+      spelled.add(if ((capitals >> at) & 1) == 1 { letter.upper_ascii() } else { "{letter}" })
+    }
+
+    expect surfaces_of(["", "50", "20", "4", spelled]) fails Problem.bad_cell(2, "material", _)
+    expect surfaces_of(["", "50", "20", "4", "{spelled}2"])[0].material is :glass(_)
+  }
+}
+
+test "a name that's near to an index is still a glass" {
+  name = each("10", "10.0", "517.642", "1.5.2", "1E0", "7980 0F", "5-1", "+-1")
+  expect surfaces_of(["", "50", "20", "4", name])[0].material == :glass(name)
+}
