@@ -4,7 +4,6 @@
 SPEC.md is silent on these. Each says what the program does until the owner decides.
 
 - **Should a design be withheld if its tolerances allow an impossible part?** Only nominal sizes are checked, and there's no least size but a micrometer. An air gap of 0.1 ±0.05 between nested faces of radius 30 and diameter 25 gets a ring that's 0.029 ±0.05 long, with a wall of 0.156, and no warning.
-- **Is there a list of the glasses that the workshop stocks?** None is used. `1.0`, `n/a`, `oil` or `cement` makes a lens of that material, so leave cement layers out of a design. One that ends in a liquid is withheld. `N-BK7` with another kind of hyphen is another glass.
 - **Which file formats do the designers and the production system use?** Designs are CSV, and the catalog is one JSON file.
 - **Is a surface with the same glass on both sides a cemented joint?** It's taken as a reference surface, so the glass around it is one lens.
 - **Is a diameter the clear aperture or the size of the glass?** The size of the glass. Nothing is added for mounting.
@@ -35,7 +34,8 @@ SPEC.md is silent on these. Each says what the program does until the owner deci
 - Where a ring of the usual wall can't fit between nested faces, the wall is halved until one does. If no wall of a micrometer or more fits, the design is withheld.
 - A ring's length tolerance is that of its air gap. Where reference surfaces split a distance, the tolerances that are given add up.
 - No tolerance is different from a tolerance of 0. A tolerance that could be misread, such as `+0.05` alone, withholds the design.
-- Glass names are compared without regard to ASCII case, and are written in capitals. Nothing else is taken as equivalent.
+- Glass names are compared without regard to ASCII case, and are written in capitals. Nothing else is taken as equivalent, so `N-BK7` with another kind of hyphen is another glass.
+- A plain decimal number is ASCII digits with at most one point, and perhaps a sign. So the materials `-1` and `.5` withhold a design, while `1E0` and `1,5` are glasses.
 - A distance to or from a reference surface may be negative, as long as the real surfaces are in order.
 - A design is also withheld if it has an unknown column, a cell that can't be read, the material `mirror`, no glass, glass that never ends, a face wider than its sphere, or a length of over a kilometer.
 - Part numbers come from one sequence, in the order that parts are first seen, which also decides a part's front. Parts are never removed.

@@ -43,6 +43,8 @@ A design is a CSV file with a header, and a row for each surface in the order th
 | `radius_tol`, `diameter_tol`, `distance_tol` | Optional. Write `0.05` for ±0.05, or both limits, as in `+0/-0.05`. |
 | `surface`, `note` | Optional, and not read. |
 
+A material withholds the design if it's a plain decimal number under 10, which is an index, or is `n/a`, `none`, `oil`, `cement` or `mirror`, in any case. There's no list of stocked glasses: any other name is taken for a glass, whether it's a code such as `517642` or `517.642`, or a misspelling.
+
 A surface with the same material on both sides, such as a stop or the image, is a reference surface, and is dropped. Where one glass meets another, the lenses are cemented.
 
 A lens whose faces have the same diameter has one rim. Give its `diameter_tol` on either of its rows, or the same on both. Two different ones withhold the design. One on a cemented row counts for both lenses and passes no further, so cemented lenses may differ in it. A lens with faces of different diameters has a tolerance for each.

@@ -117,6 +117,10 @@ fn read_material(row: csv.Reader) -> Material {
   match name {
     "" | "AIR" | "VACUUM" => :air
     "MIRROR" => fail Problem.mirror(row.line)
+    "N/A" | "NONE" | "OIL" | "CEMENT" =>
+      fail bad_cell(row, :material, "a glass, or blank for air, and not {name}")
+    _ if is_index(name) =>
+      fail bad_cell(row, :material, "a glass, or blank for air, and not an index")
     _ if is_legible(name) => :glass(name)
     else => fail bad_cell(
       row,
@@ -124,6 +128,16 @@ fn read_material(row: csv.Reader) -> Material {
       "blank, or a name with a letter or digit and no invisible characters",
     )
   }
+}
+
+// A plain decimal number under 10. Its digits are counted, since reading it could round it up.
+fn is_index(name: Str) -> Bool {
+  negative = name.strip_prefix("-")
+  (whole, fraction) = (negative else name.trim_prefix("+")).cut('.')
+  digits = "{whole}{fraction else ""}"
+  not digits.is_empty()
+    and digits.bytes.all(byte => byte.is_digit())
+    and (negative is not none or whole.size - whole.skip(0, "0") <= 1)
 }
 
 // A dash may have been meant as air, and a name with a hidden character looks like another.
