@@ -385,3 +385,24 @@ test "an index or a word for no glass withholds a design, but a glass code doesn
     }
   })
 }
+
+test "the user is told when a ring has no length at its lower limit" with scenarios {
+  with_tool(() => {
+    write_file("nested.csv", design_text([
+      "60,25,6,BK7", "-30,25,0.1,,,,0.05", "-30,25,2,F2", "inf,25,,",
+    ]))
+    expect run_command("-c c.json nested.csv") == CommandResult {
+      stdout: """
+        nested
+        position  part    description
+               0  L-0001  BK7, convex 60 / convex 30, diameter 25, center 6, edge 1.955
+                  S-0002  spacer ring, diameter 25, bore 24.688, length 0.029
+             6.1  L-0003  F2, concave 30 / flat, diameter 25, center 2, edge 4.728
+
+
+        """,
+      stderr: "lensparts: nested: line 3: "
+        + "the lower limit of -0.05 leaves nothing of the ring's length (0.029)\n",
+    }
+  })
+}
