@@ -4,6 +4,7 @@ import json
 import ./catalog { Catalog }
 import ./catalog_file
 import ./problem { Problem }
+import ./report
 import ./samples { stack_of }
 
 // There are few choices, so that the same lens often comes up twice, and surfaces often collide.
@@ -259,6 +260,15 @@ fn record(edit parts: Catalog, name: Str, rows: [Text]) {
   parts.record(name, stack_of(rows.map(row => row[..])))
 }
 
+fn rows_of(caps: [Cap]) -> List<Text> {
+  List.filled_by(caps.size, i => {
+    cap = caps[i]
+    distance = caps.get(i + 1).map(next => (next.position - cap.position).to_fixed(9))
+    tolerances = [cap.radius_limits, cap.diameter_limits, cap.distance_limits].map(limits_text)
+    "{cap.radius},{cap.diameter},{distance else ""},{cap.behind},{tolerances.join(",")}"
+  })
+}
+
 fn check_design(rows: [Row]) {
   caps = designed(rows)
   var parts = Catalog()
@@ -279,14 +289,7 @@ fn check_design(rows: [Row]) {
   // A second run adds the same design, written backward, which needs no new glass.
   parts = catalog_file.decode(catalog_file.encode(parts))
   turned = turned_around(caps)
-  backward = List.filled_by(turned.size, i => {
-    distance = turned.get(i + 1).map(next => (next.position - turned[i].position).to_fixed(9))
-    cap = turned[i]
-    tolerances = [cap.radius_limits, cap.diameter_limits, cap.distance_limits].map(limits_text)
-    "{cap.radius},{cap.diameter},{distance else ""},{cap.behind},{tolerances.join(",")}"
-  })
-
-  record(edit parts, "backward", backward)
+  record(edit parts, "backward", rows_of(turned))
   expect parts.register.parts.count(part => part is :optic(_)) == optics
 
   file = json.parse(catalog_file.encode(parts))
@@ -346,4 +349,69 @@ test "lenses that differ only in their tolerances share a number only with their
   file = json.parse(catalog_file.encode(parts))
   expect file.root().at("parts").items().count() == count
   for index, caps in wanted { expect_same(restacked(file.root(), index), caps) }
+}
+
+// The edge thickness or the length that the catalog gives for each of these lenses and rings.
+fn outer_sizes(file: json.Node, references: json.Node) -> List<F64> {
+  var sizes = List<F64>()
+  for reference in references.items() {
+    part = part_named(file, reference.at("part").text())
+    match part.at("kind").text() {
+      "lens" => sizes.push(part.at("edge_thickness").float())
+      "spacer" => sizes.push(part.at("length").float())
+      else => {
+        members = outer_sizes(file, part.at("lenses"))
+        sizes.append(if reference.at("reversed").bool() { members.reversed() } else { members })
+      }
+    }
+  }
+
+  sizes
+}
+
+// A lower limit that takes away the size on the axis or the outer one, and leaves a few
+// micrometers.
+data Cut { is_on_axis: Bool, left: Leftover }
+type Leftover = Int where -1 <= it <= 1
+type Cuts = List<Cut?> where it.size > 0
+
+test "each lens or ring is warned of once, if its lower limit leaves nothing" (
+  rows: Rows,
+  cuts: Cuts,
+) {
+  var caps = designed(completed(rows).map(row => Row { ..row, width_allowance: :blank }))
+  if collides(caps) { return }
+  var parts = Catalog()
+  record(edit parts, "nominal", rows_of(caps))
+  file = json.parse(catalog_file.encode(parts))
+  outer = outer_sizes(file.root(), file.root().at("assemblies").item(0).at("items"))
+
+  var wanted = List<Text>()
+  for i, outer_size in outer {
+    caps[i].distance_limits = none
+    cut = cuts[i % cuts.size] else continue
+    on_axis = caps[i + 1].position - caps[i].position
+    size = if cut.is_on_axis { on_axis } else { outer_size }
+    lower = cut.left - ((size * 1000.0).round().to_int() else panic("it's small"))
+    caps[i].distance_limits = (1, lower)
+    sizes = if caps[i].behind == "AIR" {
+      [("length", outer_size), ("air gap", on_axis)]
+    } else {
+      [("center", on_axis), ("edge", outer_size)]
+    }
+
+    lost = sizes.filter(((_, nominal)) => nominal + F64(lower) / 1000.0 < 0.000_000_01)
+    if not lost.is_empty() {
+      wanted.push("line {i + 2}: {lost.map(((name, _)) => name).join(", ")}")
+    }
+  }
+
+  said = report.cautions(stack_of(rows_of(caps).map(row => row[..])))
+    .filter(caution => caution.contains("lower limit"))
+    .map(caution => {
+      named = ["center", "edge", "length", "air gap"].filter(name => caution.contains(name))
+      "{caution.cut(':').0}: {named.join(", ")}"
+    })
+
+  expect said == wanted
 }

@@ -1,0 +1,28 @@
+import ./samples { stack_of }
+
+fn cautions_for(rows: [Str]) -> List<Text> { cautions(stack_of(rows)) }
+
+test "a lens that runs out twice gets one warning, in each place where it's used" {
+  window: List<Str> = ["0,20,1,F2,,,+0/-1", "0,20,5,"]
+  lost = "the lower limit of -1 leaves nothing of the lens's center (1) or edge (1)"
+  expect cautions_for([window, window].flat_map(rows => rows))
+    == ["line 2: {lost}", "line 4: {lost}"]
+}
+
+test "a distance that's split has the sum of its limits, and starts at its real surface" {
+  expect cautions_for([
+    "inf,,inf,", "50,20,4,F2", "-50,20,1,,,,0.5", "0,5,1,,,,1.5", "50,20,4,F2", "0,20,,",
+  ]) == ["line 4: the lower limit of -2 leaves nothing of the ring's air gap (2)"]
+}
+
+// A radius of 13 is 1 deep at a diameter of 10.
+test "an edge counts as the catalog rounds it" {
+  expect cautions_for(["13,10,1.0504,F2,,,0.05", "0,10,,"])
+    == ["line 2: the lower limit of -0.05 leaves nothing of the lens's edge (0.05)"]
+  expect cautions_for(["13,10,1.0496,F2,,,0.0498", "0,10,,"]) == []
+}
+
+test "no other tolerance gets a warning" {
+  expect cautions_for(["13,10,1.001,F2,9,9,+9/-0", "0,10,0.001,,9,9", "0,10,1,F2", "0,10,1,,,,9"])
+    == []
+}
