@@ -3,7 +3,6 @@
 ## Open questions
 SPEC.md is silent on these. Each says what the program does until the owner decides.
 
-- **Should a design be withheld if its tolerances allow an impossible part?** Only nominal sizes are checked, and there's no least size but a micrometer. An air gap of 0.1 ±0.05 between nested faces of radius 30 and diameter 25 gets a ring that's 0.029 ±0.05 long, with a wall of 0.156, and no warning.
 - **Which file formats do the designers and the production system use?** Designs are CSV, and the catalog is one JSON file.
 - **Is a surface with the same glass on both sides a cemented joint?** It's taken as a reference surface, so the glass around it is one lens.
 - **Is a diameter the clear aperture or the size of the glass?** The size of the glass. Nothing is added for mounting.
@@ -22,7 +21,7 @@ SPEC.md is silent on these. Each says what the program does until the owner deci
 4. The same lens never gets a new number, whether it's used backward, in another design, or with its rim's tolerance on another row.
 5. A design whose surfaces intersect never reaches the workshop, and doesn't hold up the others.
 6. A part number never changes its meaning, and a crash or a second run at the same time loses nothing from the catalog.
-7. Every part in the catalog can be made, and has the tolerances that were designed.
+7. Every part in the catalog can be made at its nominal sizes, and has the tolerances that were designed. I'm warned of a lens or ring of which its lower limit leaves nothing.
 8. A run never builds on a catalog whose lists don't restack to their positions.
 
 ## Other rules
@@ -33,6 +32,7 @@ SPEC.md is silent on these. Each says what the program does until the owner deci
 - Each ring makes up for the rounding of those before it, so two equal gaps may get rings that differ by a micrometer, with different numbers.
 - Where a ring of the usual wall can't fit between nested faces, the wall is halved until one does. If no wall of a micrometer or more fits, the design is withheld.
 - A ring's length tolerance is that of its air gap. Where reference surfaces split a distance, the tolerances that are given add up.
+- There's no least size but a micrometer, so a ring may be 0.029 long with a wall of 0.156.
 - No tolerance is different from a tolerance of 0. A tolerance that could be misread, such as `+0.05` alone, withholds the design.
 - Glass names are compared without regard to ASCII case, and are written in capitals. Nothing else is taken as equivalent, so `N-BK7` with another kind of hyphen is another glass.
 - A plain decimal number is ASCII digits with at most one point, and perhaps a sign. So the materials `-1` and `.5` withhold a design, while `1E0` and `1,5` are glasses.

@@ -49,6 +49,8 @@ A surface with the same material on both sides, such as a stop or the image, is 
 
 A lens whose faces have the same diameter has one rim. Give its `diameter_tol` on either of its rows, or the same on both. Two different ones withhold the design. One on a cemented row counts for both lenses and passes no further, so cemented lenses may differ in it. A lens with faces of different diameters has a tolerance for each.
 
+An accepted design gets a warning on standard error for each lens or ring of which its `lower limit` leaves nothing. A lens's lower thickness limit is added to its center and to its edge, as the catalog gives them. A ring's lower length limit is added to its length and to its designed air gap on the axis. If a result is 0 or less, the warning says which, and names the line of the real surface where that distance starts. The table and the exit code stay the same. Radius and diameter tolerances play no part in this, so a part with no warning may still be impossible at their limits.
+
 ## The catalog
 It's a JSON object with two lists. Lengths are millimeters, and a tolerance, if there is one, is an object with `upper` and `lower`.
 
@@ -61,7 +63,7 @@ It's a JSON object with two lists. Lengths are millimeters, and a tolerance, if 
 A new lens gives its rim's tolerance on both faces. An older entry may give it on just one, so an older catalog may have one lens or group under several numbers. They all stay as they are, and new lists and new groups use the lowest.
 
 ## What's proved
-The proofs start from a design's surfaces once they've been read from CSV, and end at the text of the JSON that's saved. The depth of a curve is taken to the picometer. They're about nominal sizes: tolerances are carried along, but nothing checks that parts at their limits still fit or can be made.
+The proofs start from a design's surfaces once they've been read from CSV, and end at the text of the JSON that's saved. The depth of a curve is taken to the picometer. They're about nominal sizes: tolerances are carried along, but it isn't proved that parts at their limits still fit or can be made. The warning about lower limits is only tested.
 
 **From surfaces to parts**
 - The real surfaces are all kept, as they were designed and where the distances put them, and no others are. Each lens has the glass, thickness and faces of the two surfaces that it comes from, with their tolerances. Its edge thickness is the distance between them at its rim.

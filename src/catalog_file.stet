@@ -213,7 +213,7 @@ fn lens_entry(number: Str, single: Lens) -> LensEntry {
     diameter: Millimeters.units(single.diameter()),
     center_thickness: Millimeters.units(single.thickness),
     center_thickness_tolerance: limits(single.thickness_tolerance),
-    edge_thickness: Millimeters.units(length.to_whole_micrometers(single.edge_thickness())),
+    edge_thickness: Millimeters.units(single.listed_edge_thickness()),
     front: face_entry(single.front),
     back: face_entry(single.back),
   }

@@ -29,6 +29,9 @@ pub fn Lens.edge_thickness(self) -> Int {
   @thickness - @front.curve.sag(@diameter()) - @back.curve.sag(@diameter())
 }
 
+// As the catalog and the tables give it.
+pub fn Lens.listed_edge_thickness(self) -> Int { length.to_whole_micrometers(@edge_thickness()) }
+
 pub fn Lens.can_be_made(self) -> Bool { @thickness > 0 and @edge_thickness() > 0 }
 
 fn Lens.has_one_rim(self) -> Bool { @front.curve.diameter == @back.curve.diameter }

@@ -7,6 +7,7 @@ import ./lens { Lens }
 import ./register { Register, Use }
 import ./ring { Ring }
 import ./stack { Stack }
+import ./tolerance { Tolerance }
 
 pub fn assembly(known: Register, items: [Item]) -> Text {
   var rows = List<List<Text>>()
@@ -31,7 +32,9 @@ pub fn assembly(known: Register, items: [Item]) -> Text {
 }
 
 // What the designer should look at in a design that was accepted.
-pub fn cautions(design: Stack) -> List<Text> {
+pub fn cautions(design: Stack) -> List<Text> { light_cautions(design) + limit_cautions(design) }
+
+fn light_cautions(design: Stack) -> List<Text> {
   var found = List<Text>()
   for index, spacer in design.rings {
     behind = design.elements[index + 1].first
@@ -48,16 +51,44 @@ pub fn cautions(design: Stack) -> List<Text> {
   found
 }
 
+// One for each lens or ring of which its lower limit leaves nothing, from front to back.
+fn limit_cautions(design: Stack) -> List<Text> {
+  var found = List<Text?>()
+  for index, placed in design.elements {
+    for k, single in placed.element.lenses {
+      line = design.surfaces[placed.first + k].line
+      sizes = [("center", Int(single.thickness)), ("edge", single.listed_edge_thickness())]
+      found.push(limit_caution(line, "lens", sizes, single.thickness_tolerance))
+    }
+
+    spacer = design.rings.get(index) else break
+    behind = design.elements[index + 1].first
+    (front, back) = (design.surfaces[behind - 1], design.surfaces[behind])
+    sizes = [("length", Int(spacer.length)), ("air gap", back.position - front.position)]
+    found.push(limit_caution(front.line, "ring", sizes, spacer.length_tolerance))
+  }
+
+  found.filter_map(caution => caution)
+}
+
+fn limit_caution(line: Int, kind: Str, sizes: [(Str, Int)], tolerance: Tolerance?) -> Text? {
+  lower = (try tolerance).lower
+  lost = sizes
+    .filter(((_, size)) => size + lower <= 0)
+    .map(((name, size)) => "{name} ({length.text(size)})")
+  if lost.is_empty() { return none }
+  "line {line}: the lower limit of {length.text(lower)} leaves nothing of the {kind}'s {lost.join(" or ")}"
+}
+
 fn label(known: Register, use: Use) -> Text {
   known.number(use.index) + if use.is_reversed { " reversed" } else { "" }
 }
 
 // The faces are in the order that the light meets them.
 fn describe_lens(single: Lens) -> Text {
-  edge = length.to_whole_micrometers(single.edge_thickness())
   "{single.glass}, {describe_face(single.front.curve)} / {describe_face(single.back.curve)}"
     + ", diameter {length.text(single.diameter())}"
-    + ", center {length.text(single.thickness)}, edge {length.text(edge)}"
+    + ", center {length.text(single.thickness)}, edge {length.text(single.listed_edge_thickness())}"
 }
 
 fn describe_face(face: Curve) -> Text {
