@@ -173,3 +173,19 @@ test "a file with one wrong digit is refused, or else is kept exactly as it is" 
     expect compact(loaded) == changed
   }
 }
+
+test "a lens is refused if its glass is a name for air" {
+  expect refusal(`"F2"`, each(`""`, `"AIR"`, `"VACUUM"`)) == "entry 5 of its parts isn't consistent"
+}
+
+test "a lens is refused if either face, or each, has a diameter of 0" {
+  var windows = Catalog()
+  windows.record("window", stack_of(["0,20,3,F2", "0,20,,"]))
+  contents = compact(windows)
+  damaged = each(
+    contents.replace(`20.000000000},"back"`, `0},"back"`),
+    contents.replace(`20.000000000}}`, `0}}`),
+    contents.replace("20.000000000", "0"),
+  )
+  expect decode(damaged) fails Damaged { reason: "entry 1 of its parts isn't consistent" }
+}

@@ -406,3 +406,22 @@ test "the user is told when a ring has no length at its lower limit" with scenar
     }
   })
 }
+
+test "a catalog with a lens of no glass, or a face of no size, is left alone" with scenarios {
+  with_tool(() => {
+    intact = `{"parts":[`
+      + plano_convex("L-0001", convex, flat)
+      + `],"assemblies":[{"design":"old","items":[`
+      + `{"part":"L-0001","reversed":false,"position":0.000000000}]}]}`
+    damaged = each(intact.replace("BK7", "AIR"), intact.replace(flat, flat.replace("25", "0")))
+    write_file("c.json", damaged)
+    write_file("new.csv", design_text(["50,25,5,BK7", "inf,25,,"]))
+    expect run_command("-c c.json new.csv") == CommandResult {
+      exit_code: 3,
+      stderr: "lensparts: the catalog is damaged, and was left alone: "
+        + "entry 1 of its parts isn't consistent\n",
+    }
+
+    expect read_file("c.json") == damaged
+  })
+}
