@@ -3,7 +3,8 @@ import ./length { Extent, Length, kilometer }
 
 // A cap of a sphere, or a flat if the radius is 0. A positive radius puts the center of the sphere
 // behind the vertex. If the glass is wider than the cap, it goes on as a flat from the cap's rim.
-pub data Curve { radius: Length, diameter: Extent } where fits_on_sphere(radius, diameter)
+pub data Curve { radius: Length, diameter: Extent }
+  where diameter > 0 and fits_on_sphere(radius, diameter)
 
 // A cap can be at most a hemisphere.
 pub fn fits_on_sphere(radius: Length, diameter: Extent) -> Bool {

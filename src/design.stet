@@ -115,7 +115,7 @@ fn read_diameter(row: csv.Reader) -> Extent? {
 fn read_material(row: csv.Reader) -> Material {
   name = glass.spelling(cell(row, :material))
   match name {
-    "" | "AIR" | "VACUUM" => :air
+    _ if glass.means_air(name) => :air
     "MIRROR" => fail Problem.mirror(row.line)
     "N/A" | "NONE" | "OIL" | "CEMENT" =>
       fail bad_cell(row, :material, "a glass, or blank for air, and not {name}")
