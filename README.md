@@ -84,7 +84,8 @@ The proofs start from a design's surfaces once they've been read from CSV, and e
 ## What's checked on every run
 A catalog that's read is refused as damaged unless:
 - its numbers are in sequence, its glasses are in capitals with no space around them, no entry is there twice, the parts that it refers to exist, and its edge thicknesses fit their curves;
-- its lenses, groups and rings can be made, as above;
+- no lens has a glass that's empty, `AIR` or `VACUUM`, or a face of diameter 0;
+- its lenses have a center and an edge, its cemented faces mate, and its rings can be made, as above;
 - each list has a ring between each lens or group and the next, and restacks to the positions that it gives.
 
 It's proved that no catalog is used without meeting the last two, and that the parts and lists which this program makes do meet them. The checks can't notice an edit that leaves the file agreeing with itself, such as another glass or tolerance, or the only lens of a design turned around. Nor do they look again for intersecting surfaces, beyond each lens's own center and edge.

@@ -323,7 +323,7 @@ fn read_face(saved: FaceEntry) -> Face? {
   size = try Extent.of((saved.radius else 0).units)
   radius = if saved.shape is :concave { -size } else { size }
   diameter = try Extent.of(saved.diameter.units)
-  if not curve.fits_on_sphere(radius, diameter) { return none }
+  if diameter == 0 or not curve.fits_on_sphere(radius, diameter) { return none }
   Face {
     curve: Curve { radius, diameter },
     radius_tolerance: read_limits(saved.radius_tolerance),
