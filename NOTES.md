@@ -1,18 +1,7 @@
 # Notes
 
 ## Open questions
-SPEC.md is silent on these. Each says what the program does until the owner decides.
-
-- **Which file formats do the designers and the production system use?** Designs are CSV, and the catalog is one JSON file.
-- **Is a surface with the same glass on both sides a cemented joint?** It's taken as a reference surface, so the glass around it is one lens.
-- **Is a diameter the clear aperture or the size of the glass?** The size of the glass. Nothing is added for mounting.
-- **What shape is a spacer ring?** It has square-cut ends, the outer diameter of the smaller of the two lenses that it touches, and a bore of 90% of that. Rings aren't stepped or tapered, so between lenses of very different sizes one may block light. The run warns of that only if the whole ring is inside 90% of the face's diameter.
-- **Are surfaces that only touch intersecting?** Yes: anything closer than a micrometer is withheld. That includes lenses that are meant to rest on each other at the rim.
-- **Does an uneven radius tolerance go by the signed radius?** No, by its size: `+0.1/-0` allows a flatter surface, whichever way it curves. A designer who means the signed radius gets the wrong limits on a negative one, and may share a number with a different lens.
-- **May a run go on if one saved list no longer restacks?** No. The whole catalog counts as damaged, even in a run that would replace that list. It has to be restored, or the list or its parts mended by hand.
-- **Is the catalog ever edited by hand?** An edit that leaves it agreeing with itself is trusted. That includes a shorter ring with positions to match, even if the lenses then intersect, and deleting the last part when no list uses it, whose number is then given out again.
-- **Should numbers straight from a design program be accepted?** One with over 9 decimals, or `1e10` for infinity, withholds the design, even on a reference surface.
-- **Should replacing a list need a flag?** It only gets a warning, so `a/lens.csv` and `b/lens.csv` in separate runs replace each other.
+None.
 
 ## Rules that must always hold
 1. When I stack the listed parts, every real surface is where I designed it, to the micrometer, however many spacers come before it.
@@ -25,10 +14,14 @@ SPEC.md is silent on these. Each says what the program does until the owner deci
 8. A run never builds on a catalog whose lists don't restack to their positions.
 
 ## Other rules
+- A surface with the same glass on both sides isn't a cemented joint, so the glass around it is one lens. A reference surface's radius and diameter tolerances count for nothing.
+- A diameter is the size of the glass, and not the clear aperture. Nothing is added for mounting.
+- Surfaces closer than a micrometer count as intersecting. That includes lenses that are meant to rest on each other at the rim.
 - A lens is as wide as its wider face. The narrower face has a flat around it, which counts for edge thickness, rings and intersections.
 - A saved lens that gives one rim two different tolerances keeps its entry, and no new lens gets its number.
 - A saved group keeps the lenses that it names, even where one of them also has a lower number.
 - Lens dimensions are kept and compared exactly, never rounded. Ring lengths and edge thicknesses are rounded to the micrometer.
+- A ring has square-cut ends, the outer diameter of the smaller of the two lenses that it touches, and a bore of 90% of that. Rings aren't stepped or tapered, so between lenses of very different sizes one may block light. The run warns of that only if the whole ring is inside 90% of the face's diameter.
 - Each ring makes up for the rounding of those before it, so two equal gaps may get rings that differ by a micrometer, with different numbers.
 - Where a ring of the usual wall can't fit between nested faces, the wall is halved until one does. If no wall of a micrometer or more fits, the design is withheld.
 - A ring's length tolerance is that of its air gap. Where reference surfaces split a distance, the tolerances that are given add up.
@@ -37,8 +30,12 @@ SPEC.md is silent on these. Each says what the program does until the owner deci
 - Glass names are compared without regard to ASCII case, and are written in capitals. Nothing else is taken as equivalent, so `N-BK7` with another kind of hyphen is another glass.
 - A plain decimal number is ASCII digits with at most one point, and perhaps a sign. So the materials `-1` and `.5` withhold a design, while `1E0` and `1,5` are glasses.
 - A distance to or from a reference surface may be negative, as long as the real surfaces are in order.
-- A design is also withheld if it has an unknown column, a cell that can't be read, the material `mirror`, no glass, glass that never ends, a face wider than its sphere, or a length of over a kilometer.
+- A number with over 9 decimals, or `1e10` for infinity, withholds the design, even on a reference surface.
+- A line break in a cell is an LF or a CR. It counts in the header and in an empty row too.
+- A design is also withheld if it has an unknown column, a cell that can't be read, no glass, glass or liquid that never ends, a face wider than its sphere, or a length of over a kilometer.
 - Part numbers come from one sequence, in the order that parts are first seen, which also decides a part's front. Parts are never removed.
 - A withheld revision leaves the design's earlier list in the catalog, and the run says so.
-- Two designs with the same name in one run are a mistake on the command line.
+- Two designs with the same name in one run are a mistake on the command line. In separate runs, `a/lens.csv` and `b/lens.csv` replace each other's list, with a warning.
 - A missing catalog is created. An empty file, or one with fields that this program doesn't write, counts as damaged.
+- One saved list that no longer restacks makes the whole catalog damaged, even in a run that would replace that list. It has to be restored, or the list or its parts mended by hand.
+- A hand edit that leaves the catalog agreeing with itself is trusted. That includes a shorter ring with positions to match, even if the lenses then intersect, and deleting the last part when no list uses it, whose number is then given out again.

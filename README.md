@@ -47,6 +47,8 @@ A material withholds the design if it's a plain decimal number under 10, which i
 
 A surface with the same material on both sides, such as a stop or the image, is a reference surface, and is dropped. Where one glass meets another, the lenses are cemented.
 
+An uneven `radius_tol` goes by the radius's size, and not its sign: `+0.1/-0` allows a flatter surface, whichever way it curves. On a radius of -50, it allows -50 to -50.1.
+
 A lens whose faces have the same diameter has one rim. Give its `diameter_tol` on either of its rows, or the same on both. Two different ones withhold the design. One on a cemented row counts for both lenses and passes no further, so cemented lenses may differ in it. A lens with faces of different diameters has a tolerance for each.
 
 An accepted design gets a warning on standard error for each lens or ring of which its `lower limit` leaves nothing. A lens's lower thickness limit is added to its center and to its edge, as the catalog gives them. A ring's lower length limit is added to its length and to its designed air gap on the axis. If a result is 0 or less, the warning says which, and names the line of the real surface where that distance starts. The table and the exit code stay the same. Radius and diameter tolerances play no part in this, so a part with no warning may still be impossible at their limits.
