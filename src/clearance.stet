@@ -81,12 +81,14 @@ fn contact(front: RealSurface, back: RealSurface, limit: Extent) -> Extent? {
 // Each surface is behind all the earlier ones, wherever both have glass.
 pub spec fn is_clear(surfaces: [RealSurface]) -> Bool {
   every back in 0..surfaces.size {
-    every front in 0..back {
-      every diameter: Extent {
-        if has_glass(surfaces, front, diameter) and has_glass(surfaces, back, diameter) {
-          level(surfaces[front], diameter) < level(surfaces[back], diameter)
-        }
-      }
+    every front in 0..back { is_behind(surfaces, front, back) }
+  }
+}
+
+spec fn is_behind(surfaces: [RealSurface], front: Int, back: Int) -> Bool {
+  0 <= front < back < surfaces.size and every diameter: Extent {
+    if has_glass(surfaces, front, diameter) and has_glass(surfaces, back, diameter) {
+      level(surfaces[front], diameter) < level(surfaces[back], diameter)
     }
   }
 }
@@ -113,12 +115,20 @@ pub fn check(surfaces: [RealSurface]) {
       and meet(surfaces, front_line, back_line, diameter))
 
   for back in 0..surfaces.size {
+    invariant every done in 0..back {
+      every front in 0..done { is_behind(surfaces, front, done) }
+    }
+
     // Going backward reports the nearest pair.
     for front in reverse 0..back {
+      invariant every done in front..back { is_behind(surfaces, done, back) }
+
       limit = min(glass_diameter(surfaces, front), glass_diameter(surfaces, back))
       if contact(surfaces[front], surfaces[back], limit) is some(diameter) {
         fail Problem.intersecting(surfaces[front].line, surfaces[back].line, diameter)
       }
+
+      prove is_behind(surfaces, front, back)
     }
   }
 }

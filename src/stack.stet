@@ -153,6 +153,10 @@ proof fn clear_glass_can_be_made(placed: Placed, surfaces: [RealSurface]) {
   edges_are_as_designed(placed, surfaces)
   prove every k, lens in placed.element.lenses { lens.can_be_made() } by {
     spec front = placed.first + k
+    prove lens.thickness == surfaces[front + 1].position - surfaces[front].position
+    prove surfaces[front].curve.sag(0) == 0 and surfaces[front + 1].curve.sag(0) == 0
+    prove clearance.has_glass(surfaces, front, lens.diameter())
+      and clearance.has_glass(surfaces, front + 1, lens.diameter())
     prove clearance.level(surfaces[front], 0) < clearance.level(surfaces[front + 1], 0)
     prove clearance.level(surfaces[front], lens.diameter())
       < clearance.level(surfaces[front + 1], lens.diameter())
