@@ -121,14 +121,10 @@ pub fn check(surfaces: [RealSurface]) {
 
     // Going backward reports the nearest pair.
     for front in reverse 0..back {
-      invariant every done in front..back { is_behind(surfaces, done, back) }
-
       limit = min(glass_diameter(surfaces, front), glass_diameter(surfaces, back))
       if contact(surfaces[front], surfaces[back], limit) is some(diameter) {
         fail Problem.intersecting(surfaces[front].line, surfaces[back].line, diameter)
       }
-
-      prove is_behind(surfaces, front, back)
     }
   }
 }

@@ -130,8 +130,6 @@ fn Register.add(edit self, take entry: Part) -> Size {
   proved require entry.can_be_made() and not @parts.has(entry) and not @parts.has(entry.reversed())
   claim result == (old @parts).size and @parts == old @parts + [old entry]
 
-  prove every known in @parts { entry != known.reversed() }
-
   index = @parts.size
   _ = @lowest.get_or_insert(entry.normalized(), index)
   @indexes[entry] = index

@@ -150,7 +150,7 @@ proof fn clear_glass_can_be_made(placed: Placed, surfaces: [RealSurface]) {
   require element.is_made_from(placed, surfaces), clearance.is_clear(surfaces)
   claim placed.element.can_be_made()
 
-  edges_are_as_designed(placed, surfaces)
+  edges_are_as_designed(placed, surfaces)  // So a gap at the rim is an edge.
   prove every k, lens in placed.element.lenses { lens.can_be_made() } by {
     spec front = placed.first + k
     prove lens.thickness == surfaces[front + 1].position - surfaces[front].position
