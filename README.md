@@ -77,7 +77,7 @@ The proofs start from a design's surfaces once they've been read from CSV, and e
 - A design's list has its parts and no others, in order, and the designed position of each lens or group.
 - Taking those parts from the catalog, turning them as the list says and stacking them by their own dimensions puts every real surface within half a micrometer of its designed position, however many rings there are. Adding other designs doesn't change that.
 - Two lenses get the same entry only if their glass, thickness, faces and tolerances match, one way round or the other. A face's tolerances turn around with it, and a single rim's counts the same on either face or on both.
-- A part that has an entry never gets another, either way round and whichever row has its rim's tolerance. If it has several, it's given the lowest. No two entries have one number.
+- Entering a part that's there already, either way round and whichever row has its rim's tolerance, adds nothing and finds its lowest number. No two entries have one number.
 
 **In the file**
 - The JSON that's saved has exactly the catalog's parts and lists: each dimension and tolerance, each edge thickness to the nearest micrometer, the lenses and directions that a group names, and each item's number, direction and position.
@@ -97,7 +97,7 @@ That each lens of a group has an entry of its own is checked as the file is writ
 ## What's only tested
 - Reading designs from CSV, giving each glass one spelling, saving each design under its file's name, the printed tables and warnings, and the exit codes.
 - That a ring is as wide as the smaller lens, with a bore of 90% where that fits, and that surfaces less than a micrometer apart are withheld even if they don't touch.
-- That a new entry gives its rim's tolerance on both faces, and that a new group names the lowest number of each lens.
+- That a new entry gives its rim's tolerance on both faces, and that new lists and groups name the lowest numbers that were found.
 - That sound designs are accepted, and that a catalog which this program saved is read again.
 - The whole way from CSV to JSON. Generated designs, with tolerances, are restacked from the JSON by separate floating-point geometry, which also says which ones should be withheld.
 - That a crash, a power cut or a second run at the same time loses nothing from the catalog.
