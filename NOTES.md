@@ -4,7 +4,7 @@
 None.
 
 ## Rules that must always hold
-1. When I stack the listed parts, every real surface is where I designed it, to the micrometer, however many spacers come before it.
+1. When I stack the listed parts, every real surface is where I designed it, to the micrometer, however many spacers come before it, and whichever way a taper is turned.
 2. No real surface is lost, and no reference surface becomes a part or moves one. No line of an accepted design is swallowed by another row.
 3. Two lenses share a part number only if their glass, dimensions and tolerances match, one way round or the other. Lenses whose rims have different tolerances never share one.
 4. The same lens never gets a new number, whether it's used backward, in another design, or with its rim's tolerance on another row.
@@ -12,18 +12,25 @@ None.
 6. A part number never changes its meaning, and a crash or a second run at the same time loses nothing from the catalog.
 7. Every part in the catalog can be made at its nominal sizes, and has the tolerances that were designed. I'm warned of a lens or ring of which its lower limit leaves nothing.
 8. A run never builds on a catalog whose lists don't restack to their positions.
+9. No ring's end covers any of its face's aperture, and no ring reaches into glass.
 
 ## Other rules
 - A surface with the same glass on both sides isn't a cemented joint, so the glass around it is one lens. A reference surface's radius and diameter tolerances count for nothing.
 - A diameter is the size of the glass, and not the clear aperture. Nothing is added for mounting.
+- An aperture belongs to the design. It isn't saved, and never changes a lens's or a group's number.
+- On a real surface, an aperture that isn't above 0 and at most that row's diameter withholds the design, and so does `inf`. That goes for a cemented surface too, though no ring rests there. On a reference surface it's read like a diameter, and counts for nothing.
 - Surfaces closer than a micrometer count as intersecting. That includes lenses that are meant to rest on each other at the rim.
 - A lens is as wide as its wider face. The narrower face has a flat around it, which counts for edge thickness, rings and intersections.
 - A saved lens that gives one rim two different tolerances keeps its entry, and no new lens gets its number.
 - A saved group keeps the lenses that it names, even where one of them also has a lower number.
 - Lens dimensions are kept and compared exactly, never rounded. Ring lengths and edge thicknesses are rounded to the micrometer.
-- A ring has square-cut ends, the outer diameter of the smaller of the two lenses that it touches, and a bore of 90% of that. Rings aren't stepped or tapered, so between lenses of very different sizes one may block light. The run warns of that only if the whole ring is inside 90% of the face's diameter.
+- A ring has square-cut ends, and each rests where it first meets its face. A bore is a diameter less two walls. The usual wall is a twentieth of that diameter, and one that clears an aperture is at most half their difference. Both are rounded down to the micrometer.
+- A wide ring is tried first where the two lenses differ in diameter, and the wider one's aperture there is over 95% of the narrower one's diameter. It's as wide as the wider lens, and its hole is a straight cone. Each end's bore is worked out from the lens that it touches, with the usual wall or one that clears that face's aperture, and is never halved.
+- A wide ring fits if it has a length, both walls are a micrometer or more, and it reaches into no lens of the design. With the lenses where they were designed, it has to miss each one that it doesn't rest on by a micrometer along the axis.
+- Any other gap gets a straight ring, as wide as the smaller of the two lenses. Between lenses of very different sizes it may block light. The run warns of that only if the face has no aperture, and the whole ring is inside 90% of the face's diameter.
 - Each ring makes up for the rounding of those before it, so two equal gaps may get rings that differ by a micrometer, with different numbers.
-- Where a ring of the usual wall can't fit between nested faces, the wall is halved until one does. If no wall of a micrometer or more fits, the design is withheld.
+- Where a straight ring of the usual wall can't fit between nested faces, the wall is halved until one does. Only then is it thinned to clear both apertures, so an aperture that it clears anyway changes nothing. If no wall of a micrometer or more is left, the design is withheld, and the message names `aperture` if one of those leaves none.
+- A ring with two different bores is a taper, which has a front like a lens. A wide ring with equal bores is an ordinary spacer.
 - A ring's length tolerance is that of its air gap. Where reference surfaces split a distance, the tolerances that are given add up.
 - There's no least size but a micrometer, so a ring may be 0.029 long with a wall of 0.156.
 - No tolerance is different from a tolerance of 0. A tolerance that could be misread, such as `+0.05` alone, withholds the design.
@@ -38,4 +45,5 @@ None.
 - Two designs with the same name in one run are a mistake on the command line. In separate runs, `a/lens.csv` and `b/lens.csv` replace each other's list, with a warning.
 - A missing catalog is created. An empty file, or one with fields that this program doesn't write, counts as damaged.
 - One saved list that no longer restacks makes the whole catalog damaged, even in a run that would replace that list. It has to be restored, or the list or its parts mended by hand.
-- A hand edit that leaves the catalog agreeing with itself is trusted. That includes a shorter ring with positions to match, even if the lenses then intersect, and deleting the last part when no list uses it, whose number is then given out again.
+- A saved list's ring may be as wide as the wider of its two lenses. Turned as listed, each bore has to be smaller than the lens that it touches. A saved taper needs two different bores.
+- A hand edit that leaves the catalog agreeing with itself is trusted. That includes a shorter or wider ring with positions to match, even if the parts then intersect, and deleting the last part when no list uses it, whose number is then given out again.
