@@ -17,6 +17,7 @@ pub data Surface {
   radius_tolerance: Tolerance? = none,
   diameter_tolerance: Tolerance? = none,
   distance_tolerance: Tolerance? = none,
+  aperture: Extent? = none,  // This is 0 if it's infinite, as a real surface can have neither.
 }
 
 table Column   | is_required: Bool {
@@ -27,6 +28,7 @@ table Column   | is_required: Bool {
   radius_tol   | false
   diameter_tol | false
   distance_tol | false
+  aperture     | false
   surface      | false  // This and the note are for people, and aren't read.
   note         | false
 }
@@ -82,12 +84,13 @@ fn read_surface(row: csv.Reader) -> Surface {
   Surface {
     line: row.line,
     radius: read_length(row, :radius) else 0,
-    diameter: read_diameter(row),
+    diameter: read_diameter(row, :diameter),
     distance: read_length(row, :distance),
     material: read_material(row),
     radius_tolerance: read_tolerance(row, :radius_tol),
     diameter_tolerance: read_tolerance(row, :diameter_tol),
     distance_tolerance: read_tolerance(row, :distance_tol),
+    aperture: read_aperture(row),
   }
 }
 
@@ -108,8 +111,13 @@ fn read_length(row: csv.Reader, column: Column) -> Length? {
     else fail bad_cell(row, column, "inf, or millimeters up to 1000000 with at most 9 decimals")
 }
 
-fn read_diameter(row: csv.Reader) -> Extent? {
-  Extent.of(try read_length(row, :diameter)) else fail bad_cell(row, :diameter, "positive")
+fn read_diameter(row: csv.Reader, column: Column) -> Extent? {
+  Extent.of(try read_length(row, column)) else fail bad_cell(row, column, "positive")
+}
+
+fn read_aperture(row: csv.Reader) -> Extent? {
+  if cell(row, :aperture).is_empty() { return none }
+  read_diameter(row, :aperture) else 0
 }
 
 fn read_material(row: csv.Reader) -> Material {

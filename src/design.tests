@@ -129,13 +129,13 @@ test "each line of an accepted design is a surface, whatever its notes are" (not
 test "a line break in any cell withholds a design, and its row's first line is named" {
   var rows: List<List<Text>> = [
     Column.all.map(column => "{column.name}"),
-    ["50", "20", "4", "F2", "0.1", "0.1", "0.1", "1", "coat"],
+    ["50", "20", "4", "F2", "0.1", "0.1", "0.1", "18", "1", "coat"],
     List.filled(Column.all.size, ""),
-    ["0", "20", "", "", "", "", "", "", ""],
+    ["0", "20", "", "", "", "", "", "", "", ""],
   ]
   row = each(0..4)
   line_break = each("\n", "\r\n", "\r")
-  edit broken = rows[row][each(0..9)]
+  edit broken = rows[row][each(0..10)]
   broken = each("\"{broken}{line_break}\"", "\"{line_break}{broken}\"")
 
   // There's an empty line before each row.

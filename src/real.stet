@@ -1,7 +1,7 @@
 // Drops a design's reference surfaces, and works out where the real ones are.
 import ./curve { Curve }
 import ./design { Material, Surface }
-import ./length { Length }
+import ./length { Extent, Length }
 import ./problem { Problem }
 import ./tolerance { Tolerance }
 
@@ -10,6 +10,7 @@ pub data RealSurface {
   line: Int,
   position: Length,  // From the vertex of the first real surface to this one's.
   curve: Curve,
+  aperture: Extent?,  // The diameter that has to stay uncovered.
   material: Material,
   radius_tolerance: Tolerance?,
   diameter_tolerance: Tolerance?,
@@ -50,6 +51,8 @@ spec fn is_as_designed(real: RealSurface, surfaces: [Surface], first: Size) -> B
   real.position == total_distance(surfaces[first..real.index])
     and real.curve.radius == surface.radius
     and real.curve.diameter == surface.diameter
+    and real.aperture == surface.aperture
+    and (real.aperture is none or real.aperture is some(open) and 0 < open <= real.curve.diameter)
     and real.material == surface.material
     and real.radius_tolerance == surface.radius_tolerance
     and real.diameter_tolerance == surface.diameter_tolerance
@@ -85,6 +88,7 @@ pub fn find(surfaces: [Surface]) -> List<RealSurface> {
       line: surface.line,
       position,
       curve: curve_of(surface),
+      aperture: aperture_of(surface),
       material: surface.material,
       radius_tolerance: surface.radius_tolerance,
       diameter_tolerance: surface.diameter_tolerance,
@@ -105,6 +109,12 @@ fn curve_of(surface: Surface) -> Curve {
   }
 
   Curve { radius: surface.radius, diameter }
+}
+
+fn aperture_of(surface: Surface) -> Extent? {
+  aperture = try surface.aperture
+  if surface.diameter is some(diameter) and 0 < aperture <= diameter { return aperture }
+  fail Problem.bad_cell(surface.line, "aperture", "blank, or above 0 and at most the diameter")
 }
 
 // A distance may be negative, as it is when a designer steps back to a pupil.

@@ -42,3 +42,31 @@ test "a design that can't be made is refused" {
   expect real_surfaces(["0,9,1e6,F2", "0,9,1,SF2", "0,9,,"]) fails Problem.too_long(3)
   expect real_surfaces(["0,9,1,F2,,,1e6", "0,,1,F2,,,1", "0,9,,"]) fails Problem.too_long(3)
 }
+
+fn apertures(rows: [Str]) -> Text {
+  real_surfaces(rows).map(real => real.aperture.map(open => length.text(open)) else "-").join(" ")
+}
+
+test "an aperture may be anything above 0, up to its own row's diameter" {
+  expect apertures(["0,25,4,F2,,,,25", "0,20,2,K7,,,,0.000000001", "0,20,,,,,, "])
+    == "25 0.000000001 -"
+}
+
+test "any other aperture on a real surface withholds the design" {
+  aperture = each("0", "-1", "20.000000001", "25", "inf", "-Infinity", "wide")
+  behind = each("", "K7")
+  expect real_surfaces([
+    "0,25,4,F2",
+    "0,20,2,{behind},,,,{aperture}",
+    "0,20,,",
+  ]) fails Problem.bad_cell(3, "aperture", _)
+}
+
+test "a reference surface's aperture is read like its diameter, and counts for nothing" {
+  expect apertures(["0,9,1,F2", "0,5,1,F2,,,,{each("0", "40", "inf")}", "0,9,,"]) == "- -"
+  expect real_surfaces([
+    "0,9,1,F2",
+    "0,5,1,F2,,,,{each("-1", "1e10", "wide")}",
+    "0,9,,",
+  ]) fails Problem.bad_cell(3, "aperture", _)
+}

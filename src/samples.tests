@@ -4,10 +4,10 @@ import ./real { RealSurface }
 import ./stack { Stack }
 
 // Makes a design from rows of radius, diameter, distance and material. A row may go on to give the
-// tolerances of the first three. The first row is line 2.
+// tolerances of the first three, and then an aperture. The first row is line 2.
 pub fn design_text(rows: [Str]) -> Text {
-  var text = "radius,diameter,distance,material,radius_tol,diameter_tol,distance_tol\n"
-  for row in rows { text.add("{row}{",".repeat(6 - row.count(","))}\n") }
+  var text = "radius,diameter,distance,material,radius_tol,diameter_tol,distance_tol,aperture\n"
+  for row in rows { text.add("{row}{",".repeat(7 - row.count(","))}\n") }
   text
 }
 
