@@ -425,3 +425,58 @@ test "a catalog with a lens of no glass, or a face of no size, is left alone" wi
     expect read_file("c.json") == damaged
   })
 }
+
+// Writes a design from rows of radius, diameter, aperture, distance and material.
+fn write_apertures(path: Str, rows: [Str]) {
+  write_file(path, "radius,diameter,aperture,distance,material\n{rows.join("\n")}\n")
+}
+
+test "an aperture changes a ring only if it would be covered, and never a lens" with scenarios {
+  with_tool(() => {
+    write_apertures("blank.csv", ["50,25,,5,BK7", "-50,25,,10,", "50,25,,5,BK7", "-50,25,,,"])
+    write_apertures("roomy.csv", [
+      "50,25,25,5,BK7", "-50,25,20,4,", "inf,,40,6,", "50,25,22.5,5,BK7", "-50,25,,,",
+    ])
+    write_apertures("tight.csv", [
+      "50,25,,5,BK7", "-50,25,23,10,", "50,25,23.501,5,BK7", "-50,25,,,",
+    ])
+    expect run_command("-c c.json blank.csv roomy.csv tight.csv") == CommandResult {
+      stdout: """
+        blank
+        position  part    description
+               0  L-0001  BK7, convex 50 / convex 50, diameter 25, center 5, edge 1.825
+                  S-0002  spacer ring, diameter 25, bore 22.5, length 12.564
+              15  L-0001  BK7, convex 50 / convex 50, diameter 25, center 5, edge 1.825
+
+        roomy
+        position  part    description
+               0  L-0001  BK7, convex 50 / convex 50, diameter 25, center 5, edge 1.825
+                  S-0002  spacer ring, diameter 25, bore 22.5, length 12.564
+              15  L-0001  BK7, convex 50 / convex 50, diameter 25, center 5, edge 1.825
+
+        tight
+        position  part    description
+               0  L-0001  BK7, convex 50 / convex 50, diameter 25, center 5, edge 1.825
+                  S-0003  spacer ring, diameter 25, bore 23.502, length 12.801
+              15  L-0001  BK7, convex 50 / convex 50, diameter 25, center 5, edge 1.825
+
+
+        """,
+    }
+  })
+}
+
+test "an aperture that's impossible, or leaves no wall, withholds a design" with scenarios {
+  with_tool(() => {
+    write_apertures("wide.csv", ["50,25,,5,BK7", "inf,20,21,,"])
+    write_apertures("full.csv", ["50,25,,5,BK7", "-50,25,25,10,", "50,25,,5,BK7", "-50,25,,,"])
+    write_apertures("zero.csv", ["50,25,0,5,BK7", "inf,25,,,"])
+    impossible = "aperture must be blank, or above 0 and at most the diameter"
+    expect run_command("-c c.json wide.csv full.csv zero.csv") == CommandResult {
+      exit_code: 1,
+      stderr: "lensparts: wide is withheld: line 3: {impossible}\n"
+        + "lensparts: full is withheld: no ring between line 3 and line 4 can leave the aperture open\n"
+        + "lensparts: zero is withheld: line 2: {impossible}\n",
+    }
+  })
+}

@@ -17,6 +17,7 @@ pub type Problem =
   | too_long(line: Int)
   | intersecting(front_line: Int, back_line: Int, diameter: Int)
   | no_spacer(front_line: Int, back_line: Int)
+  | no_wall(front_line: Int, back_line: Int)
   | rim_conflict(front_line: Int, back_line: Int)
 
 pub fn Problem.message(self) -> Text {
@@ -45,6 +46,8 @@ pub fn Problem.message(self) -> Text {
     }
     :no_spacer(front_line, back_line) =>
       "no spacer ring fits between the surfaces on lines {front_line} and {back_line}"
+    :no_wall(front_line, back_line) =>
+      "no ring between line {front_line} and line {back_line} can leave the aperture open"
     :rim_conflict(front_line, back_line) =>
       "line {front_line} and line {back_line} give one rim different values of diameter_tol"
   }

@@ -39,7 +39,7 @@ fn light_cautions(design: Stack) -> List<Text> {
   for index, spacer in design.rings {
     behind = design.elements[index + 1].first
     for surface in design.surfaces[behind - 1..behind + 1] {
-      if spacer.is_inside(surface.curve) {
+      if surface.aperture is none and spacer.is_inside(surface.curve) {
         found.push(
           "line {surface.line}: a ring of diameter {length.text(spacer.diameter)} rests well inside "
             + "this surface, and may block light"

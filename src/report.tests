@@ -26,3 +26,9 @@ test "no other tolerance gets a warning" {
   expect cautions_for(["13,10,1.001,F2,9,9,+9/-0", "0,10,0.001,,9,9", "0,10,1,F2", "0,10,1,,,,9"])
     == []
 }
+
+test "only a face's own aperture stops the warning about blocked light" {
+  expect cautions_for(["0,50,6,K7", "0,50,9,,,,,8", "0,10,2,F2", "0,10,,"]) == []
+  expect cautions_for(["0,50,6,K7,,,,8", "0,50,9,", "0,10,2,F2,,,,8", "0,10,,"])
+    == ["line 3: a ring of diameter 10 rests well inside this surface, and may block light"]
+}

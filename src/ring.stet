@@ -44,24 +44,53 @@ pub fn Ring.is_inside(self, face: Curve) -> Bool {
   @diameter < face.diameter - 2 * usual_wall(face.diameter)
 }
 
-// Returns the ring, a whole number of micrometers long, that comes nearest to making this air gap.
-pub fn fit(front: Lens, back: Lens, air_gap: Int, length_tolerance: Tolerance?) -> Ring? {
+// The clear apertures of the faces in front of a ring and behind it.
+pub data Apertures { front: Extent? = none, back: Extent? = none }
+
+// The wall, or a thinner one of whole micrometers that clears the aperture. It's 0 or less if none
+// does.
+fn thinned(wall: Int, diameter: Extent, aperture: Extent?) -> Int {
+  open = aperture else return wall
+  min(wall, (diameter - open).floor_div(2 * micrometer) * micrometer)
+}
+
+fn Apertures.thin(self, wall: Int, diameter: Extent) -> Int {
+  min(thinned(wall, diameter, @front), thinned(wall, diameter, @back))
+}
+
+// True if a straight ring between these lenses can clear both apertures, and still have a wall.
+pub fn Apertures.leave_a_wall(self, front: Lens, back: Lens) -> Bool {
+  @thin(micrometer, min(front.diameter(), back.diameter())) > 0
+}
+
+// Returns a ring that's as wide as the smaller lens, and has one bore.
+pub fn fit_straight(
+  front: Lens,
+  back: Lens,
+  apertures: Apertures,
+  air_gap: Int,
+  length_tolerance: Tolerance?,
+) -> Ring? {
   require -3 * kilometer <= air_gap <= 3 * kilometer
   claim if result is some(ring) {
     -micrometer / 2 < ring.air_gap(front, back) - air_gap <= micrometer / 2
   }
 
-  claim if result is some(ring) { ring.goes_between(front, back) }
+  claim if result is some(ring) {
+    ring.goes_between(front, back) and ring.leaves_open(apertures)
+  }
+
   claim if result is some(ring) { ring.length_tolerance == length_tolerance }
 
   diameter = min(front.diameter(), back.diameter())
   var wall = usual_wall(diameter)
   while wall > 0 {
-    bore = diameter - 2 * wall
-    seats = seat(front.back.curve, diameter, bore) + seat(back.front.curve, diameter, bore)
-    whole = length.to_whole_micrometers(air_gap + seats)
-    if whole > 0 {
-      return Ring { diameter, bore, length: try Extent.of(whole), length_tolerance }
+    blank = Ring { diameter, bore: diameter - 2 * wall, length: 0, length_tolerance }
+    if blank.cut(front, back, air_gap) is not none {
+      // Thinning comes after halving, so an aperture that's cleared anyway changes no ring.
+      clear = apertures.thin(wall, diameter)
+      if clear <= 0 { return none }
+      return Ring { ..blank, bore: diameter - 2 * clear }.cut(front, back, air_gap)
     }
 
     // Where a convex face nests closely in a concave one, only a thinner wall fits between them.
@@ -69,6 +98,20 @@ pub fn fit(front: Lens, back: Lens, air_gap: Int, length_tolerance: Tolerance?) 
   }
 
   none
+}
+
+// The same ring, at the whole number of micrometers that comes nearest to making this air gap.
+// Returns none if that leaves it no length.
+fn Ring.cut(self, front: Lens, back: Lens, air_gap: Int) -> Ring? {
+  require -3 * kilometer <= air_gap <= 3 * kilometer
+
+  whole = length.to_whole_micrometers(@length + air_gap - @air_gap(front, back))
+  if whole > 0 { Ring { ..self, length: try Extent.of(whole) } } else { none }
+}
+
+// Neither end covers any of its face's aperture.
+pub spec fn Ring.leaves_open(self, apertures: Apertures) -> Bool {
+  @bore >= (apertures.front else 0) and @bore >= (apertures.back else 0)
 }
 
 // The ring has a length of whole micrometers, a wall and a hole.

@@ -14,8 +14,8 @@ fn lens(radius: Int, diameter: Int) -> Lens {
   }
 }
 
-fn fitted(front: Lens, back: Lens, gap_micrometers: Int) -> Text {
-  ring = fit(front, back, gap_micrometers * micrometer, none) else return "none"
+fn fitted(front: Lens, back: Lens, gap_micrometers: Int, open: Apertures = Apertures {}) -> Text {
+  ring = fit_straight(front, back, open, gap_micrometers * micrometer, none) else return "none"
   [ring.diameter, ring.bore, ring.length].map(size => length.text(size)).join(" ")
 }
 
@@ -34,4 +34,22 @@ test "the wall is halved until it fits between nested faces" {
   expect fitted(lens(26, 20), lens(-26, 20), 500) == "20 18 0.107"
   expect fitted(lens(26, 20), lens(-26, 20), 150) == "20 19.5 0.047"
   expect fitted(lens(11, 20), lens(-11, 20), 1) == "none"
+}
+
+test "the wall is thinned to clear either aperture, and the length follows" {
+  (micrometers, wanted) = each(
+    (18_000, "20 18 6.633"),
+    (18_001, "20 18.002 6.634"),
+    (19_998, "20 19.998 7.02"),
+    (19_999, "none"),
+  )
+  aperture = micrometers * micrometer
+  open = each(Apertures { front: aperture }, Apertures { front: millimeter, back: aperture })
+  expect fitted(lens(50, 20), lens(50, 20), 5_000, open) == wanted
+}
+
+test "a wall that was halved is only thinned if it still covers an aperture" {
+  (micrometers, wanted) = each((18_400, "20 19.5 0.047"), (19_600, "20 19.6 0.068"))
+  open = Apertures { back: micrometers * micrometer }
+  expect fitted(lens(26, 20), lens(-26, 20), 150, open) == wanted
 }

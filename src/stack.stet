@@ -5,7 +5,7 @@ import ./length { micrometer }
 import ./lens { Lens }
 import ./problem { Problem }
 import ./real { RealSurface }
-import ./ring { Ring }
+import ./ring { Apertures, Ring }
 
 // Only `build` makes one, so a design can't get to the catalog without its checks.
 pub type Stack {
@@ -32,11 +32,15 @@ pub type Stack {
     }
   }
 
-// The ring can be made to go between these elements, and has the tolerance of the gap that it
-// keeps.
+// The ring can be made to go between these elements, leaves their apertures open, and has the
+// tolerance of the gap that it keeps.
 pub spec fn suits(spacer: Ring, front: Placed, back: Placed, surfaces: [RealSurface]) -> Bool {
   spacer.goes_between(front.element.last_lens(), back.element.first_lens())
-    and back.first < surfaces.size
+    and 0 < back.first < surfaces.size
+    and spacer.leaves_open(Apertures {
+      front: surfaces[back.first - 1].aperture,
+      back: surfaces[back.first].aperture,
+    })
     and spacer.length_tolerance == surfaces[back.first].approach_tolerance
 }
 
@@ -118,7 +122,12 @@ fn fit_rings(elements: [Placed], surfaces: [RealSurface]) -> List<Ring> {
     front = surfaces[elements[i].first - 1]
     back = surfaces[elements[i].first]
     wanted = back.position - front.position - drift
-    spacer = ring.fit(front_lens, back_lens, wanted, back.approach_tolerance)
+    apertures = Apertures { front: front.aperture, back: back.aperture }
+    if not apertures.leave_a_wall(front_lens, back_lens) {
+      fail Problem.no_wall(front.line, back.line)
+    }
+
+    spacer = ring.fit_straight(front_lens, back_lens, apertures, wanted, back.approach_tolerance)
       else fail Problem.no_spacer(front.line, back.line)
     drift = spacer.air_gap(front_lens, back_lens) - wanted
     rings.push(spacer)

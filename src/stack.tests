@@ -28,3 +28,12 @@ test "a design that can't be stacked is refused" {
     "0,20,9,F2", "-11,20,0.001,", "-11,20,4,F2", "-11,20,,",
   ]) fails Problem.no_spacer(3, 4)
 }
+
+test "an aperture is only blamed if it leaves no wall" {
+  expect stack_of([
+    "0,20,9,F2", "-11,20,0.001,,,,,19.998", "-11,20,4,F2", "-11,20,,",
+  ]) fails Problem.no_spacer(3, 4)
+  expect stack_of([
+    "0,20,9,F2", "-11,20,0.001,,,,,19.999", "-11,20,4,F2", "-11,20,,",
+  ]) fails Problem.no_wall(3, 4)
+}
