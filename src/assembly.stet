@@ -22,7 +22,7 @@ spec fn lenses_of(item: Item, parts: [Part]) -> [Lens] {
 
 spec fn ring_of(item: Item, parts: [Part]) -> Ring? {
   :spacer(spacer) = parts.get(item.use.index) else return none
-  spacer
+  if item.use.is_reversed { spacer.reversed() } else { spacer }
 }
 
 // Stacks the listed parts, going by their own dimensions and not by the list's positions. Returns
@@ -77,7 +77,7 @@ pub fn is_consistent(items: [Item], known: Register) -> Bool {
     invariant every done in 0..ring { is_ring_between(items, known.parts, 2 * done + 1) }
 
     between = items[2 * ring + 1]
-    :spacer(spacer) = known.parts.get(between.use.index) else return false
+    spacer = spacer_of(between, known) else return false
     behind = items[2 * ring + 2]
     back = element_of(behind, known) else return false
     if between.position is not none
@@ -100,6 +100,13 @@ fn element_of(item: Item, known: Register) -> Element? {
 
   :optic(optic) = known.parts.get(item.use.index) else return none
   if item.use.is_reversed { optic.reversed() } else { optic }
+}
+
+fn spacer_of(item: Item, known: Register) -> Ring? {
+  claim result == ring_of(item, known.parts)
+
+  :spacer(spacer) = known.parts.get(item.use.index) else return none
+  if item.use.is_reversed { spacer.reversed() } else { spacer }
 }
 
 fn Item.is_listed_at(self, position: i128) -> Bool {

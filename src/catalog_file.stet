@@ -15,7 +15,7 @@ import ./tolerance { Tolerance }
 data File { parts: List<Entry>, assemblies: List<Assembly> }
 File is Json { is_saved = true }
 
-type Entry = lens(LensEntry) | group(GroupEntry) | spacer(SpacerEntry)
+type Entry = lens(LensEntry) | group(GroupEntry) | spacer(SpacerEntry) | taper(TaperEntry)
 Entry is Json { tag = :member("kind") }
 
 data LensEntry {
@@ -45,6 +45,15 @@ data SpacerEntry {
   number: Text,
   diameter: Millimeters,
   bore: Millimeters,
+  length: Millimeters,
+  length_tolerance: Limits?,
+}
+
+data TaperEntry {
+  number: Text,
+  diameter: Millimeters,
+  front_bore: Millimeters,
+  back_bore: Millimeters,
   length: Millimeters,
   length_tolerance: Limits?,
 }
@@ -88,6 +97,8 @@ spec fn describes_part(written: Entry, known: Register, index: Int) -> Bool {
       and every k, member in optic.lenses { names_lens(group.lenses[k], known, member) }
     (:spacer(written_ring), :spacer(spacer)) =>
       written_ring.number == known.number(index) and describes_ring(written_ring, spacer)
+    (:taper(taper), :spacer(spacer)) =>
+      taper.number == known.number(index) and describes_taper(taper, spacer)
     else => false
   }
 }
@@ -118,7 +129,17 @@ spec fn describes_face(written: FaceEntry, face: Face) -> Bool {
 
 spec fn describes_ring(written: SpacerEntry, spacer: Ring) -> Bool {
   written.diameter.units == spacer.diameter
-    and written.bore.units == spacer.bore
+    and written.bore.units == spacer.front_bore
+    and written.bore.units == spacer.back_bore
+    and written.length.units == spacer.length
+    and describes_limits(written.length_tolerance, spacer.length_tolerance)
+}
+
+spec fn describes_taper(written: TaperEntry, spacer: Ring) -> Bool {
+  written.diameter.units == spacer.diameter
+    and written.front_bore.units == spacer.front_bore
+    and written.back_bore.units == spacer.back_bore
+    and written.front_bore.units != written.back_bore.units
     and written.length.units == spacer.length
     and describes_limits(written.length_tolerance, spacer.length_tolerance)
 }
@@ -196,10 +217,18 @@ fn entry(known: Register, index: Size) -> Entry {
       number,
       lenses: optic.lenses.map(member => reference(known, known.find_member(member), none)),
     })
+    :spacer(spacer) if spacer.is_tapered() => :taper(TaperEntry {
+      number,
+      diameter: Millimeters.units(spacer.diameter),
+      front_bore: Millimeters.units(spacer.front_bore),
+      back_bore: Millimeters.units(spacer.back_bore),
+      length: Millimeters.units(spacer.length),
+      length_tolerance: limits(spacer.length_tolerance),
+    })
     :spacer(spacer) => :spacer(SpacerEntry {
       number,
       diameter: Millimeters.units(spacer.diameter),
-      bore: Millimeters.units(spacer.bore),
+      bore: Millimeters.units(spacer.front_bore),
       length: Millimeters.units(spacer.length),
       length_tolerance: limits(spacer.length_tolerance),
     })
@@ -312,9 +341,17 @@ fn read_part(known: Register, saved: Entry) -> Part? {
     }
     :spacer(spacer) => :spacer(Ring {
       diameter: try Extent.of(spacer.diameter.units),
-      bore: try Extent.of(spacer.bore.units),
+      front_bore: try Extent.of(spacer.bore.units),
+      back_bore: try Extent.of(spacer.bore.units),
       length: try Extent.of(spacer.length.units),
       length_tolerance: read_limits(spacer.length_tolerance),
+    })
+    :taper(taper) => :spacer(Ring {
+      diameter: try Extent.of(taper.diameter.units),
+      front_bore: try Extent.of(taper.front_bore.units),
+      back_bore: try Extent.of(taper.back_bore.units),
+      length: try Extent.of(taper.length.units),
+      length_tolerance: read_limits(taper.length_tolerance),
     })
   }
 }

@@ -1,4 +1,4 @@
-import ./samples { objective, relay, stack_of }
+import ./samples { objective, relay, stack_of, tapered_catalog }
 
 fn sample() -> Catalog {
   var both = Catalog()
@@ -42,8 +42,9 @@ test "a group says which of its lenses go in backward" {
 
 test "a catalog reads back" { expect decode(encode(sample())) == sample() }
 
-fn refusal(from: Str, to: Str) -> Text {
-  contents = compact_sample().replace(from, to)
+fn refusal(from: Str, to: Str) -> Text { verdict_on(compact_sample().replace(from, to)) }
+
+fn verdict_on(contents: Str) -> Text {
   _ = decode(contents) catch damaged { return damaged.reason }
   "accepted"
 }
@@ -124,8 +125,9 @@ test "a list that no longer restacks is refused" {
   expect refusal(from, to) == objective_refused
 }
 
-test "a ring that's wider than a lens it touches is refused, though it restacks" {
-  expect refusal(`"S-0004","diameter":24.`, `"S-0004","diameter":25.`) == objective_refused
+test "a ring that's wider than both lenses it touches is refused, though it restacks" {
+  (diameter, verdict) = each(("25.000000000", "accepted"), ("25.000000001", objective_refused))
+  expect refusal(`"S-0004","diameter":24.000000000`, `"S-0004","diameter":` + diameter) == verdict
 }
 
 test "a list has to have a ring between each two elements, and none at its ends" {
@@ -188,4 +190,55 @@ test "a lens is refused if either face, or each, has a diameter of 0" {
     contents.replace("20.000000000", "0"),
   )
   expect decode(damaged) fails Damaged { reason: "entry 1 of its parts isn't consistent" }
+}
+
+test "a taper reads back, with its tolerance" {
+  contents = tapered_catalog.replace(
+    "15.453000000",
+    "15.453000000" + each("", `,"length_tolerance":{"upper":0.000000000,"lower":-0.050000000}`),
+  )
+  expect compact(decode(contents)) == contents
+}
+
+test "a taper needs a length of whole micrometers, and two different bores that leave a wall" {
+  (from, to) = each(
+    ("15.4530", each("15.4531", "0.0000", "-15.4530")),
+    (`"front_bore":37.`, `"front_bore":` + each("18.", "0.", "-37.", "40.", "41.")),
+    (`"back_bore":18.`, `"back_bore":` + each("37.", "0.", "-18.", "40.", "41.")),
+    (`"number":"T-`, `"number":"S-`),
+  )
+  expect verdict_on(tapered_catalog.replace(from, to)) == "entry 2 of its parts isn't consistent"
+}
+
+test "a taper can't be saved again backward" {
+  backward = `{"kind":"taper","number":"T-0004","diameter":40,`
+    + `"front_bore":18,"back_bore":37,"length":15.453}`
+  expect verdict_on(tapered_catalog.replace(`],"assemblies"`, ",{backward}],\"assemblies\""))
+    == "entry 4 of its parts isn't consistent"
+}
+
+const forward_refused = `the assembly "forward" isn't consistent`
+
+test "a list restacks with its taper turned as it says" {
+  is_reversed = each(false, true)
+  (front_bore, back_bore) = each((37, 18), (18, 37), (36, 18), (18, 36))
+  contents = tapered_catalog
+    .replace(`37.000000000,"back_bore":18`, "{front_bore},\"back_bore\":{back_bore}")
+    .replace(`"T-0002","reversed":false`, "\"T-0002\",\"reversed\":{is_reversed}")
+  expect verdict_on(contents)
+    == if (if is_reversed { back_bore } else { front_bore }) == 37 {
+      "accepted"
+    } else {
+      forward_refused
+    }
+}
+
+// The narrow lens is concave, so its bore makes no difference to the stack.
+test "a bore has to be smaller than the lens that it touches, whichever end that is" {
+  (bore, verdict) = each(("19.999999999", "accepted"), ("20", forward_refused))
+  forward = tapered_catalog.replace("18.000000000", bore)
+  backward = forward.cut_text(`"items":`).0
+    + `"items":[{"part":"L-0003","reversed":true,"position":0},{"part":"T-0002","reversed":true},`
+    + `{"part":"L-0001","reversed":false,"position":17}]}]}`
+  expect verdict_on(each(forward, backward)) == verdict
 }

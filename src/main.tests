@@ -3,7 +3,7 @@ import server/scenarios {
   CommandResult, check_all_or_nothing, check_concurrent, read_file, run_command, start_command,
   write_file,
 }
-import ./samples { design_text, objective, relay }
+import ./samples { design_text, objective, relay, tapered_catalog }
 
 const knife_edge: List<Str> = ["13,10,1.5,F2", "-13,10,,"]
 
@@ -478,5 +478,19 @@ test "an aperture that's impossible, or leaves no wall, withholds a design" with
         + "lensparts: full is withheld: no ring between line 3 and line 4 can leave the aperture open\n"
         + "lensparts: zero is withheld: line 2: {impossible}\n",
     }
+  })
+}
+
+test "a catalog whose taper is listed the wrong way round is left alone" with scenarios {
+  with_tool(() => {
+    damaged = tapered_catalog.replace(`"T-0002","reversed":false`, `"T-0002","reversed":true`)
+    write_file("c.json", damaged)
+    expect run_command("-c c.json relay.csv") == CommandResult {
+      exit_code: 3,
+      stderr: "lensparts: the catalog is damaged, and was left alone: "
+        + "the assembly \"forward\" isn't consistent\n",
+    }
+
+    expect read_file("c.json") == damaged
   })
 }

@@ -11,7 +11,7 @@ pub fn of_lens(lens: Lens) -> Part { :optic(Element { lenses: [lens] }) }
 pub fn Part.reversed(self) -> Part {
   match self {
     :optic(optic) => :optic(optic.reversed())
-    :spacer(_) => self
+    :spacer(spacer) => :spacer(spacer.reversed())
   }
 }
 

@@ -144,13 +144,13 @@ pub fn Register.get(self, use: Use) -> Part {
   if use.is_reversed { @parts[use.index].reversed() } else { @parts[use.index] }
 }
 
-// The digits alone tell parts apart. The letter is for people: a lens, a group or a spacer.
+// The digits alone tell parts apart. The letter is for people: a lens, group, spacer or taper.
 pub fn Register.number(self, index: Size) -> Text {
   require index < @parts.size
 
   letter = match @parts[index] {
     :optic(optic) => if optic.lenses.size == 1 { "L" } else { "G" }
-    :spacer(_) => "S"
+    :spacer(spacer) => if spacer.is_tapered() { "T" } else { "S" }
   }
 
   "{letter}-{(index + 1).zero_pad(4)}"

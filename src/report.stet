@@ -96,7 +96,14 @@ fn describe_face(face: Curve) -> Text {
   "{if face.radius > 0 { "convex" } else { "concave" }} {length.text(face.radius.abs())}"
 }
 
+// A taper's bores are in the order that the light meets them.
 fn describe_ring(spacer: Ring) -> Text {
-  "spacer ring, diameter {length.text(spacer.diameter)}, bore {length.text(spacer.bore)}"
+  (kind, bores) = if spacer.is_tapered() {
+    ("tapered", "{length.text(spacer.front_bore)} / {length.text(spacer.back_bore)}")
+  } else {
+    ("spacer", length.text(spacer.front_bore))
+  }
+
+  "{kind} ring, diameter {length.text(spacer.diameter)}, bore {bores}"
     + ", length {length.text(spacer.length)}"
 }

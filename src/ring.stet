@@ -4,7 +4,20 @@ import ./length { Extent, Length, kilometer, micrometer }
 import ./lens { Lens }
 import ./tolerance { Tolerance }
 
-pub data Ring { diameter: Extent, bore: Extent, length: Extent, length_tolerance: Tolerance? }
+// The outside is a cylinder, and the hole is a straight cone from one bore to the other.
+pub data Ring {
+  diameter: Extent,
+  front_bore: Extent,
+  back_bore: Extent,
+  length: Extent,
+  length_tolerance: Tolerance?,
+}
+
+pub fn Ring.is_tapered(self) -> Bool { @front_bore != @back_bore }
+
+pub fn Ring.reversed(self) -> Ring {
+  Ring { ..self, front_bore: @back_bore, back_bore: @front_bore }
+}
 
 // How far the ring's end goes past the vertex of a face that it rests on. It stops where it first
 // meets the glass, which is at its bore on a convex face, and at its outer edge on a concave one.
@@ -12,28 +25,30 @@ fn seat(face: Curve, diameter: Extent, bore: Extent) -> Length {
   if face.radius > 0 { face.sag(bore) } else { face.sag(diameter) }
 }
 
-// No part of a ring's end is inside the glass.
+// No part of a ring's front end is inside the glass.
 pub proof fn ring_rests_on_the_glass(face: Curve, ring: Ring, diameter: Extent) {
-  require ring.bore <= diameter <= ring.diameter
-  claim seat(face, ring.diameter, ring.bore) <= face.sag(diameter)
+  require ring.front_bore <= diameter <= ring.diameter
+  claim seat(face, ring.diameter, ring.front_bore) <= face.sag(diameter)
 
-  curve.wider_is_deeper(face, ring.bore, diameter)      // For a convex face.
-  curve.wider_is_deeper(face, diameter, ring.diameter)  // For a concave one.
+  curve.wider_is_deeper(face, ring.front_bore, diameter)  // For a convex face.
+  curve.wider_is_deeper(face, diameter, ring.diameter)    // For a concave one.
 }
 
 // The distance between the vertices of two lenses that rest on this ring.
 pub fn Ring.air_gap(self, front: Lens, back: Lens) -> Int {
-  claim if @bore <= @diameter {
+  claim if @front_bore <= @diameter and @back_bore <= @diameter {
     result
       == @length
-        - min(front.back.curve.sag(@bore), front.back.curve.sag(@diameter))
-        - min(back.front.curve.sag(@bore), back.front.curve.sag(@diameter))
+        - min(front.back.curve.sag(@front_bore), front.back.curve.sag(@diameter))
+        - min(back.front.curve.sag(@back_bore), back.front.curve.sag(@diameter))
   } by {
-    curve.wider_is_deeper(front.back.curve, @bore, @diameter)
-    curve.wider_is_deeper(back.front.curve, @bore, @diameter)
+    curve.wider_is_deeper(front.back.curve, @front_bore, @diameter)
+    curve.wider_is_deeper(back.front.curve, @back_bore, @diameter)
   }
 
-  @length - seat(front.back.curve, @diameter, @bore) - seat(back.front.curve, @diameter, @bore)
+  @length
+    - seat(front.back.curve, @diameter, @front_bore)
+    - seat(back.front.curve, @diameter, @back_bore)
 }
 
 // A wall of a twentieth of the diameter leaves the usual clear aperture of 90%.
@@ -85,12 +100,11 @@ pub fn fit_straight(
   diameter = min(front.diameter(), back.diameter())
   var wall = usual_wall(diameter)
   while wall > 0 {
-    blank = Ring { diameter, bore: diameter - 2 * wall, length: 0, length_tolerance }
-    if blank.cut(front, back, air_gap) is not none {
+    if tube(diameter, wall, length_tolerance).cut(front, back, air_gap) is not none {
       // Thinning comes after halving, so an aperture that's cleared anyway changes no ring.
       clear = apertures.thin(wall, diameter)
       if clear <= 0 { return none }
-      return Ring { ..blank, bore: diameter - 2 * clear }.cut(front, back, air_gap)
+      return tube(diameter, clear, length_tolerance).cut(front, back, air_gap)
     }
 
     // Where a convex face nests closely in a concave one, only a thinner wall fits between them.
@@ -98,6 +112,12 @@ pub fn fit_straight(
   }
 
   none
+}
+
+// A straight ring that has yet to be cut to length.
+fn tube(diameter: Extent, wall: Extent, length_tolerance: Tolerance?) -> Ring {
+  bore = diameter - 2 * wall
+  Ring { diameter, front_bore: bore, back_bore: bore, length: 0, length_tolerance }
 }
 
 // The same ring, at the whole number of micrometers that comes nearest to making this air gap.
@@ -111,15 +131,21 @@ fn Ring.cut(self, front: Lens, back: Lens, air_gap: Int) -> Ring? {
 
 // Neither end covers any of its face's aperture.
 pub spec fn Ring.leaves_open(self, apertures: Apertures) -> Bool {
-  @bore >= (apertures.front else 0) and @bore >= (apertures.back else 0)
+  @front_bore >= (apertures.front else 0) and @back_bore >= (apertures.back else 0)
 }
 
-// The ring has a length of whole micrometers, a wall and a hole.
+// The ring has a length of whole micrometers, and a wall and a hole at each end.
 pub fn Ring.can_be_made(self) -> Bool {
-  @length > 0 and @length % micrometer == 0 and 0 < @bore < @diameter
+  @length > 0
+    and @length % micrometer == 0
+    and 0 < @front_bore < @diameter
+    and 0 < @back_bore < @diameter
 }
 
-// The ring can be made, and is no wider than either lens.
+// The ring can be made, is no wider than the wider lens, and neither lens falls into it.
 pub fn Ring.goes_between(self, front: Lens, back: Lens) -> Bool {
-  @can_be_made() and @diameter <= min(front.diameter(), back.diameter())
+  @can_be_made()
+    and @diameter <= max(front.diameter(), back.diameter())
+    and @front_bore < front.diameter()
+    and @back_bore < back.diameter()
 }

@@ -16,7 +16,8 @@ fn lens(radius: Int, diameter: Int) -> Lens {
 
 fn fitted(front: Lens, back: Lens, gap_micrometers: Int, open: Apertures = Apertures {}) -> Text {
   ring = fit_straight(front, back, open, gap_micrometers * micrometer, none) else return "none"
-  [ring.diameter, ring.bore, ring.length].map(size => length.text(size)).join(" ")
+  expect not ring.is_tapered()
+  [ring.diameter, ring.front_bore, ring.length].map(size => length.text(size)).join(" ")
 }
 
 // Between flats, the ring is as long as the gap, and it's as wide as the smaller lens.

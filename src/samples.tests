@@ -37,3 +37,20 @@ pub const relay: List<Str> = [
   "45,25,4,N-BK7,,,0.05",
   "-60,25,,,0.1,+0/-0.05",
 ]
+
+// A saved catalog with a taper between a lens of diameter 40 and one of 20.
+pub const tapered_catalog = `{"parts":[`
+  + `{"kind":"lens","number":"L-0001","glass":"BK7","diameter":40.000000000,`
+  + `"center_thickness":8.000000000,"edge_thickness":2.919000000,`
+  + `"front":{"shape":"convex","radius":80.000000000,"diameter":40.000000000},`
+  + `"back":{"shape":"convex","radius":80.000000000,"diameter":40.000000000}},`
+  + `{"kind":"taper","number":"T-0002","diameter":40.000000000,`
+  + `"front_bore":37.000000000,"back_bore":18.000000000,"length":15.453000000},`
+  + `{"kind":"lens","number":"L-0003","glass":"F2","diameter":20.000000000,`
+  + `"center_thickness":2.000000000,"edge_thickness":3.716000000,`
+  + `"front":{"shape":"concave","radius":30.000000000,"diameter":20.000000000},`
+  + `"back":{"shape":"flat","diameter":20.000000000}}],`
+  + `"assemblies":[{"design":"forward","items":[`
+  + `{"part":"L-0001","reversed":false,"position":0.000000000},`
+  + `{"part":"T-0002","reversed":false},`
+  + `{"part":"L-0003","reversed":false,"position":23.000000000}]}]}`
