@@ -1,8 +1,9 @@
 // Finds surfaces that intersect. Every pair is compared, and not just neighbors, since two wide
-// lenses can meet around a narrow one that's between them.
+// lenses can meet around a narrow one that's between them. So can a lens and a wide ring.
 import ./length { Extent, micrometer }
 import ./problem { Problem }
 import ./real { RealSurface }
+import ./ring { Ring }
 import ./curve
 
 // Surfaces that are closer than this count as touching.
@@ -127,4 +128,31 @@ pub fn check(surfaces: [RealSurface]) {
       }
     }
   }
+}
+
+// Where the front end of a ring is, if it rests on this surface.
+fn front_end(spacer: Ring, face: RealSurface) -> Int {
+  face.position + max(face.curve.sag(spacer.front_bore), face.curve.sag(spacer.diameter))
+}
+
+fn back_end(spacer: Ring, face: RealSurface) -> Int {
+  face.position + min(face.curve.sag(spacer.back_bore), face.curve.sag(spacer.diameter))
+}
+
+// True if a ring in front of the surface `behind` misses the lenses that it doesn't rest on. Those
+// that it does rest on keep the others away, so only an end that overhangs its lens can be met.
+pub fn has_room(surfaces: [RealSurface], behind: Size, spacer: Ring) -> Bool {
+  require 0 < behind < surfaces.size
+
+  start = front_end(spacer, surfaces[behind - 1])
+  end = back_end(spacer, surfaces[behind])
+  for index, surface in surfaces {
+    face = if index < behind { behind - 1 } else { behind }
+    reach = min(glass_diameter(surfaces, index), spacer.diameter)
+    if reach <= glass_diameter(surfaces, face) { continue }
+    rim = surface.position + surface.curve.sag(reach)
+    if (if index < behind { start - rim } else { rim - end }) < least_gap { return false }
+  }
+
+  true
 }

@@ -481,16 +481,159 @@ test "an aperture that's impossible, or leaves no wall, withholds a design" with
   })
 }
 
+const backward: List<Str> = ["inf,20,,2,F2", "30,20,16,15,", "80,40,37,8,BK7", "-80,40,30,,"]
+
 test "a catalog whose taper is listed the wrong way round is left alone" with scenarios {
   with_tool(() => {
     damaged = tapered_catalog.replace(`"T-0002","reversed":false`, `"T-0002","reversed":true`)
     write_file("c.json", damaged)
-    expect run_command("-c c.json relay.csv") == CommandResult {
+    write_apertures("backward.csv", backward)
+    expect run_command("-c c.json backward.csv") == CommandResult {
       exit_code: 3,
       stderr: "lensparts: the catalog is damaged, and was left alone: "
         + "the assembly \"forward\" isn't consistent\n",
     }
 
     expect read_file("c.json") == damaged
+  })
+}
+
+test "a taper that's used backward keeps its number" with scenarios {
+  with_tool(() => {
+    write_file("c.json", tapered_catalog)
+    write_apertures("backward.csv", backward)
+    expect run_command("-c c.json backward.csv") == CommandResult {
+      stdout: """
+        backward
+        position  part             description
+               0  L-0003 reversed  F2, flat / concave 30, diameter 20, center 2, edge 3.716
+                  T-0002 reversed  tapered ring, diameter 40, bore 18 / 37, length 15.453
+              17  L-0001           BK7, convex 80 / convex 80, diameter 40, center 8, edge 2.919
+
+
+        """,
+    }
+
+    expect compact_file("c.json")
+      .starts_with(tapered_catalog.trim_suffix("]}") + `,{"design":"backward"`)
+  })
+}
+
+test "a Cooke triplet gets tapers that leave its apertures open" with scenarios {
+  with_tool(() => {
+    write_apertures("cooke.csv", [
+      "22.01359,19,18,3.258956,SK16", "-435.76044,19,17.5,6.007551,", "-22.21328,10,9,0.999975,F2",
+      "20.29192,10,9,4.750409,", "79.6836,15,13,2.952076,SK16", "-18.39533,15,14,42.20778,",
+    ])
+    expect run_command("-c c.json cooke.csv") == CommandResult {
+      stdout: """
+        cooke
+         position  part    description
+                0  L-0001  SK16, convex 22.01359 / convex 435.76044, diameter 19, center 3.258956, edge 1
+                   T-0002  tapered ring, diameter 19, bore 17.5 / 9, length 5.525
+         9.266507  L-0003  F2, concave 22.21328 / concave 20.29192, diameter 10, center 0.999975, edge 2.196
+                   T-0004  tapered ring, diameter 15, bore 9 / 13.5, length 4.412
+        15.016891  L-0005  SK16, convex 79.6836 / convex 18.39533, diameter 15, center 2.952076, edge 1
+
+
+        """,
+    }
+  })
+}
+
+test "a wide ring is tried above 95%, and is a spacer if its bores are equal" with scenarios {
+  with_tool(() => {
+    write_apertures("at.csv", ["inf,30,,5,BK7", "inf,30,19,10,", "inf,20,,5,BK7", "inf,20,,,"])
+    write_apertures("over.csv", [
+      "inf,30,,5,BK7", "inf,30,19.001,10,", "inf,20,,5,BK7", "inf,20,,,",
+    ])
+    write_apertures("level.csv", [
+      "inf,25.4,,5,BK7", "inf,25.4,24,10,", "inf,25,24,5,BK7", "inf,25,,,",
+    ])
+    write_apertures("equal.csv", [
+      "inf,25.4,,5,BK7", "inf,25.4,24,10,", "inf,25.4,,5,BK7", "inf,25.4,,,",
+    ])
+    expect run_command("-c c.json at.csv over.csv level.csv equal.csv") == CommandResult {
+      stdout: """
+        at
+        position  part    description
+               0  L-0001  BK7, flat / flat, diameter 30, center 5, edge 5
+                  S-0002  spacer ring, diameter 20, bore 19, length 10
+              15  L-0003  BK7, flat / flat, diameter 20, center 5, edge 5
+
+        over
+        position  part    description
+               0  L-0001  BK7, flat / flat, diameter 30, center 5, edge 5
+                  T-0004  tapered ring, diameter 30, bore 27 / 18, length 10
+              15  L-0003  BK7, flat / flat, diameter 20, center 5, edge 5
+
+        level
+        position  part    description
+               0  L-0005  BK7, flat / flat, diameter 25.4, center 5, edge 5
+                  S-0006  spacer ring, diameter 25.4, bore 24, length 10
+              15  L-0007  BK7, flat / flat, diameter 25, center 5, edge 5
+
+        equal
+        position  part    description
+               0  L-0005  BK7, flat / flat, diameter 25.4, center 5, edge 5
+                  S-0006  spacer ring, diameter 25.4, bore 24, length 10
+              15  L-0005  BK7, flat / flat, diameter 25.4, center 5, edge 5
+
+
+        """,
+    }
+  })
+}
+
+test "a wide ring whose cone would cut its face gives way to a straight one" with scenarios {
+  with_tool(() => {
+    write_apertures("close.csv", ["inf,20,,3,F2", "inf,20,,0.5,", "25,40,19.5,12,BK7", "inf,40,,,"])
+    write_apertures("far.csv", ["inf,20,,3,F2", "inf,20,,5,", "25,40,19.5,12,BK7", "inf,40,,,"])
+    expect run_command("-c c.json close.csv far.csv") == CommandResult {
+      stdout: """
+        close
+        position  part    description
+               0  L-0001  F2, flat / flat, diameter 20, center 3, edge 3
+                  S-0002  spacer ring, diameter 20, bore 19.5, length 2.48
+             3.5  L-0003  BK7, convex 25 / flat, diameter 40, center 12, edge 2
+
+        far
+        position  part    description
+               0  L-0001  F2, flat / flat, diameter 20, center 3, edge 3
+                  T-0004  tapered ring, diameter 40, bore 18 / 36, length 12.651
+               8  L-0003  BK7, convex 25 / flat, diameter 40, center 12, edge 2
+
+
+        """,
+    }
+  })
+}
+
+test "a wide ring isn't put through another lens" with scenarios {
+  with_tool(() => {
+    write_apertures("hollow.csv", [
+      "inf,40,,3,BK7", "25,40,,2,", "inf,12,,2,F2", "inf,12,,20,", "inf,40,30,5,BK7", "inf,40,,,",
+    ])
+    write_apertures("outside.csv", [
+      "inf,40,,3,BK7", "25,40,,9,", "inf,12,,2,F2", "inf,12,,20,", "inf,40,30,5,BK7", "inf,40,,,",
+    ])
+    expect run_command("-c c.json hollow.csv outside.csv") == CommandResult {
+      exit_code: 1,
+      stdout: """
+        outside
+        position  part    description
+               0  L-0001  BK7, flat / concave 25, diameter 40, center 3, edge 13
+                  S-0002  spacer ring, diameter 12, bore 10.8, length 8.269
+              12  L-0003  F2, flat / flat, diameter 12, center 2, edge 2
+                  T-0004  tapered ring, diameter 40, bore 10.8 / 36, length 20
+              34  L-0005  BK7, flat / flat, diameter 40, center 5, edge 5
+
+
+        """,
+      stderr: "lensparts: hollow is withheld: "
+        + "no ring between line 5 and line 6 can leave the aperture open\n"
+        + "lensparts: outside: line 3: "
+        + "a ring of diameter 12 rests well inside this surface, and may block light\n",
+    }
   })
 }

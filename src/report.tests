@@ -32,3 +32,8 @@ test "only a face's own aperture stops the warning about blocked light" {
   expect cautions_for(["0,50,6,K7,,,,8", "0,50,9,", "0,10,2,F2,,,,8", "0,10,,"])
     == ["line 3: a ring of diameter 10 rests well inside this surface, and may block light"]
 }
+
+test "a taper is warned of like any ring" {
+  expect cautions_for(["0,30,5,F2", "0,30,1,,,,1,25", "0,20,5,F2", "0,20,,"])
+    == ["line 3: the lower limit of -1 leaves nothing of the ring's length (1) or air gap (1)"]
+}

@@ -1,4 +1,5 @@
 // A spacer ring: a tube with square-cut ends, which holds two lenses apart.
+import ./cone { Cone }
 import ./curve { Curve }
 import ./length { Extent, Length, kilometer, micrometer }
 import ./lens { Lens }
@@ -112,6 +113,63 @@ pub fn fit_straight(
   }
 
   none
+}
+
+// True if the lenses differ in diameter, and the wider one's aperture is over 95% of the narrower.
+pub fn Apertures.call_for_a_wide_ring(self, front: Lens, back: Lens) -> Bool {
+  if front.diameter() == back.diameter() { return false }
+  aperture = if front.diameter() > back.diameter() { @front } else { @back }
+  aperture is some(open) and 100 * open > 95 * min(front.diameter(), back.diameter())
+}
+
+// Returns a ring that's as wide as the wider lens, and has a bore to suit each. It stays out of
+// these two faces, but may reach into a lens beyond the narrower one.
+pub fn fit_wide(
+  front: Lens,
+  back: Lens,
+  apertures: Apertures,
+  air_gap: Int,
+  length_tolerance: Tolerance?,
+) -> Ring? {
+  require -3 * kilometer <= air_gap <= 3 * kilometer
+  claim if result is some(ring) {
+    -micrometer / 2 < ring.air_gap(front, back) - air_gap <= micrometer / 2
+  }
+
+  claim if result is some(ring) {
+    ring.goes_between(front, back) and ring.leaves_open(apertures)
+  }
+
+  claim if result is some(ring) { ring.length_tolerance == length_tolerance }
+
+  blank = Ring {
+    diameter: max(front.diameter(), back.diameter()),
+    front_bore: try own_bore(front.diameter(), apertures.front),
+    back_bore: try own_bore(back.diameter(), apertures.back),
+    length: 0,
+    length_tolerance,
+  }
+
+  ring = try blank.cut(front, back, air_gap)
+  if ring.clears(front.back.curve) and ring.reversed().clears(back.front.curve) {
+    ring
+  } else {
+    none
+  }
+}
+
+// The bore of a wide ring's end, on a lens of this diameter. Returns none if it leaves no wall.
+fn own_bore(diameter: Extent, aperture: Extent?) -> Extent? {
+  wall = thinned(usual_wall(diameter), diameter, aperture)
+  if wall > 0 { diameter - 2 * wall } else { none }
+}
+
+// True if the ring stays out of the face that its front end rests on. Only a convex face enters the
+// hole, and only a hole that narrows can meet it.
+fn Ring.clears(self, face: Curve) -> Bool {
+  face.radius <= 0
+    or @front_bore <= @back_bore
+    or Cone { mouth: @front_bore, throat: @back_bore, length: @length }.clears(face)
 }
 
 // A straight ring that has yet to be cut to length.

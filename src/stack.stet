@@ -122,19 +122,38 @@ fn fit_rings(elements: [Placed], surfaces: [RealSurface]) -> List<Ring> {
     front = surfaces[elements[i].first - 1]
     back = surfaces[elements[i].first]
     wanted = back.position - front.position - drift
-    apertures = Apertures { front: front.aperture, back: back.aperture }
-    if not apertures.leave_a_wall(front_lens, back_lens) {
-      fail Problem.no_wall(front.line, back.line)
-    }
-
-    spacer = ring.fit_straight(front_lens, back_lens, apertures, wanted, back.approach_tolerance)
-      else fail Problem.no_spacer(front.line, back.line)
+    spacer = fit_ring(front_lens, back_lens, surfaces, elements[i].first, wanted)
     drift = spacer.air_gap(front_lens, back_lens) - wanted
     rings.push(spacer)
     proof thicknesses_add_up(elements[i - 1], surfaces)
   }
 
   rings
+}
+
+// Chooses the ring for the gap in front of the surface `behind`.
+fn fit_ring(
+  front_lens: Lens,
+  back_lens: Lens,
+  surfaces: [RealSurface],
+  behind: Size,
+  air_gap: Int,
+) -> Ring {
+  (front, back) = (surfaces[behind - 1], surfaces[behind])
+  apertures = Apertures { front: front.aperture, back: back.aperture }
+  if apertures.call_for_a_wide_ring(front_lens, back_lens)
+      and ring.fit_wide(front_lens, back_lens, apertures, air_gap, back.approach_tolerance)
+        is some(wide)
+      and clearance.has_room(surfaces, behind, wide) {
+    return wide
+  }
+
+  if not apertures.leave_a_wall(front_lens, back_lens) {
+    fail Problem.no_wall(front.line, back.line)
+  }
+
+  ring.fit_straight(front_lens, back_lens, apertures, air_gap, back.approach_tolerance)
+    else fail Problem.no_spacer(front.line, back.line)
 }
 
 proof fn thicknesses_add_up(placed: Placed, surfaces: [RealSurface]) {
