@@ -1,6 +1,7 @@
 // Checks the whole way from a design's text to the catalog's JSON, against geometry in floats.
 // The expected answers use none of the program's code. Floats are millimeters.
 import json
+import random
 import ./catalog { Catalog }
 import ./catalog_file
 import ./problem { Problem }
@@ -62,6 +63,7 @@ data Cap {
   diameter_limits: Limits? = none,  // As written on its row. The catalog doesn't keep these.
   distance_limits: Limits? = none,  // Of the distance to the next one, if there is one.
   face_limits: (Limits?, Limits?) = (none, none),  // Of the diameters of the lens behind it.
+  aperture: F64? = none,  // The catalog doesn't keep this either.
 }
 
 fn Row.signed_radius(self) -> F64 {
@@ -151,18 +153,20 @@ fn Cap.depth(self, diameter: F64) -> F64 {
   @radius * (1.0 - (min(diameter, @diameter) / 2.0 / @radius).asin().cos())
 }
 
-// Walks along the axis at each diameter, and looks for glass that starts before the last has ended.
+// Walks along the axis at each diameter, and looks for surfaces that are less than a micrometer
+// apart.
 fn collides(caps: [Cap]) -> Bool {
   for step in 0..=48 {
     diameter = F64(step) / 2.0
-    var reached = -F64.infinity()
+    var reached = -F64.infinity(), last = 0
     for i in 1..caps.size {
       (front, back) = (caps[i - 1], caps[i])
       if front.behind == "AIR" or diameter > max(front.diameter, back.diameter) { continue }
       start = front.position + front.depth(diameter)
       end = back.position + back.depth(diameter)
-      if start < reached or end < start { return true }
+      if (last != i - 1 and start < reached + 0.001) or end < start + 0.001 { return true }
       reached = end
+      last = i
     }
   }
 
@@ -224,19 +228,26 @@ fn caps_of(file: json.Node, number: Str, is_reversed: Bool) -> List<Cap> {
   if is_reversed { turned_around(caps) } else { caps }
 }
 
+// A ring in its place, from `start` to `end` along the axis.
+data Tube { outside: F64, front_bore: F64, back_bore: F64, start: F64 = 0.0, end: F64 = 0.0 }
+
+fn restacked(file: json.Node, assembly: Int) -> List<Cap> { pushed_together(file, assembly).0 }
+
 // Pushes the parts of an assembly together until they touch. It doesn't read their positions.
-fn restacked(file: json.Node, assembly: Int) -> List<Cap> {
-  var caps = List<Cap>(), ring_end = 0.0, bore = 0.0, outside = 0.0
+fn pushed_together(file: json.Node, assembly: Int) -> (List<Cap>, List<Tube>) {
+  var caps = List<Cap>(), tubes = List<Tube>(), ring_end = 0.0, bore = 0.0, outside = 0.0
   for item in file.at("assemblies").item(assembly).at("items").items() {
     number = item.at("part").text()
     part = part_named(file, number)
-    if part.at("kind").text() == "spacer" {
-      bore = part.at("bore").float()
+    if part.at("kind").text() is "spacer" | "taper" {
+      (front_bore, back_bore) = bores_of(part, item.at("reversed").bool())
+      bore = back_bore
       outside = part.at("diameter").float()
       edit last = caps[caps.size - 1]
       last.distance_limits = limits_of(part.at("length_tolerance"))
-      ring_end =
-        last.position + max(last.depth(bore), last.depth(outside)) + part.at("length").float()
+      start = last.position + max(last.depth(front_bore), last.depth(outside))
+      ring_end = start + part.at("length").float()
+      tubes.push(Tube { outside, front_bore, back_bore, start, end: ring_end })
     } else {
       next = caps_of(file, number, item.at("reversed").bool())
       start = ring_end - min(next[0].depth(bore), next[0].depth(outside))
@@ -245,14 +256,22 @@ fn restacked(file: json.Node, assembly: Int) -> List<Cap> {
     }
   }
 
-  caps
+  (caps, tubes)
+}
+
+fn bores_of(part: json.Node, is_reversed: Bool) -> (F64, F64) {
+  if part.at("bore").opt_float() is some(bore) { return (bore, bore) }
+  (front, back) = (part.at("front_bore").float(), part.at("back_bore").float())
+  expect front != back and part.at("number").text().starts_with("T-")
+  if is_reversed { (back, front) } else { (front, back) }
 }
 
 fn expect_same(built: [Cap], wanted: [Cap]) {
   expect built.size == wanted.size
   for i, cap in built {
     expect (cap.position - wanted[i].position).abs() < 0.000_500_1
-    expect Cap { ..cap, position: 0.0 } == Cap { ..wanted[i], position: 0.0, diameter_limits: none }
+    expect Cap { ..cap, position: 0.0 }
+      == Cap { ..wanted[i], position: 0.0, diameter_limits: none, aperture: none }
   }
 }
 
@@ -265,7 +284,8 @@ fn rows_of(caps: [Cap]) -> List<Text> {
     cap = caps[i]
     distance = caps.get(i + 1).map(next => (next.position - cap.position).to_fixed(9))
     tolerances = [cap.radius_limits, cap.diameter_limits, cap.distance_limits].map(limits_text)
-    "{cap.radius},{cap.diameter},{distance else ""},{cap.behind},{tolerances.join(",")}"
+    aperture = cap.aperture.map(open => open.to_fixed(9)) else ""
+    "{cap.radius},{cap.diameter},{distance else ""},{cap.behind},{tolerances.join(",")},{aperture}"
   })
 }
 
@@ -414,4 +434,198 @@ test "each lens or ring is warned of once, if its lower limit leaves nothing" (
     })
 
   expect said == wanted
+}
+
+// How far the ring reaches into any lens, along the axis. It's 0 if the ring stays out.
+fn Tube.intrusion(self, caps: [Cap]) -> F64 {
+  // The steps are shortest near the bores, where a cone may only just dip into the glass.
+  narrowest = min(@front_bore, @back_bore)
+  var diameters = [@outside] + caps.map(cap => cap.diameter), deepest = 0.0
+  for step in 0..=100 {
+    part = (F64(step) / 100.0).powi(3)
+    diameters.push(@front_bore + part * (@back_bore - @front_bore))
+    diameters.push(@back_bore + part * (@front_bore - @back_bore))
+    diameters.push(narrowest + F64(step) / 100.0 * (@outside - narrowest))
+  }
+
+  for diameter in diameters.filter(one => narrowest <= one <= @outside) {
+    on_cone = @start + (@end - @start) * (diameter - @front_bore) / (@back_bore - @front_bore)
+    start = if diameter < @front_bore { on_cone } else { @start }
+    end = if diameter < @back_bore { on_cone } else { @end }
+    for i in 1..caps.size {
+      (front, back) = (caps[i - 1], caps[i])
+      if front.behind == "AIR" or diameter > max(front.diameter, back.diameter) { continue }
+      deepest = max(
+        deepest,
+        min(
+          end - front.position - front.depth(diameter),
+          back.position + back.depth(diameter) - start,
+        ),
+      )
+    }
+  }
+
+  deepest
+}
+
+// Wherever the two are level, as they may be on either side of a meniscus, the other is in the
+// hole.
+fn Tube.passes_around(self, other: Tube) -> Bool {
+  (start, end) = (max(@start, other.start), min(@end, other.end))
+  start > end
+    or [start, end].all(
+      at => @front_bore + (@back_bore - @front_bore) * (at - @start) / (@end - @start)
+        > other.outside
+    )
+}
+
+// The ring with its ends on these faces.
+fn Tube.between(self, front: Cap, back: Cap) -> Tube {
+  Tube {
+    ..self,
+    start: front.position + max(front.depth(@front_bore), front.depth(@outside)),
+    end: back.position + min(back.depth(@back_bore), back.depth(@outside)),
+  }
+}
+
+// Walls are in whole micrometers.
+fn wall_of(millimeters: F64) -> F64 { (millimeters * 1000.0 + 1e-6).floor() }
+fn bore_of(diameter: F64, wall: F64) -> F64 { diameter - wall / 500.0 }
+
+fn Cap.wall_that_clears(self, diameter: F64) -> F64 {
+  wall_of((diameter - (@aperture else 0.0)) / 2.0)
+}
+
+// The ring that the rules give for the gap in front of this surface, if there is one.
+fn wanted_ring(caps: [Cap], behind: Int) -> Tube? {
+  (front, back) = (caps[behind - 1], caps[behind])
+  front_width = max(caps[behind - 2].diameter, front.diameter)
+  back_width = max(back.diameter, caps[behind + 1].diameter)
+  (narrow, wide) = (min(front_width, back_width), max(front_width, back_width))
+  wider_face = if front_width > back_width { front } else { back }
+  if narrow != wide and (wider_face.aperture else 0.0) > 0.95 * narrow + 1e-9 {
+    front_wall = min(wall_of(front_width / 20.0), front.wall_that_clears(front_width))
+    back_wall = min(wall_of(back_width / 20.0), back.wall_that_clears(back_width))
+    tube = Tube {
+      outside: wide,
+      front_bore: bore_of(front_width, front_wall),
+      back_bore: bore_of(back_width, back_wall),
+    }.between(front, back)
+
+    if min(front_wall, back_wall) >= 1.0
+        and tube.end > tube.start
+        and tube.intrusion(caps) < 1e-12 {
+      return tube
+    }
+  }
+
+  var wall = wall_of(narrow / 20.0)
+  while straight(narrow, wall).between(front, back) is Tube { start, end, .. } and end <= start {
+    wall = (wall / 2.0).floor()
+  }
+
+  wall = min(wall, min(front.wall_that_clears(narrow), back.wall_that_clears(narrow)))
+  if wall >= 1.0 { straight(narrow, wall) } else { none }
+}
+
+fn straight(outside: F64, wall: F64) -> Tube {
+  Tube { outside, front_bore: bore_of(outside, wall), back_bore: bore_of(outside, wall) }
+}
+
+fn Tube.widths(self) -> Text {
+  [@outside, @front_bore, @back_bore].map(width => width.to_fixed(6)).join(" ")
+}
+
+// A ring's length is rounded, and a miss by under a micrometer may count as a hit. So this tries
+// the surfaces a micrometer closer together and farther apart, which almost always gives the same
+// ring.
+fn allowed_rings(caps: [Cap], behind: Int) -> List<Text> {
+  [-0.001, 0.001].map(shift => {
+    moved =
+      List.filled_by(caps.size, i => Cap { ..caps[i], position: caps[i].position + shift * F64(i) })
+    wanted_ring(moved, behind)?.widths() else "none"
+  })
+}
+
+fn pick(edit rng: random.Rng, choices: [F64]) -> F64 { choices[rng.below(choices.size)] }
+
+// Draws two to four lenses, which may be cemented, with deep curves that are often close together.
+fn draw_design(edit rng: random.Rng) -> List<Cap> {
+  var caps = List<Cap>(), position = 0.0
+  for _ in 0..2 + rng.below(3) {
+    width = pick(edit rng, [24.0, 24.0, 23.5, 17.5, 10.0])
+    materials: List<Str> = if rng.below(5) == 0 {
+      ["CROWN", "FLINT", "AIR"]
+    } else {
+      ["CROWN", "AIR"]
+    }
+
+    for behind in materials {
+      diameter = if rng.below(4) == 0 { pick(edit rng, [24.0, 17.5, 10.0]) } else { width }
+      open = diameter * pick(edit rng, [0.0, 0.0, 0.3, 0.5, 0.7, 0.9, 0.937, 0.98, 0.9999])
+      caps.push(Cap {
+        position,
+        radius: pick(edit rng, [0.0, 13.0, -13.0, 19.0, -19.0, 47.123456, -47.123456]),
+        diameter,
+        behind,
+        radius_limits: none,
+        aperture: if open > 0.0 { open } else { none },
+      })
+
+      position += pick(
+        edit rng,
+        if behind == "AIR" { [0.4, 1.7, 5.003, 9.4567891] } else { [1.3, 5.003, 17.0] },
+      )
+    }
+  }
+
+  caps
+}
+
+// Checks a design's rings, and returns them. Returns none if the design is withheld.
+fn check_rings(edit parts: Catalog, caps: [Cap]) -> List<Tube>? {
+  gaps = List.filled_by(caps.size - 1, i => i + 1).filter(i => caps[i - 1].behind == "AIR")
+  wanted = gaps.map(behind => allowed_rings(caps, behind))
+  record(edit parts, "", rows_of(caps)) catch problem {
+    :no_wall(front_line, back_line) = problem else panic("{problem.message()}")
+    gap = gaps.find(front_line - 1) else panic("line {front_line} doesn't start a gap")
+    expect back_line == front_line + 1 and wanted[gap].has("none")
+    expect wanted[..gap].all(rings => rings != ["none", "none"])
+    return none
+  }
+
+  (built, tubes) = pushed_together(json.parse(catalog_file.encode(parts)).root(), 0)
+  expect_same(built, caps)
+  expect tubes.size == gaps.size
+  for gap, tube in tubes { expect wanted[gap].has(tube.widths()) }
+
+  // Whatever the rules say, the parts as they're stacked leave the apertures open, and don't
+  // collide.
+  for gap, tube in tubes {
+    expect tube.front_bore > (caps[gaps[gap] - 1].aperture else 0.0) - 1e-9
+    expect tube.back_bore > (caps[gaps[gap]].aperture else 0.0) - 1e-9
+    expect tube.intrusion(built) < 1e-8
+    expect tubes[..gap].all(other => tube.passes_around(other) or other.passes_around(tube))
+  }
+
+  tubes
+}
+
+test "each gap gets the ring that its apertures call for, and no ring reaches into glass" (
+  seed: u32,
+) {
+  var rng = random.new(seed), parts = Catalog()
+  var caps = draw_design(edit rng)
+  while collides(caps) { caps = draw_design(edit rng) }
+  tubes = check_rings(edit parts, caps) else return
+  optics = parts.register.parts.count(part => part is :optic(_))
+  count = parts.register.parts.size
+
+  // A lone ring has no rounding to make up for, so it's the same part when it's used backward.
+  parts = catalog_file.decode(catalog_file.encode(parts))
+  expect check_rings(edit parts, turned_around(caps)) is not none
+  expect tubes.size > 1 or parts.register.parts.size == count
+
+  _ = check_rings(edit parts, caps.map(cap => Cap { ..cap, aperture: none }))
+  expect parts.register.parts.count(part => part is :optic(_)) == optics
 }
