@@ -143,16 +143,143 @@ fn back_end(spacer: Ring, face: RealSurface) -> Int {
 // that it does rest on keep the others away, so only an end that overhangs its lens can be met.
 pub fn has_room(surfaces: [RealSurface], behind: Size, spacer: Ring) -> Bool {
   require 0 < behind < surfaces.size
+  claim result == every index in 0..surfaces.size { misses(surfaces, behind, spacer, index) }
 
-  start = front_end(spacer, surfaces[behind - 1])
-  end = back_end(spacer, surfaces[behind])
-  for index, surface in surfaces {
-    face = if index < behind { behind - 1 } else { behind }
-    reach = min(glass_diameter(surfaces, index), spacer.diameter)
-    if reach <= glass_diameter(surfaces, face) { continue }
-    rim = surface.position + surface.curve.sag(reach)
-    if (if index < behind { start - rim } else { rim - end }) < least_gap { return false }
+  for index in 0..surfaces.size {
+    if not misses(surfaces, behind, spacer, index) { return false }
   }
 
   true
+}
+
+fn misses(surfaces: [RealSurface], behind: Size, spacer: Ring, index: Size) -> Bool {
+  require 0 < behind < surfaces.size, index < surfaces.size
+
+  face = if index < behind { behind - 1 } else { behind }
+  reach = min(glass_diameter(surfaces, index), spacer.diameter)
+  if reach <= glass_diameter(surfaces, face) { return true }
+  rim = surfaces[index].position + surfaces[index].curve.sag(reach)
+  room = if index < behind {
+    front_end(spacer, surfaces[face]) - rim
+  } else {
+    rim - back_end(spacer, surfaces[face])
+  }
+
+  room >= least_gap
+}
+
+// With each end on its face, all of the ring is behind every earlier surface, and in front of every
+// later one, wherever those have glass.
+pub spec fn is_in_air(surfaces: [RealSurface], behind: Int, spacer: Ring) -> Bool {
+  every index in 0..surfaces.size {
+    every diameter: Extent {
+      every along: Int {
+        is_on_its_side(surfaces, behind, spacer, index, diameter, along)
+      }
+    }
+  }
+}
+
+spec fn is_on_its_side(
+  surfaces: [RealSurface],
+  behind: Int,
+  spacer: Ring,
+  index: Int,
+  diameter: Extent,
+  along: Int,
+) -> Bool {
+  if not (0 < behind < surfaces.size) { return false }
+  if not (spacer.fills(diameter, along) and has_glass(surfaces, index, diameter)) { return true }
+  if index < behind {
+    level(surfaces[index], diameter) <= front_end(spacer, surfaces[behind - 1]) + along
+  } else {
+    back_end(spacer, surfaces[behind]) - (spacer.length - along) <= level(surfaces[index], diameter)
+  }
+}
+
+pub proof fn a_ring_with_room_is_in_air(surfaces: [RealSurface], behind: Size, spacer: Ring) {
+  require 0 < behind < surfaces.size,
+    surfaces.size <= 1 << 48,
+    is_clear(surfaces),
+    spacer.can_be_made()
+  require spacer.stays_out_of(surfaces[behind - 1].curve.reversed())
+  require spacer.reversed().stays_out_of(surfaces[behind].curve)
+  require has_room(surfaces, behind, spacer)
+    or (has_glass(surfaces, behind - 1, spacer.diameter)
+      and has_glass(surfaces, behind, spacer.diameter))
+  claim is_in_air(surfaces, behind, spacer)
+
+  prove every index in 0..surfaces.size {
+    every diameter: Extent {
+      every along: Int {
+        is_on_its_side(surfaces, behind, spacer, index, diameter, along)
+      }
+    }
+  } by {
+    prove misses(surfaces, behind, spacer, index)
+    if index < behind {
+      earlier_glass_stays_in_front(surfaces, behind, spacer, index, diameter, along)
+    } else {
+      later_glass_stays_behind(surfaces, behind, spacer, index, diameter, along)
+    }
+  }
+}
+
+proof fn earlier_glass_stays_in_front(
+  surfaces: [RealSurface],
+  behind: Size,
+  spacer: Ring,
+  index: Size,
+  diameter: Extent,
+  along: Int,
+) {
+  require index < behind < surfaces.size,
+    surfaces.size <= 1 << 48,
+    is_clear(surfaces),
+    spacer.can_be_made()
+  require spacer.stays_out_of(surfaces[behind - 1].curve.reversed())
+  require misses(surfaces, behind, spacer, index)
+  claim is_on_its_side(surfaces, behind, spacer, index, diameter, along)
+
+  spec width = glass_diameter(surfaces, behind - 1)
+  spec reach = min(glass_diameter(surfaces, index), spacer.diameter)
+  if spacer.fills(diameter, along) and has_glass(surfaces, index, diameter) {
+    if diameter <= width {
+      prove level(surfaces[index], diameter) <= level(surfaces[behind - 1], diameter)
+    } else {
+      prove level(surfaces[index], width) <= level(surfaces[behind - 1], width)
+      curve.wider_is_deeper(surfaces[index].curve, width, diameter)
+      curve.wider_is_deeper(surfaces[index].curve, diameter, reach)
+    }
+  }
+}
+
+proof fn later_glass_stays_behind(
+  surfaces: [RealSurface],
+  behind: Size,
+  spacer: Ring,
+  index: Size,
+  diameter: Extent,
+  along: Int,
+) {
+  require 0 < behind <= index < surfaces.size,
+    surfaces.size <= 1 << 48,
+    is_clear(surfaces),
+    spacer.can_be_made()
+  require spacer.reversed().stays_out_of(surfaces[behind].curve)
+  require misses(surfaces, behind, spacer, index)
+  claim is_on_its_side(surfaces, behind, spacer, index, diameter, along)
+
+  spec width = glass_diameter(surfaces, behind)
+  spec reach = min(glass_diameter(surfaces, index), spacer.diameter)
+  if spacer.fills(diameter, along) and has_glass(surfaces, index, diameter) {
+    if diameter <= width {
+      prove spacer.reversed().fills(diameter, spacer.length - along)
+      prove level(surfaces[index], diameter) >= level(surfaces[behind], diameter)
+    } else {
+      prove level(surfaces[index], width) >= level(surfaces[behind], width)
+      curve.wider_is_deeper(surfaces[index].curve, width, diameter)
+      curve.wider_is_deeper(surfaces[index].curve, diameter, reach)
+    }
+  }
 }

@@ -35,6 +35,24 @@ pub proof fn ring_rests_on_the_glass(face: Curve, ring: Ring, diameter: Extent) 
   curve.wider_is_deeper(face, diameter, ring.diameter)    // For a concave one.
 }
 
+// The circle of this diameter, this far behind the front end, is in the ring's material.
+pub spec fn Ring.fills(self, diameter: Extent, along: Int) -> Bool {
+  0 <= along <= @length
+    and diameter <= @diameter
+    and diameter * @length >= @front_bore * (@length - along) + @back_bore * along
+}
+
+// With its front end on this face, no part of the ring is inside the glass.
+pub spec fn Ring.stays_out_of(self, face: Curve) -> Bool {
+  every diameter: Extent {
+    every along: Int {
+      if @fills(diameter, along) {
+        min(face.sag(@front_bore), face.sag(@diameter)) - along <= face.sag(diameter)
+      }
+    }
+  }
+}
+
 // The distance between the vertices of two lenses that rest on this ring.
 pub fn Ring.air_gap(self, front: Lens, back: Lens) -> Int {
   claim if @front_bore <= @diameter and @back_bore <= @diameter {
@@ -97,6 +115,16 @@ pub fn fit_straight(
   }
 
   claim if result is some(ring) { ring.length_tolerance == length_tolerance }
+  claim if result is some(ring) {
+    ring.stays_out_of(front.back.curve) and ring.reversed().stays_out_of(back.front.curve)
+  } by {
+    if result is some(ring) {
+      a_widening_hole_stays_out(ring, front.back.curve)
+      a_widening_hole_stays_out(ring.reversed(), back.front.curve)
+    }
+  }
+
+  claim if result is some(ring) { ring.is_straight_between(front, back) }
 
   diameter = min(front.diameter(), back.diameter())
   var wall = usual_wall(diameter)
@@ -141,6 +169,9 @@ pub fn fit_wide(
   }
 
   claim if result is some(ring) { ring.length_tolerance == length_tolerance }
+  claim if result is some(ring) {
+    ring.stays_out_of(front.back.curve) and ring.reversed().stays_out_of(back.front.curve)
+  }
 
   blank = Ring {
     diameter: max(front.diameter(), back.diameter()),
@@ -167,9 +198,42 @@ fn own_bore(diameter: Extent, aperture: Extent?) -> Extent? {
 // True if the ring stays out of the face that its front end rests on. Only a convex face enters the
 // hole, and only a hole that narrows can meet it.
 fn Ring.clears(self, face: Curve) -> Bool {
-  face.radius <= 0
-    or @front_bore <= @back_bore
-    or Cone { mouth: @front_bore, throat: @back_bore, length: @length }.clears(face)
+  proved require @can_be_made()
+  claim if result { @stays_out_of(face) }
+
+  if face.radius <= 0 or @front_bore <= @back_bore {
+    proof a_widening_hole_stays_out(self, face)
+    return true
+  }
+
+  hole = Cone { mouth: @front_bore, throat: @back_bore, length: @length }
+  if not hole.clears(face) { return false }
+  prove every diameter: Extent {
+    every along: Int {
+      if @fills(diameter, along) { face.sag(@front_bore) - along <= face.sag(diameter) }
+    }
+  } by {
+    prove hole.is_clear_at(face, diameter, along)
+    if diameter >= @front_bore { curve.wider_is_deeper(face, @front_bore, diameter) }
+  }
+
+  true
+}
+
+proof fn a_widening_hole_stays_out(ring: Ring, face: Curve) {
+  require ring.can_be_made(), face.radius <= 0 or ring.front_bore <= ring.back_bore
+  claim ring.stays_out_of(face)
+
+  prove every diameter: Extent {
+    every along: Int {
+      if ring.fills(diameter, along) {
+        min(face.sag(ring.front_bore), face.sag(ring.diameter)) <= face.sag(diameter)
+      }
+    }
+  } by {
+    curve.wider_is_deeper(face, diameter, ring.diameter)
+    if face.radius > 0 { curve.wider_is_deeper(face, ring.front_bore, diameter) }
+  }
 }
 
 // A straight ring that has yet to be cut to length.
@@ -185,6 +249,11 @@ fn Ring.cut(self, front: Lens, back: Lens, air_gap: Int) -> Ring? {
 
   whole = length.to_whole_micrometers(@length + air_gap - @air_gap(front, back))
   if whole > 0 { Ring { ..self, length: try Extent.of(whole) } } else { none }
+}
+
+// The ring has one bore, and is as wide as the smaller lens.
+pub spec fn Ring.is_straight_between(self, front: Lens, back: Lens) -> Bool {
+  @front_bore == @back_bore and @diameter == min(front.diameter(), back.diameter())
 }
 
 // Neither end covers any of its face's aperture.

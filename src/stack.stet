@@ -32,16 +32,17 @@ pub type Stack {
     }
   }
 
-// The ring can be made to go between these elements, leaves their apertures open, and has the
-// tolerance of the gap that it keeps.
+// The ring can be made to go between these elements, leaves their apertures open, stays out of all
+// glass, and has the tolerance of the gap that it keeps. Only an aperture makes it a wide one.
 pub spec fn suits(spacer: Ring, front: Placed, back: Placed, surfaces: [RealSurface]) -> Bool {
-  spacer.goes_between(front.element.last_lens(), back.element.first_lens())
-    and 0 < back.first < surfaces.size
-    and spacer.leaves_open(Apertures {
-      front: surfaces[back.first - 1].aperture,
-      back: surfaces[back.first].aperture,
-    })
+  if not (0 < back.first < surfaces.size) { return false }
+  (front_lens, back_lens) = (front.element.last_lens(), back.element.first_lens())
+  open = Apertures { front: surfaces[back.first - 1].aperture, back: surfaces[back.first].aperture }
+  spacer.goes_between(front_lens, back_lens)
+    and spacer.leaves_open(open)
+    and clearance.is_in_air(surfaces, back.first, spacer)
     and spacer.length_tolerance == surfaces[back.first].approach_tolerance
+    and (spacer.is_straight_between(front_lens, back_lens) or open != Apertures {})
 }
 
 // Stacks the parts from the front, going by their own dimensions alone. Returns where that puts the
@@ -101,6 +102,7 @@ fn check_rims(placed: Placed, surfaces: [RealSurface]) {
 // The next ring makes up for that. If each were rounded by itself, the errors would add up.
 fn fit_rings(elements: [Placed], surfaces: [RealSurface]) -> List<Ring> {
   proved require elements.size > 0 and element.covers(elements, surfaces)
+  proved require clearance.is_clear(surfaces)
   claim if succeeds {
     result.size == elements.size - 1 and every i, placed in elements {
       is_in_place(restacked(elements, result[..i]), surfaces, placed.first)
@@ -122,7 +124,7 @@ fn fit_rings(elements: [Placed], surfaces: [RealSurface]) -> List<Ring> {
     front = surfaces[elements[i].first - 1]
     back = surfaces[elements[i].first]
     wanted = back.position - front.position - drift
-    spacer = fit_ring(front_lens, back_lens, surfaces, elements[i].first, wanted)
+    spacer = fit_ring(elements[i - 1], elements[i], surfaces, wanted)
     drift = spacer.air_gap(front_lens, back_lens) - wanted
     rings.push(spacer)
     proof thicknesses_add_up(elements[i - 1], surfaces)
@@ -131,20 +133,29 @@ fn fit_rings(elements: [Placed], surfaces: [RealSurface]) -> List<Ring> {
   rings
 }
 
-// Chooses the ring for the gap in front of the surface `behind`.
-fn fit_ring(
-  front_lens: Lens,
-  back_lens: Lens,
-  surfaces: [RealSurface],
-  behind: Size,
-  air_gap: Int,
-) -> Ring {
-  (front, back) = (surfaces[behind - 1], surfaces[behind])
+// A wide ring if it's called for and fits, or else a straight one.
+fn fit_ring(before: Placed, after: Placed, surfaces: [RealSurface], air_gap: Int) -> Ring {
+  proved require element.is_made_from(before, surfaces) and element.is_made_from(after, surfaces)
+  proved require after.first == element.end_of(before) and clearance.is_clear(surfaces)
+  claim if succeeds { suits(result, before, after, surfaces) }
+  claim if succeeds {
+    -micrometer / 2
+      < result.air_gap(before.element.last_lens(), after.element.first_lens()) - air_gap
+      <= micrometer / 2
+  }
+
+  front_lens = before.element.last_lens()
+  back_lens = after.element.first_lens()
+  front = surfaces[after.first - 1]
+  back = surfaces[after.first]
+  prove front_lens.back.curve == front.curve.reversed() and back_lens.front.curve == back.curve
+
   apertures = Apertures { front: front.aperture, back: back.aperture }
   if apertures.call_for_a_wide_ring(front_lens, back_lens)
       and ring.fit_wide(front_lens, back_lens, apertures, air_gap, back.approach_tolerance)
         is some(wide)
-      and clearance.has_room(surfaces, behind, wide) {
+      and clearance.has_room(surfaces, after.first, wide) {
+    proof clearance.a_ring_with_room_is_in_air(surfaces, after.first, wide)
     return wide
   }
 
@@ -152,8 +163,12 @@ fn fit_ring(
     fail Problem.no_wall(front.line, back.line)
   }
 
-  ring.fit_straight(front_lens, back_lens, apertures, air_gap, back.approach_tolerance)
+  straight = ring.fit_straight(front_lens, back_lens, apertures, air_gap, back.approach_tolerance)
     else fail Problem.no_spacer(front.line, back.line)
+  prove clearance.has_glass(surfaces, after.first - 1, front_lens.diameter())
+  prove clearance.has_glass(surfaces, after.first, back_lens.diameter())
+  proof clearance.a_ring_with_room_is_in_air(surfaces, after.first, straight)
+  straight
 }
 
 proof fn thicknesses_add_up(placed: Placed, surfaces: [RealSurface]) {
