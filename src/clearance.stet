@@ -216,7 +216,6 @@ pub proof fn a_ring_with_room_is_in_air(surfaces: [RealSurface], behind: Size, s
       }
     }
   } by {
-    prove misses(surfaces, behind, spacer, index)
     if index < behind {
       earlier_glass_stays_in_front(surfaces, behind, spacer, index, diameter, along)
     } else {

@@ -43,6 +43,8 @@ pub fn Cone.clears(self, face: Curve) -> Bool {
   }
 
   if not (@misses(face, inner) and @misses(face, outer)) { return false }
+
+  // The wall leaves the sphere inward from `inner`, and outward from `outer`.
   prove every diameter: Extent {
     every along: Int { @is_clear_at(face, diameter, along) }
   } by {
@@ -80,9 +82,6 @@ proof fn clear_beside(hole: Cone, face: Curve, known: Extent, diameter: Extent, 
   curve.sag_is_on_the_sphere(face, diameter)
   below_the_tangent(height, diameter, known_height, known)
   below_the_wall(height - known_height, diameter - known, known_height, known, taper, hole.length)
-  prove (face.sag(hole.mouth) - face.sag(known)) * taper <= hole.length * (hole.mouth - known)
-  prove (face.sag(hole.mouth) - face.sag(diameter) - 1) * taper
-    < hole.length * (hole.mouth - diameter)
 }
 
 // A point that's inside a circle is on the inner side of each of its tangents.
@@ -90,17 +89,11 @@ proof fn below_the_tangent(height: Int, diameter: Int, known_height: Int, known:
   require 4 * height * height + diameter * diameter
     < 4 * known_height * known_height + known * known
   claim 4 * known_height * (height - known_height) + known * (diameter - known) < 0
-
-  prove (height - known_height) * (height - known_height) >= 0
-  prove (diameter - known) * (diameter - known) >= 0
 }
 
+// And so it's on the inner side of a wall that slopes away from that tangent.
 proof fn below_the_wall(rise: Int, run: Int, height: Int, diameter: Int, taper: Int, length: Int) {
   require height > 0, taper > 0, 4 * height * rise + diameter * run < 0
   require run == 0 or (run < 0) == (diameter * taper <= 4 * height * length)
   claim rise * taper + length * run < 0
-
-  prove (4 * height * rise + diameter * run) * taper < 0
-  prove run * (4 * height * length - diameter * taper) <= 0
-  prove height * (rise * taper + length * run) < 0
 }

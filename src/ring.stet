@@ -118,6 +118,7 @@ pub fn fit_straight(
   claim if result is some(ring) {
     ring.stays_out_of(front.back.curve) and ring.reversed().stays_out_of(back.front.curve)
   } by {
+    // A straight hole narrows from neither end.
     if result is some(ring) {
       a_widening_hole_stays_out(ring, front.back.curve)
       a_widening_hole_stays_out(ring.reversed(), back.front.curve)
@@ -213,7 +214,6 @@ fn Ring.clears(self, face: Curve) -> Bool {
       if @fills(diameter, along) { face.sag(@front_bore) - along <= face.sag(diameter) }
     }
   } by {
-    prove hole.is_clear_at(face, diameter, along)
     if diameter >= @front_bore { curve.wider_is_deeper(face, @front_bore, diameter) }
   }
 

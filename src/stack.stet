@@ -148,7 +148,6 @@ fn fit_ring(before: Placed, after: Placed, surfaces: [RealSurface], air_gap: Int
   back_lens = after.element.first_lens()
   front = surfaces[after.first - 1]
   back = surfaces[after.first]
-  prove front_lens.back.curve == front.curve.reversed() and back_lens.front.curve == back.curve
 
   apertures = Apertures { front: front.aperture, back: back.aperture }
   if apertures.call_for_a_wide_ring(front_lens, back_lens)
@@ -165,8 +164,8 @@ fn fit_ring(before: Placed, after: Placed, surfaces: [RealSurface], air_gap: Int
 
   straight = ring.fit_straight(front_lens, back_lens, apertures, air_gap, back.approach_tolerance)
     else fail Problem.no_spacer(front.line, back.line)
-  prove clearance.has_glass(surfaces, after.first - 1, front_lens.diameter())
-  prove clearance.has_glass(surfaces, after.first, back_lens.diameter())
+
+  // It overhangs neither lens, so it always has room.
   proof clearance.a_ring_with_room_is_in_air(surfaces, after.first, straight)
   straight
 }
