@@ -22,3 +22,18 @@ cp parts.json before.json
 "$PROGRAM" --catalog parts.json design*.csv > out_again
 cmp before.json parts.json
 cmp out out_again
+
+# Each wide ring is compared with every surface. All 1,999 of these are the same taper.
+awk 'BEGIN {
+  print "radius,diameter,aperture,distance,material"
+  for (pair = 0; pair < 1000; pair++) {
+    print "inf,40,37,8,F2\ninf,40,37,15,\ninf,20,16,2,F2\ninf,20,16,15,"
+  }
+}' > tapers.csv
+
+"$PROGRAM" --catalog tapers.json tapers.csv > out
+[ "$(grep -c 'T-0002  .*bore 37 / 18' out)" = 1000 ]
+[ "$(grep -c 'T-0002 reversed .*bore 18 / 37' out)" = 999 ]
+cp tapers.json before.json
+"$PROGRAM" --catalog tapers.json tapers.csv > out_again
+cmp before.json tapers.json
