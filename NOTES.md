@@ -17,8 +17,7 @@ None.
 ## Other rules
 - A surface with the same glass on both sides isn't a cemented joint, so the glass around it is one lens. A reference surface's radius and diameter tolerances count for nothing.
 - A diameter is the size of the glass, and not the clear aperture. Nothing is added for mounting.
-- An aperture belongs to the design. It isn't saved, and never changes a lens's or a group's number.
-- On a real surface, an aperture that isn't above 0 and at most that row's diameter withholds the design, and so does `inf`. That goes for a cemented surface too, though no ring rests there. On a reference surface it's read like a diameter, and counts for nothing.
+- An aperture of `inf` withholds the design on a real surface. A cemented surface's aperture has to be in range, though no ring rests there. A reference surface's is read like a diameter, so it may be 0 or `inf`, but not negative.
 - Surfaces closer than a micrometer count as intersecting. That includes lenses that are meant to rest on each other at the rim.
 - A lens is as wide as its wider face. The narrower face has a flat around it, which counts for edge thickness, rings and intersections.
 - A saved lens that gives one rim two different tolerances keeps its entry, and no new lens gets its number.
@@ -30,7 +29,7 @@ None.
 - Any other gap gets a straight ring, as wide as the smaller of the two lenses. Between lenses of very different sizes it may block light. The run warns of that only if the face has no aperture, and the whole ring is inside 90% of the face's diameter.
 - Each ring makes up for the rounding of those before it, so two equal gaps may get rings that differ by a micrometer, with different numbers.
 - Where a straight ring of the usual wall can't fit between nested faces, the wall is halved until one does. Only then is it thinned to clear both apertures, so an aperture that it clears anyway changes nothing. If no wall of a micrometer or more is left, the design is withheld, and the message names `aperture` if one of those leaves none.
-- A ring with two different bores is a taper, which has a front like a lens. A wide ring with equal bores is an ordinary spacer.
+- A wide ring with equal bores is an ordinary spacer, and shares a number with any that matches.
 - A ring's length tolerance is that of its air gap. Where reference surfaces split a distance, the tolerances that are given add up.
 - There's no least size but a micrometer, so a ring may be 0.029 long with a wall of 0.156.
 - No tolerance is different from a tolerance of 0. A tolerance that could be misread, such as `+0.05` alone, withholds the design.
@@ -45,5 +44,4 @@ None.
 - Two designs with the same name in one run are a mistake on the command line. In separate runs, `a/lens.csv` and `b/lens.csv` replace each other's list, with a warning.
 - A missing catalog is created. An empty file, or one with fields that this program doesn't write, counts as damaged.
 - One saved list that no longer restacks makes the whole catalog damaged, even in a run that would replace that list. It has to be restored, or the list or its parts mended by hand.
-- A saved list's ring may be as wide as the wider of its two lenses. Turned as listed, each bore has to be smaller than the lens that it touches. A saved taper needs two different bores.
 - A hand edit that leaves the catalog agreeing with itself is trusted. That includes a shorter or wider ring with positions to match, even if the parts then intersect, and deleting the last part when no list uses it, whose number is then given out again.

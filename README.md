@@ -40,6 +40,7 @@ A design is a CSV file with a header, and a row for each surface in the order th
 | `diameter` | The size of the polished face. A reference surface needs none. |
 | `distance` | To the next surface, along the axis. Before the first real surface, and from the last one on, it may be blank or `inf`. |
 | `material` | The glass behind the surface. Blank, `air` and `vacuum` mean none. A name needs a letter or a digit, and can't hold invisible characters. |
+| `aperture` | Optional. The diameter that must stay uncovered, above 0 and at most the row's `diameter`. Blank means none. |
 | `radius_tol`, `diameter_tol`, `distance_tol` | Optional. Write `0.05` for ±0.05, or both limits, as in `+0/-0.05`. |
 | `surface`, `note` | Optional, and not read. |
 
@@ -53,6 +54,32 @@ A lens whose faces have the same diameter has one rim. Give its `diameter_tol` o
 
 An accepted design gets a warning on standard error for each lens or ring of which its `lower limit` leaves nothing. A lens's lower thickness limit is added to its center and to its edge, as the catalog gives them. A ring's lower length limit is added to its length and to its designed air gap on the axis. If a result is 0 or less, the warning says which, and names the line of the real surface where that distance starts. The table and the exit code stay the same. Radius and diameter tolerances play no part in this, so a part with no warning may still be impossible at their limits.
 
+### Clear apertures
+Give a face an `aperture`, and the ring that rests on it leaves that diameter open. This is examples/cooke.csv:
+
+    radius,diameter,aperture,distance,material
+    22.01359,19,18,3.258956,SK16
+    -435.76044,19,17.5,6.007551,
+    -22.21328,10,9,0.999975,F2
+    20.29192,10,9,4.750409,
+    79.6836,15,13,2.952076,SK16
+    -18.39533,15,14,42.20778,
+
+Without the column, its first ring has a bore of 9, on a face that passes light across 17.5. With it:
+
+    $ tmp/main --catalog tmp/cooke.json examples/cooke.csv
+    cooke
+     position  part    description
+            0  L-0001  SK16, convex 22.01359 / convex 435.76044, diameter 19, center 3.258956, edge 1
+               T-0002  tapered ring, diameter 19, bore 17.5 / 9, length 5.525
+     9.266507  L-0003  F2, concave 22.21328 / concave 20.29192, diameter 10, center 0.999975, edge 2.196
+               T-0004  tapered ring, diameter 15, bore 9 / 13.5, length 4.412
+    15.016891  L-0005  SK16, convex 79.6836 / convex 18.39533, diameter 15, center 2.952076, edge 1
+
+Where the wider lens's aperture is over 95% of the narrower lens's diameter, the gap gets a ring as wide as the wider lens, with a bore to suit each, if one fits without reaching into any glass. The table gives a taper's bores in the order that light meets them. Any other gap gets a straight ring as wide as the smaller lens, with its wall thinned to clear both apertures. If that leaves no wall, the design is withheld. NOTES.md has the exact rules.
+
+An aperture isn't saved, and never changes a lens's or a group's number. On a reference surface, such as a stop, it counts for nothing.
+
 ## The catalog
 It's a JSON object with two lists. Lengths are millimeters, and a tolerance, if there is one, is an object with `upper` and `lower`.
 
@@ -60,6 +87,7 @@ It's a JSON object with two lists. Lengths are millimeters, and a tolerance, if 
   - A `lens` has `glass`, `diameter`, `center_thickness`, `center_thickness_tolerance`, `edge_thickness`, `front` and `back`. Each face has a `shape` (`convex`, `concave` or `flat`), `radius`, `diameter`, `radius_tolerance` and `diameter_tolerance`.
   - A `group` lists its `lenses` from front to back, each with `part` and `reversed`.
   - A `spacer` has `diameter`, `bore`, `length` and `length_tolerance`.
+  - A `taper` has `diameter`, `front_bore`, `back_bore`, `length` and `length_tolerance`. Its hole is a straight cone. Like a lens, it has the front that it was first seen with, and is `reversed` where it's used backward.
 - Each of the `assemblies` has a `design` and its `items` from front to back, each with `part` and `reversed`. A lens or a group also has the designed `position` of its first vertex, measured from the first real surface.
 
 A new lens gives its rim's tolerance on both faces. An older entry may give it on just one, so an older catalog may have one lens or group under several numbers. They all stay as they are, and new lists and new groups use the lowest.
@@ -71,11 +99,13 @@ The proofs start from a design's surfaces once they've been read from CSV, and e
 - The real surfaces are all kept, as they were designed and where the distances put them, and no others are. Each lens has the glass, thickness and faces of the two surfaces that it comes from, with their tolerances. Its edge thickness is the distance between them at its rim.
 - A lens's thickness tolerance and a ring's length tolerance are the sum of those given for the distances that they span, and are absent only if none was given.
 - In an accepted design, each real surface is behind all the earlier ones, at every diameter where both have glass. A design is only said to intersect if two of its surfaces come within a micrometer, at the lines and the diameter that are reported.
-- Every lens has a center and an edge, no rim has two different tolerances, and cemented faces mate. Every ring has a length of whole micrometers, a wall and a hole, and is no wider than the lenses that it touches. Its ends never reach into their faces.
+- Every lens has a center and an edge, no rim has two different tolerances, and cemented faces mate. Every ring has a length of whole micrometers, and a wall and a hole at each end. It's no wider than the wider lens that it touches, and each bore is smaller than its own lens. If neither face has an aperture, it's straight and as wide as the smaller lens.
+- No ring's end covers any of its face's aperture.
+- No part of a ring reaches into any lens of its design, with the lenses where they were designed and either end of the ring resting on its face. That leaves out the half micrometer by which stacking may move each lens. A wide ring keeps a micrometer from the lenses that it doesn't rest on to allow for that, which is only tested.
 
 **In the catalog**
 - A design's list has its parts and no others, in order, and the designed position of each lens or group.
-- Taking those parts from the catalog, turning them as the list says and stacking them by their own dimensions puts every real surface within half a micrometer of its designed position, however many rings there are. Adding other designs doesn't change that.
+- Taking those parts from the catalog, turning them as the list says and stacking them by their own dimensions puts every real surface within half a micrometer of its designed position, however many rings there are, and whichever way a taper is turned. Adding other designs doesn't change that.
 - Two lenses get the same entry only if their glass, thickness, faces and tolerances match, one way round or the other. A face's tolerances turn around with it, and a single rim's counts the same on either face or on both.
 - Entering a part that's there already, either way round and whichever row has its rim's tolerance, adds nothing and finds its lowest number. No two entries have one number.
 
@@ -87,18 +117,19 @@ The proofs start from a design's surfaces once they've been read from CSV, and e
 A catalog that's read is refused as damaged unless:
 - its numbers are in sequence, its glasses are in capitals with no space around them, no entry is there twice, the parts that it refers to exist, and its edge thicknesses fit their curves;
 - no lens has a glass that's empty, `AIR` or `VACUUM`, or a face of diameter 0;
-- its lenses have a center and an edge, its cemented faces mate, and its rings can be made, as above;
-- each list has a ring between each lens or group and the next, and restacks to the positions that it gives.
+- its lenses have a center and an edge, its cemented faces mate, and its rings can be made, as above, with two different bores for a taper;
+- each list has a ring between each lens or group and the next, no wider than the wider of the two and with each bore smaller than its lens, and restacks to the positions that it gives.
 
-It's proved that no catalog is used without meeting the last two, and that the parts and lists which this program makes do meet them. The checks can't notice an edit that leaves the file agreeing with itself, such as another glass or tolerance, or the only lens of a design turned around. Nor do they look again for intersecting surfaces, beyond each lens's own center and edge.
+It's proved that no catalog is used without meeting the last two, and that the parts and lists which this program makes do meet them. The checks can't notice an edit that leaves the file agreeing with itself, such as another glass or tolerance, or the only lens of a design turned around. Nor do they look again for intersecting surfaces, beyond each lens's own center and edge, or for a ring that reaches into glass or covers an aperture.
 
 That each lens of a group has an entry of its own is checked as the file is written.
 
 ## What's only tested
 - Reading designs from CSV, giving each glass one spelling, saving each design under its file's name, the printed tables and warnings, and the exit codes.
-- That a ring is as wide as the smaller lens, with a bore of 90% where that fits, and that surfaces less than a micrometer apart are withheld even if they don't touch.
+- Which gaps get a wide ring, that one is used whenever it fits, and how thick each wall is.
+- That surfaces less than a micrometer apart are withheld even if they don't touch.
 - That a new entry gives its rim's tolerance on both faces, and that new lists and groups name the lowest numbers that were found.
 - That sound designs are accepted, and that a catalog which this program saved is read again.
-- The whole way from CSV to JSON. Generated designs, with tolerances, are restacked from the JSON by separate floating-point geometry, which also says which ones should be withheld.
+- The whole way from CSV to JSON. Generated designs, with tolerances, are restacked from the JSON by separate floating-point geometry, which also says which ones should be withheld. For designs with apertures, it says which ring each gap should get, and looks for collisions among the stacked parts.
 - That a crash, a power cut or a second run at the same time loses nothing from the catalog.
-- Size: 2,000 designs with 21,000 different lenses take about a second. The time for one design grows with the square of its surfaces, and 20,000 of them took 37 seconds.
+- Size: 2,000 designs with 21,000 different lenses take about a second. The time for one design grows with the square of its surfaces, and 20,000 of them took 15 seconds, or 17 with a taper in every gap.
