@@ -1,7 +1,9 @@
 # Notes
 
 ## Open questions
-None.
+- Where reference surfaces split a distance, is it the whole that's kept to 9 decimals, or each piece? It's the whole, and likewise for its tolerance. Otherwise a reference surface could move a part, or give a lens a second number, against rules 2 and 4.
+- Which way does half of a negative number go? Its size goes up, so -30.0000000005 is kept as -30.000000001. Otherwise a lens would get a second number when it's used backward, against rule 4.
+- Should a radius under 0.0000000005 withhold the design? It's kept as 0, just as if that had been typed, so it's flat.
 
 ## Rules that must always hold
 1. When I stack the listed parts, every real surface is where I designed it, to the micrometer, however many spacers come before it, and whichever way a taper is turned.
@@ -22,7 +24,7 @@ None.
 - A lens is as wide as its wider face. The narrower face has a flat around it, which counts for edge thickness, rings and intersections.
 - A saved lens that gives one rim two different tolerances keeps its entry, and no new lens gets its number.
 - A saved group keeps the lenses that it names, even where one of them also has a lower number.
-- Lens dimensions are kept and compared exactly, never rounded. Ring lengths and edge thicknesses are rounded to the micrometer.
+- Lens dimensions and tolerances are kept to the nearest ninth decimal, and then compared exactly. Positions, edges, rings and the checks on a design go by what's kept. Ring lengths and edge thicknesses are rounded to the micrometer.
 - A ring has square-cut ends, and each rests where it first meets its face. A bore is a diameter less two walls. The usual wall is a twentieth of that diameter, and one that clears an aperture is at most half their difference. Both are rounded down to the micrometer.
 - A wide ring is tried first where the two lenses differ in diameter, and the wider one's aperture there is over 95% of the narrower one's diameter. It's as wide as the wider lens, and its hole is a straight cone. Each end's bore is worked out from the lens that it touches, with the usual wall or one that clears that face's aperture, and is never halved.
 - A wide ring fits if it has a length, both walls are a micrometer or more, and it reaches into no lens of the design. With the lenses where they were designed, it has to miss each one that it doesn't rest on by a micrometer along the axis.
@@ -36,7 +38,8 @@ None.
 - Glass names are compared without regard to ASCII case, and are written in capitals. Nothing else is taken as equivalent, so `N-BK7` with another kind of hyphen is another glass.
 - A plain decimal number is ASCII digits with at most one point, and perhaps a sign. So the materials `-1` and `.5` withhold a design, while `1E0` and `1,5` are glasses.
 - A distance to or from a reference surface may be negative, as long as the real surfaces are in order.
-- A number with over 9 decimals, or `1e10` for infinity, withholds the design, even on a reference surface.
+- A number with over 40 decimals, or a size over 1,000,000 and under 1e10, withholds the design, even on a reference surface. So does any tolerance over 1,000,000. These limits go by the number as it's written, so 1000000.0000000001 and 9999999999.9999999999 are both refused.
+- A radius, diameter, aperture or distance of size 1e10 or more means `inf`, whatever its sign, and however many digits it or its exponent has.
 - A line break in a cell is an LF or a CR. It counts in the header and in an empty row too.
 - A design is also withheld if it has an unknown column, a cell that can't be read, no glass, glass or liquid that never ends, a face wider than its sphere, or a length of over a kilometer.
 - Part numbers come from one sequence, in the order that parts are first seen, which also decides a part's front. Parts are never removed.
