@@ -49,6 +49,11 @@ fn verdict_on(contents: Str) -> Text {
   "accepted"
 }
 
+test "a saved number is never rounded, or taken for infinity" {
+  radius = each("30.000000000000001", "29.9999999999", "1e10")
+  expect refusal(`"radius":30.000000000`, `"radius":` + radius) != "accepted"
+}
+
 test "a file that isn't consistent is refused" {
   expect refusal(`"number":"L-0002"`, `"number":"L-0001"`)
     == "entry 2 of its parts isn't consistent"

@@ -3,6 +3,7 @@ import csv
 import unicode
 import ./glass { Glass }
 import ./length { Extent, Length }
+import ./precise
 import ./problem { Problem }
 import ./tolerance { Tolerance }
 
@@ -32,6 +33,8 @@ table Column   | is_required: Bool {
   surface      | false  // This and the note are for people, and aren't read.
   note         | false
 }
+
+const number_limits = "millimeters up to 1000000 with at most 40 decimals"
 
 pub fn parse(contents: [u8]) -> List<Surface> {
   text = contents.utf8() else fail Problem.not_text
@@ -107,8 +110,8 @@ fn read_length(row: csv.Reader, column: Column) -> Length? {
   text = cell(row, column).lower_ascii()
   if text.trim_prefix("-") is "inf" | "infinity" { return none }
   if text.is_empty() and column is not :radius { return none }
-  length.parse(text)
-    else fail bad_cell(row, column, "inf, or millimeters up to 1000000 with at most 9 decimals")
+  number = precise.parse(text) else fail bad_cell(row, column, "inf, or {number_limits}")
+  number.kept()
 }
 
 fn read_diameter(row: csv.Reader, column: Column) -> Extent? {
@@ -157,5 +160,6 @@ fn is_legible(name: Str) -> Bool {
 fn read_tolerance(row: csv.Reader, column: Column) -> Tolerance? {
   text = cell(row, column)
   if text.is_empty() { return none }
-  tolerance.parse(text) else fail bad_cell(row, column, "written like 0.05 or +0/-0.05")
+  tolerance.parse(text)
+    else fail bad_cell(row, column, "written like 0.05 or +0/-0.05, in {number_limits}")
 }

@@ -1,6 +1,7 @@
 import ./length { micrometer, millimeter }
 
 const header = "radius,diameter,distance,material\n"
+const limits = "millimeters up to 1000000 with at most 40 decimals"
 
 fn refusal(contents: [u8]) -> Text {
   _ = parse(contents) catch problem { return problem.message() }
@@ -38,7 +39,7 @@ test "a spreadsheet's file is read, with its columns in any order" {
 }
 
 test "a mistake is named, with its line" {
-  number = "must be inf, or millimeters up to 1000000 with at most 9 decimals"
+  number = "must be inf, or {limits}"
   expect refusal([0xff]) == "the file isn't UTF-8 text"
   expect refusal("") == `the column "radius" is missing`
   expect refusal("radius,diameter,material\n") == `the column "distance" is missing`
@@ -50,7 +51,26 @@ test "a mistake is named, with its line" {
   expect refusal(header + "50,25,-4,Mirror\n")
     == "line 2: a mirror can't be made from lenses and spacers"
   expect refusal("radius_tol," + header + "1%,50,25,4,F2\n")
-    == "line 2: radius_tol must be written like 0.05 or +0/-0.05"
+    == "line 2: radius_tol must be written like 0.05 or +0/-0.05, in {limits}"
+}
+
+test "a number that's too long or too large is named, with its line and column" {
+  column =
+    each("radius", "diameter", "aperture", "distance", "radius_tol", "diameter_tol", "distance_tol")
+  number = each("1e-41", "3.{"0".repeat(40)}1", "1000000.0000000001", "9999999999.9999999999")
+  message = refusal(reference_surface_with(column, number))
+  expect message.starts_with("line 2: {column} must be ") and message.ends_with(limits)
+}
+
+fn reference_surface_with(column: Str, text: Str) -> Text {
+  names = Column.all.map(known => known.name)
+  cells = names.map(name => match name {
+    _ if name == column => text
+    "radius" => "0"
+    else => ""
+  })
+
+  "{names.join(",")}\n{cells.join(",")}\n"
 }
 
 // Every character that has this Unicode property.

@@ -1,5 +1,5 @@
-// Lengths are whole picometers. That holds a designer's millimeters exactly, and makes the rounding
-// of a curve's depth far too small to matter beside a micrometer.
+// Lengths are whole picometers. That's the catalog's ninth decimal, and it makes the rounding of a
+// curve's depth far too small to matter beside a micrometer.
 
 pub const micrometer = 1_000_000
 pub const millimeter = 1_000 * micrometer
@@ -12,9 +12,6 @@ pub type Extent = Int where 0 <= it <= kilometer
 
 // Nine places of a millimeter, so its units are picometers.
 pub type Millimeters = Decimal(9)
-
-// Reads a number of millimeters. Returns none if it's out of range or would have to be rounded.
-pub fn parse(text: Str) -> Length? { Length.of((try Millimeters.read(text)).units) }
 
 // Writes a length in millimeters, with no more places than it needs.
 pub fn text(length: Int) -> Text { Millimeters.units(length).text().without_trailing_zeros() }

@@ -637,3 +637,85 @@ test "a wide ring isn't put through another lens" with scenarios {
     }
   })
 }
+
+test "an export at full precision gets the parts of the design as it was typed" with scenarios {
+  with_tool(() => {
+    write_file("typed.csv", design_text(["22.01359,19,3.258956,SK16", "-435.76044,19,,"]))
+    write_file("export.csv", design_text([
+      "22.013590000000001,19.000000000000004,3.2589559999999997,SK16",
+      "-4.3576044000000002E+002,18.999999999999996,,",
+    ]))
+    expect run_command("-c c.json typed.csv export.csv") == CommandResult {
+      stdout: """
+        typed
+        position  part    description
+               0  L-0001  SK16, convex 22.01359 / convex 435.76044, diameter 19, center 3.258956, edge 1
+
+        export
+        position  part    description
+               0  L-0001  SK16, convex 22.01359 / convex 435.76044, diameter 19, center 3.258956, edge 1
+
+
+        """,
+    }
+  })
+}
+
+test "long tolerances are kept to 9 decimals too, and a half makes another lens" with scenarios {
+  with_tool(() => {
+    write_file("typed.csv", design_text(["30,24,3,F2,0.05,,+0/-0.1", "inf,24,,"]))
+    write_file("export.csv", design_text([
+      "30,24,3,F2,5.0000000000000003E-002,,+0/-0.10000000000000001", "inf,24,,",
+    ]))
+    write_file("other.csv", design_text(["30.0000000005,24,3,F2,0.05,,+0/-0.1", "inf,24,,"]))
+    expect run_command("-c c.json typed.csv export.csv other.csv") == CommandResult {
+      stdout: """
+        typed
+        position  part    description
+               0  L-0001  F2, convex 30 / flat, diameter 24, center 3, edge 0.495
+
+        export
+        position  part    description
+               0  L-0001  F2, convex 30 / flat, diameter 24, center 3, edge 0.495
+
+        other
+        position  part    description
+               0  L-0002  F2, convex 30.000000001 / flat, diameter 24, center 3, edge 0.495
+
+
+        """,
+    }
+  })
+}
+
+test "a number may have 40 decimals, but not a size over a kilometer" with scenarios {
+  with_tool(() => {
+    write_file("big.csv", design_text(["30,24,3,F2", "9999999999,24,,"]))
+    write_file("good.csv", design_text([
+      "30,24,3.0000000000000000000000000000000000000001,F2", "inf,24,,",
+    ]))
+    expect run_command("-c c.json big.csv good.csv") == CommandResult {
+      exit_code: 1,
+      stdout: """
+        good
+        position  part    description
+               0  L-0001  F2, convex 30 / flat, diameter 24, center 3, edge 0.495
+
+
+        """,
+      stderr: "lensparts: big is withheld: line 3: radius must be inf, or "
+        + "millimeters up to 1000000 with at most 40 decimals\n",
+    }
+  })
+}
+
+test "a number with 41 decimals withholds a design, even after the last lens" with scenarios {
+  with_tool(() => {
+    write_file("tiny.csv", design_text(["30,24,3,F2", "inf,24,1e-41,", "inf,,,"]))
+    expect run_command("-c c.json tiny.csv") == CommandResult {
+      exit_code: 1,
+      stderr: "lensparts: tiny is withheld: line 3: distance must be inf, or "
+        + "millimeters up to 1000000 with at most 40 decimals\n",
+    }
+  })
+}

@@ -1,5 +1,6 @@
 // How far a dimension may be from its nominal size.
 import ./length { Length }
+import ./precise
 
 pub data Tolerance { upper: Length, lower: Length } where lower <= upper
 
@@ -7,8 +8,8 @@ pub data Tolerance { upper: Length, lower: Length } where lower <= upper
 pub fn parse(text: Str) -> Tolerance? {
   (first, second) = text.cut('/')
   if second is some(lower_text) {
-    upper = try length.parse(first.trim())
-    lower = try length.parse(lower_text.trim())
+    upper = try precise.parse(first.trim())?.kept()
+    lower = try precise.parse(lower_text.trim())?.kept()
 
     // A positive lower limit needs its sign, since 0.1/0.05 could mean +0.05 or -0.05.
     if lower > 0 and not lower_text.trim().starts_with("+") { return none }
@@ -18,7 +19,7 @@ pub fn parse(text: Str) -> Tolerance? {
   // A lone +0.05 may have been meant as +0.05/-0.
   size_text = first.trim_prefix("±")
   if size_text.starts_with("+") or size_text.starts_with("-") { return none }
-  size = try length.parse(size_text)
+  size = try precise.parse(size_text)?.kept()
   Tolerance { upper: size, lower: -size }
 }
 
