@@ -110,8 +110,9 @@ fn read_length(row: csv.Reader, column: Column) -> Length? {
   text = cell(row, column).lower_ascii()
   if text.trim_prefix("-") is "inf" | "infinity" { return none }
   if text.is_empty() and column is not :radius { return none }
-  number = precise.parse(text) else fail bad_cell(row, column, "inf, or {number_limits}")
-  number.kept()
+  if precise.parse(text) is some(number) { return number.kept() }
+  if precise.means_infinity(text) { return none }
+  fail bad_cell(row, column, "inf, a size of 1e10 or more for inf, or {number_limits}")
 }
 
 fn read_diameter(row: csv.Reader, column: Column) -> Extent? {

@@ -39,14 +39,14 @@ test "a spreadsheet's file is read, with its columns in any order" {
 }
 
 test "a mistake is named, with its line" {
-  number = "must be inf, or {limits}"
+  number = "must be inf, a size of 1e10 or more for inf, or {limits}"
   expect refusal([0xff]) == "the file isn't UTF-8 text"
   expect refusal("") == `the column "radius" is missing`
   expect refusal("radius,diameter,material\n") == `the column "distance" is missing`
   expect refusal("conic," + header) == `the column "conic" is unknown`
   expect refusal(header + "1,1,1,\"F2\n") == "line 2: a quote isn't closed"
   expect refusal(header + ",25,4,F2\n") == "line 2: radius {number}"
-  expect refusal(header + "50,25,1e10,F2\n") == "line 2: distance {number}"
+  expect refusal(header + "50,25,1e9,F2\n") == "line 2: distance {number}"
   expect refusal(header + "50,-25,4,F2\n") == "line 2: diameter must be positive"
   expect refusal(header + "50,25,-4,Mirror\n")
     == "line 2: a mirror can't be made from lenses and spacers"
@@ -60,6 +60,13 @@ test "a number that's too long or too large is named, with its line and column" 
   number = each("1e-41", "3.{"0".repeat(40)}1", "1000000.0000000001", "9999999999.9999999999")
   message = refusal(reference_surface_with(column, number))
   expect message.starts_with("line 2: {column} must be ") and message.ends_with(limits)
+}
+
+test "a size of 1e10 or more is read just as inf is" {
+  column = each("radius", "diameter", "aperture", "distance")
+  number = each("1e10", "-1E+010", "+10000000000", "1e1000")
+  expect parse(reference_surface_with(column, number))
+    == parse(reference_surface_with(column, "inf"))
 }
 
 fn reference_surface_with(column: Str, text: Str) -> Text {
@@ -207,6 +214,6 @@ test "a word for no glass is refused in every mix of cases, but not as part of a
 }
 
 test "a name that's near to an index is still a glass" {
-  name = each("10", "10.0", "517.642", "1.5.2", "1E0", "7980 0F", "5-1", "+-1")
+  name = each("10", "10.0", "517.642", "1.5.2", "1E0", "1E10", "7980 0F", "5-1", "+-1")
   expect surfaces_of(["", "50", "20", "4", name])[0].material == :glass(name)
 }

@@ -471,7 +471,7 @@ test "an aperture that's impossible, or leaves no wall, withholds a design" with
     write_apertures("wide.csv", ["50,25,,5,BK7", "inf,20,21,,"])
     write_apertures("full.csv", ["50,25,,5,BK7", "-50,25,25,10,", "50,25,,5,BK7", "-50,25,,,"])
     write_apertures("zero.csv", ["50,25,0,5,BK7", "inf,25,,,"])
-    impossible = "aperture must be blank, or above 0 and at most the diameter"
+    impossible = "aperture must be blank, or above 0 and at most the diameter, at 9 decimals"
     expect run_command("-c c.json wide.csv full.csv zero.csv") == CommandResult {
       exit_code: 1,
       stderr: "lensparts: wide is withheld: line 3: {impossible}\n"
@@ -703,7 +703,7 @@ test "a number may have 40 decimals, but not a size over a kilometer" with scena
 
 
         """,
-      stderr: "lensparts: big is withheld: line 3: radius must be inf, or "
+      stderr: "lensparts: big is withheld: line 3: radius must be inf, a size of 1e10 or more for inf, or "
         + "millimeters up to 1000000 with at most 40 decimals\n",
     }
   })
@@ -714,8 +714,83 @@ test "a number with 41 decimals withholds a design, even after the last lens" wi
     write_file("tiny.csv", design_text(["30,24,3,F2", "inf,24,1e-41,", "inf,,,"]))
     expect run_command("-c c.json tiny.csv") == CommandResult {
       exit_code: 1,
-      stderr: "lensparts: tiny is withheld: line 3: distance must be inf, or "
+      stderr: "lensparts: tiny is withheld: line 3: distance must be inf, a size of 1e10 or more for inf, or "
         + "millimeters up to 1000000 with at most 40 decimals\n",
+    }
+  })
+}
+
+test "an exported achromat is read as it comes" with scenarios {
+  with_tool(() => {
+    write_file("achromat.csv", design_text([
+      "62.753218946127813,25.400000000000002,4.1234567891234567,N-BK7",
+      "-45.712345678876543,25.400000000000002,2.5000000000000004,SF5",
+      "-128.23456789049999,25.400000000000002,12.333333333333334,", "30.999999999912345,24,3,F2",
+      "1e10,24,,",
+    ]))
+    expect run_command("-c c.json achromat.csv") == CommandResult {
+      stdout: """
+        achromat
+            position  part      description
+                   0  G-0003    cemented group
+                        L-0001  N-BK7, convex 62.753218946 / convex 45.712345679, diameter 25.4, center 4.123456789, edge 1.025
+                        L-0002  SF5, concave 45.712345679 / convex 128.23456789, diameter 25.4, center 2.5, edge 3.669
+                      S-0004    spacer ring, diameter 24, bore 21.6, length 14.731
+        18.956790122  L-0005    F2, convex 31 / flat, diameter 24, center 3, edge 0.583
+
+
+        """,
+    }
+  })
+}
+
+test "a size of 1e10 or more is infinite in any cell" with scenarios {
+  with_tool(() => {
+    write_apertures("infinite.csv", [
+      "1e10,1e10,,1.0000000000000000E+010,", "30,24,,3,F2", "-1E+018,24,,10000000000,",
+      "1e300,,1e20,,",
+    ])
+    expect run_command("-c c.json infinite.csv") == CommandResult {
+      stdout: """
+        infinite
+        position  part    description
+               0  L-0001  F2, convex 30 / flat, diameter 24, center 3, edge 0.495
+
+
+        """,
+    }
+  })
+}
+
+test "an exported stop is dropped, and rings go by the apertures that are kept" with scenarios {
+  with_tool(() => {
+    write_apertures("stop.csv", [
+      "22.01359,19,18.000000000000004,3.258956,SK16",
+      "-435.76044,19,17.500000000000004,6.0075509999999997,",
+      "1e10,9.3817264500918273,,3.5527136788005009E-015,", "-22.21328,10,9,0.99997499999999995,F2",
+      "20.29192,10,9,,",
+    ])
+    expect run_command("-c c.json stop.csv") == CommandResult {
+      stdout: """
+        stop
+        position  part    description
+               0  L-0001  SK16, convex 22.01359 / convex 435.76044, diameter 19, center 3.258956, edge 1
+                  T-0002  tapered ring, diameter 19, bore 17.5 / 9, length 5.525
+        9.266507  L-0003  F2, concave 22.21328 / concave 20.29192, diameter 10, center 0.999975, edge 2.196
+
+
+        """,
+    }
+  })
+}
+
+test "a distance of 1e10 between real surfaces withholds a design" with scenarios {
+  with_tool(() => {
+    write_file("far.csv", design_text(["30,24,3,F2", "inf,24,1e10,", "30,24,3,F2", "inf,24,,"]))
+    expect run_command("-c c.json far.csv") == CommandResult {
+      exit_code: 1,
+      stderr: "lensparts: far is withheld: line 3: "
+        + "a distance between real surfaces must be given, and finite (1e10 or more is inf)\n",
     }
   })
 }

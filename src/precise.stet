@@ -66,6 +66,11 @@ pub fn parse(text: Str) -> Precise? {
   if number.is_negative { size.negated() } else { size }
 }
 
+// Design programs write infinity as a number whose size is 1e10 or more.
+pub fn means_infinity(text: Str) -> Bool {
+  read_digits(text) is some(number) and number.point >= "10000000000".size
+}
+
 // A number's digits, with no zero at either end, and how many of them come before its point. So
 // 120 has "12" and 3, and 0.005 has "5" and -2.
 data Digits { is_negative: Bool, digits: Text, point: Int }

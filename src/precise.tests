@@ -34,9 +34,50 @@ test "a size over a kilometer is refused, by however little" {
   expect parse(each("", "-") + size) is none
 }
 
-test "what isn't a number is refused" {
-  expect parse(each("", "12,5", ".", "-", "e5", "1e", "1e+", "1e1.0", "1e1e1", "1e+-1")) is none
-  expect parse(each("+-1", "-+1", "1.2.3", "1 0", "1_0", "0x10", "1d2", "nan", "١")) is none
+test "a size of 1e10 or more means infinity, however it's written" {
+  size = each(
+    "1e10",
+    "10000000000",
+    "1.0000000000000000E+010",
+    ".01e0012",
+    "1e300",
+    "1e{"9".repeat(30)}",
+    "9".repeat(400),
+    "10000000000.{"3".repeat(41)}",
+  )
+  expect means_infinity(each("", "+", "-") + size)
+}
+
+test "no smaller size means infinity" {
+  size =
+    each("9999999999.{"9".repeat(40)}", "00000000001", "0.1e10", "0e10", "1e-10", "10000000000e-1")
+  expect not means_infinity(each("", "+", "-") + size)
+}
+
+test "what isn't a number is refused, and never means infinity" {
+  text = each(
+    "",
+    "12,5",
+    ".",
+    "-",
+    "e15",
+    "1e",
+    "1e+",
+    "1e10.0",
+    "1e10e1",
+    "1e+-10",
+    "+-1e10",
+    "-+1e10",
+    "1.2.3e10",
+    "1 0",
+    "1_0",
+    "0x10",
+    "1d10",
+    "10000000000mm",
+    "nan",
+    "١",
+  )
+  expect parse(text) is none and not means_infinity(text)
 }
 
 test "a length reads back as it was written" (given: Length) {
@@ -73,11 +114,13 @@ test "a number is read and kept as exact arithmetic says" (
 ) {
   sign = if is_negative { "-" } else { "" }
   decimals = fraction.map(digit => "{digit}").join("")
-  found = parse("{sign}{whole}.{decimals}E{exponent}")
+  text = "{sign}{whole}.{decimals}E{exponent}"
+  found = parse(text)
 
   // This counts in the 100th decimal.
   digits = big.Integer.parse_decimal("{sign}{whole}{decimals}") else panic("they're digits")
   exact = digits.mul(power_of_ten(100 + exponent - decimals.size))
+  expect means_infinity(text) == (exact.abs().compare(power_of_ten(110)) >= 0)
   grains = exact.div_rounded(power_of_ten(60), :down) else panic("that isn't 0")
   if grains.mul(power_of_ten(60)) != exact or exact.abs().compare(power_of_ten(106)) > 0 {
     expect found is none

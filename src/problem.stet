@@ -31,8 +31,9 @@ pub fn Problem.message(self) -> Text {
     :mirror(line) => "line {line}: a mirror can't be made from lenses and spacers"
     :no_lenses => "there's no glass in the design"
     :ends_in_glass(line) => "line {line}: the glass behind this surface never ends"
-    :no_distance(line) => "line {line}: a distance between real surfaces must be given, and finite"
-    :no_diameter(line) => "line {line}: a real surface needs a diameter above 0"
+    :no_distance(line) => "line {line}: a distance between real surfaces must be given, and finite (1e10 or more is inf)"
+    :no_diameter(line) => "line {line}: a real surface needs a diameter above 0 at 9 decimals, "
+      + "and finite (1e10 or more is inf)"
     :wider_than_sphere(line) => "line {line}: the diameter is more than twice the radius"
     :too_long(line) => "line {line}: the distances or their tolerances add up to over a kilometer"
     :intersecting(front_line, back_line, diameter) => {

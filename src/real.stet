@@ -114,7 +114,11 @@ fn curve_of(surface: Surface) -> Curve {
 fn aperture_of(surface: Surface) -> Extent? {
   aperture = try surface.aperture
   if surface.diameter is some(diameter) and 0 < aperture <= diameter { return aperture }
-  fail Problem.bad_cell(surface.line, "aperture", "blank, or above 0 and at most the diameter")
+  fail Problem.bad_cell(
+    surface.line,
+    "aperture",
+    "blank, or above 0 and at most the diameter, at 9 decimals",
+  )
 }
 
 // A distance may be negative, as it is when a designer steps back to a pupil.

@@ -37,7 +37,10 @@ test "a design that can't be made is refused" {
   expect real_surfaces(["50,20,4,air"]) fails Problem.no_lenses
   expect real_surfaces(["50,20,4,F2", "0,20,,F2"]) fails Problem.ends_in_glass(2)
   expect real_surfaces(["50,20,inf,F2", "0,20,,"]) fails Problem.no_distance(2)
-  expect real_surfaces(["50,20,4,F2", each("0,,,", "0,0,,")]) fails Problem.no_diameter(3)
+  expect real_surfaces([
+    "50,20,4,F2",
+    each("0,,,", "0,0,,", "0,4e-10,,", "0,1e10,,"),
+  ]) fails Problem.no_diameter(3)
   expect real_surfaces(["-9.999,20,4,F2", "0,20,,"]) fails Problem.wider_than_sphere(2)
   expect real_surfaces(["0,9,1e6,F2", "0,9,1,SF2", "0,9,,"]) fails Problem.too_long(3)
   expect real_surfaces(["0,9,1,F2,,,1e6", "0,,1,F2,,,1", "0,9,,"]) fails Problem.too_long(3)
@@ -53,7 +56,7 @@ test "an aperture may be anything above 0, up to its own row's diameter" {
 }
 
 test "any other aperture on a real surface withholds the design" {
-  aperture = each("0", "-1", "20.000000001", "25", "inf", "-Infinity", "wide")
+  aperture = each("0", "-1", "20.000000001", "25", "inf", "-Infinity", "1e10", "4e-10", "wide")
   behind = each("", "K7")
   expect real_surfaces([
     "0,25,4,F2",
@@ -63,10 +66,10 @@ test "any other aperture on a real surface withholds the design" {
 }
 
 test "a reference surface's aperture is read like its diameter, and counts for nothing" {
-  expect apertures(["0,9,1,F2", "0,5,1,F2,,,,{each("0", "40", "inf")}", "0,9,,"]) == "- -"
+  expect apertures(["0,9,1,F2", "0,5,1,F2,,,,{each("0", "40", "inf", "1e10")}", "0,9,,"]) == "- -"
   expect real_surfaces([
     "0,9,1,F2",
-    "0,5,1,F2,,,,{each("-1", "1e10", "wide")}",
+    "0,5,1,F2,,,,{each("-1", "1e9", "wide")}",
     "0,9,,",
   ]) fails Problem.bad_cell(3, "aperture", _)
 }
