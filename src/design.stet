@@ -3,17 +3,18 @@ import csv
 import unicode
 import ./glass { Glass }
 import ./length { Extent, Length }
-import ./precise
+import ./precise { Precise }
 import ./problem { Problem }
 import ./tolerance { Tolerance }
 
 pub type Material = air | glass(Glass)
 
+// A distance has all of its decimals, since it may be only a piece of a thickness or an air gap.
 pub data Surface {
   line: Int,
   radius: Length,      // This is 0 for a flat.
   diameter: Extent?,   // A reference surface doesn't need one.
-  distance: Length?,   // Nor does a surface outside the lenses, such as an object at infinity.
+  distance: Precise?,  // Nor does a surface outside the lenses, such as an object at infinity.
   material: Material,  // What's behind the surface.
   radius_tolerance: Tolerance? = none,
   diameter_tolerance: Tolerance? = none,
@@ -86,7 +87,7 @@ fn check_columns(names: [Text]) {
 fn read_surface(row: csv.Reader) -> Surface {
   Surface {
     line: row.line,
-    radius: read_length(row, :radius) else 0,
+    radius: read_length(row, :radius)?.kept() else 0,
     diameter: read_diameter(row, :diameter),
     distance: read_length(row, :distance),
     material: read_material(row),
@@ -106,17 +107,17 @@ fn bad_cell(row: csv.Reader, column: Column, expected: Str) -> Problem {
 
 // Returns none for infinity, or for a length that's left blank. A radius can't be left blank, since
 // a forgotten one would make a flat.
-fn read_length(row: csv.Reader, column: Column) -> Length? {
+fn read_length(row: csv.Reader, column: Column) -> Precise? {
   text = cell(row, column).lower_ascii()
   if text.trim_prefix("-") is "inf" | "infinity" { return none }
   if text.is_empty() and column is not :radius { return none }
-  if precise.parse(text) is some(number) { return number.kept() }
+  if precise.parse(text) is some(number) { return number }
   if precise.means_infinity(text) { return none }
   fail bad_cell(row, column, "inf, a size of 1e10 or more for inf, or {number_limits}")
 }
 
 fn read_diameter(row: csv.Reader, column: Column) -> Extent? {
-  Extent.of(try read_length(row, column)) else fail bad_cell(row, column, "positive")
+  Extent.of(try read_length(row, column)?.kept()) else fail bad_cell(row, column, "positive")
 }
 
 fn read_aperture(row: csv.Reader) -> Extent? {

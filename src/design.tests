@@ -14,7 +14,7 @@ test "each row is a surface" {
       line: 2,
       radius: 51_680 * micrometer,
       diameter: 25 * millimeter,
-      distance: 4 * millimeter,
+      distance: Precise { picometers: 4 * millimeter },
       material: :glass("N-BK7"),
     },
     Surface { line: 4, radius: 0, diameter: 25 * millimeter, distance: none, material: :air },

@@ -794,3 +794,26 @@ test "a distance of 1e10 between real surfaces withholds a design" with scenario
     }
   })
 }
+
+test "a lens keeps its number, backward or around a reference surface, however its numbers round"
+    with scenarios {
+  with_tool(() => {
+    write_file("whole.csv", design_text(["30.0000000005,24,3.0000000008,F2", "1e10,24,,"]))
+    write_file("split.csv", design_text([
+      "1e10,24,1.0000000004,F2", "1e10,,2.0000000004,F2", "-30.0000000005,24,,",
+    ]))
+    expect run_command("-c c.json whole.csv split.csv") == CommandResult {
+      stdout: """
+        whole
+        position  part    description
+               0  L-0001  F2, convex 30.000000001 / flat, diameter 24, center 3.000000001, edge 0.495
+
+        split
+        position  part             description
+               0  L-0001 reversed  F2, flat / convex 30.000000001, diameter 24, center 3.000000001, edge 0.495
+
+
+        """,
+    }
+  })
+}

@@ -38,6 +38,15 @@ pub fn Precise.kept(self) -> Int {
   }
 }
 
+pub fn Precise.plus(self, other: Precise) -> Precise {
+  claim result.in_grains() == @in_grains() + other.in_grains()
+
+  picometers = @picometers + other.picometers
+  grains = @grains + other.grains
+  if grains < grains_per_picometer { return Precise { picometers, grains } }
+  Precise { picometers: picometers + 1, grains: grains - grains_per_picometer }
+}
+
 pub fn Precise.negated(self) -> Precise {
   claim result.in_grains() == -@in_grains()
 

@@ -2,6 +2,7 @@
 import ./curve { Curve }
 import ./design { Material, Surface }
 import ./length { Extent, Length }
+import ./precise { Precise, grains_per_picometer, is_nearest }
 import ./problem { Problem }
 import ./tolerance { Tolerance }
 
@@ -23,8 +24,9 @@ spec fn is_real(surfaces: [Surface], index: Int) -> Bool {
     and surfaces[index].material != if index == 0 { :air } else { surfaces[index - 1].material }
 }
 
+// This is exact, and is in grains.
 spec fn total_distance(surfaces: [Surface]) -> Int {
-  surfaces.sum(surface => surface.distance else 0)
+  surfaces.sum(surface => surface.distance?.in_grains() else 0)
 }
 
 // The tolerance is the worst case of those that were given for these distances, if any were.
@@ -36,20 +38,28 @@ spec fn is_total_tolerance(total: Tolerance?, surfaces: [Surface]) -> Bool {
       == surfaces.sum(surface => Int(surface.distance_tolerance?.lower else 0))
 }
 
-// Every distance between two real surfaces was given, and `back` has the tolerance of them all.
+// Every distance between two real surfaces was given. `back` is as far on as their sum, to the
+// nearest picometer, and has the tolerance of them all.
 spec fn is_reached_as_designed(front: RealSurface, back: RealSurface, surfaces: [Surface]) -> Bool {
   if not (front.index < back.index < surfaces.size) { return false }
   between = surfaces[front.index..back.index]
-  is_total_tolerance(back.approach_tolerance, between)
+  is_nearest(back.position - front.position, total_distance(between))
+    and is_total_tolerance(back.approach_tolerance, between)
     and every surface in between { surface.distance is not none }
 }
 
-// The surface is as it was designed, and where the distances from the first real one put it.
-spec fn is_as_designed(real: RealSurface, surfaces: [Surface], first: Size) -> Bool {
+// The surface is where the distances from the first real one put it, give or take half a picometer
+// for each of the thicknesses and air gaps that were kept on the way.
+spec fn is_in_place(real: RealSurface, surfaces: [Surface], first: Size, gaps: Int) -> Bool {
   if not (first <= real.index < surfaces.size) { return false }
+  error = real.position * grains_per_picometer - total_distance(surfaces[first..real.index])
+  -gaps * grains_per_picometer <= 2 * error <= gaps * grains_per_picometer
+}
+
+spec fn is_as_designed(real: RealSurface, surfaces: [Surface]) -> Bool {
+  if real.index >= surfaces.size { return false }
   surface = surfaces[real.index]
-  real.position == total_distance(surfaces[first..real.index])
-    and real.curve.radius == surface.radius
+  real.curve.radius == surface.radius
     and real.curve.diameter == surface.diameter
     and real.aperture == surface.aperture
     and (real.aperture is none or real.aperture is some(open) and 0 < open <= real.curve.diameter)
@@ -65,7 +75,11 @@ pub fn find(surfaces: [Surface]) -> List<RealSurface> {
   }
 
   claim if succeeds {
-    every real in result { is_as_designed(real, surfaces, result[0].index) }
+    every real in result { is_as_designed(real, surfaces) }
+  }
+
+  claim if succeeds {
+    every i, real in result { is_in_place(real, surfaces, result[0].index, i) }
   }
 
   claim if succeeds {
@@ -121,17 +135,19 @@ fn aperture_of(surface: Surface) -> Extent? {
   )
 }
 
-// A distance may be negative, as it is when a designer steps back to a pupil.
+// A distance may be negative, as it is when a designer steps back to a pupil. Only the sum is
+// rounded, so that a reference surface moves nothing.
 fn advance(start: Length, surfaces: [Surface]) -> Length {
-  claim if succeeds { result == start + total_distance(surfaces) }
+  claim if succeeds { is_nearest(result - start, total_distance(surfaces)) }
   claim if succeeds {
     every surface in surfaces { surface.distance is not none }
   }
 
-  var position = start
+  var position = start, total = Precise { picometers: 0 }
   for surface in surfaces {
     distance = surface.distance else fail Problem.no_distance(surface.line)
-    position = Length.of(position + distance) else fail Problem.too_long(surface.line)
+    total = total.plus(distance)
+    position = Length.of(start + total.kept()) else fail Problem.too_long(surface.line)
   }
 
   position

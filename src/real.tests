@@ -26,6 +26,28 @@ test "a reference surface may be out of order" {
     == "2@0 3@4 5@6 6@10"
 }
 
+test "a split distance is added up before it's kept" {
+  third = "0.33333333333333331"
+  expect lines_and_positions(["0,9,{third},F2", "0,,{third},F2", "0,,{third},F2", "0,9,,"])
+    == "2@0 5@1"
+  expect lines_and_positions(["0,9,1.0000000004{"9".repeat(30)},F2", "0,,1e-40,F2", "0,9,,"])
+    == "2@0 4@1.000000001"
+  expect lines_and_positions(["0,9,-1.0000000005,F2", "0,,4.000000001,F2", "0,9,,"])
+    == "2@0 4@3.000000001"
+}
+
+test "a position is the sum of the thicknesses and air gaps that are kept" {
+  expect lines_and_positions([
+    "0,9,1.0000000004,F2", "0,9,1.0000000004,", "0,9,1.0000000004,F2", "0,9,,",
+  ]) == "2@0 3@1 4@2 5@3"
+}
+
+test "a gap's pieces may add up to over a kilometer, so long as no position is that far" {
+  expect lines_and_positions([
+    "0,9,9e5,F2", "0,9,-1e6,", "0,,-8e5,", "0,,1e6,", "0,,800001,", "0,9,1,F2", "0,9,,",
+  ]) == "2@0 3@900000 7@900001 8@900002"
+}
+
 test "the tolerances of a split distance add up" {
   found = real_surfaces(["0,9,1,F2,,,0.01", "0,,1,F2", "0,,1,F2,,,+0/-0.02", "0,9,,"])
   expect found[1].approach_tolerance
