@@ -5,11 +5,12 @@ import ./glass { Glass }
 import ./length { Extent, Length }
 import ./precise { Precise }
 import ./problem { Problem }
-import ./tolerance { Tolerance }
+import ./tolerance { PreciseTolerance, Tolerance }
 
 pub type Material = air | glass(Glass)
 
-// A distance has all of its decimals, since it may be only a piece of a thickness or an air gap.
+// A distance and its tolerance have all of their decimals, since it may be only a piece of a
+// thickness or an air gap.
 pub data Surface {
   line: Int,
   radius: Length,      // This is 0 for a flat.
@@ -18,7 +19,7 @@ pub data Surface {
   material: Material,  // What's behind the surface.
   radius_tolerance: Tolerance? = none,
   diameter_tolerance: Tolerance? = none,
-  distance_tolerance: Tolerance? = none,
+  distance_tolerance: PreciseTolerance? = none,
   aperture: Extent? = none,  // This is 0 if it's infinite, as a real surface can have neither.
 }
 
@@ -91,8 +92,8 @@ fn read_surface(row: csv.Reader) -> Surface {
     diameter: read_diameter(row, :diameter),
     distance: read_length(row, :distance),
     material: read_material(row),
-    radius_tolerance: read_tolerance(row, :radius_tol),
-    diameter_tolerance: read_tolerance(row, :diameter_tol),
+    radius_tolerance: read_tolerance(row, :radius_tol)?.kept(),
+    diameter_tolerance: read_tolerance(row, :diameter_tol)?.kept(),
     distance_tolerance: read_tolerance(row, :distance_tol),
     aperture: read_aperture(row),
   }
@@ -159,7 +160,7 @@ fn is_legible(name: Str) -> Bool {
     and name.chars.all(c => unicode.is_printable(c) and not unicode.is_default_ignorable(c))
 }
 
-fn read_tolerance(row: csv.Reader, column: Column) -> Tolerance? {
+fn read_tolerance(row: csv.Reader, column: Column) -> PreciseTolerance? {
   text = cell(row, column)
   if text.is_empty() { return none }
   tolerance.parse(text)

@@ -10,7 +10,9 @@ pub const grains_per_picometer: i128 = 10_000_000_000_000_000_000_000_000_000_00
 // A kilometer has too many grains for any integer. So this is the picometers, rounded down, and the
 // grains that are left over.
 pub data Precise { picometers: Int, grains: i128 = 0 } where 0 <= grains < grains_per_picometer
-Precise is Ordered
+pub Precise is Ordered
+
+pub const zero = Precise { picometers: 0 }
 
 pub spec fn Precise.in_grains(self) -> Int { @picometers * grains_per_picometer + @grains }
 

@@ -25,8 +25,7 @@ test "decimals are counted with no exponent and no trailing zeros" {
     == Precise { picometers: 0, grains: 1 }
   expect parse(each("0.{zeros}01", "3.{zeros}01", "1e-41", "1.1e-40", "1e-{"9".repeat(30)}"))
     is none
-  expect parse(each("0.{zeros}000", "-0", "0e-41", "0e{"9".repeat(30)}"))
-    == Precise { picometers: 0 }
+  expect parse(each("0.{zeros}000", "-0", "0e-41", "0e{"9".repeat(30)}")) == zero
 }
 
 test "a size over a kilometer is refused, by however little" {

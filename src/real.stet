@@ -2,9 +2,9 @@
 import ./curve { Curve }
 import ./design { Material, Surface }
 import ./length { Extent, Length }
-import ./precise { Precise, grains_per_picometer, is_nearest }
+import ./precise { grains_per_picometer, is_nearest }
 import ./problem { Problem }
-import ./tolerance { Tolerance }
+import ./tolerance { PreciseTolerance, Tolerance }
 
 pub data RealSurface {
   index: Size,  // Its place among all of the design's surfaces.
@@ -24,18 +24,25 @@ spec fn is_real(surfaces: [Surface], index: Int) -> Bool {
     and surfaces[index].material != if index == 0 { :air } else { surfaces[index - 1].material }
 }
 
-// This is exact, and is in grains.
+// These totals are exact, and are in grains.
 spec fn total_distance(surfaces: [Surface]) -> Int {
   surfaces.sum(surface => surface.distance?.in_grains() else 0)
 }
 
-// The tolerance is the worst case of those that were given for these distances, if any were.
+spec fn total_upper(surfaces: [Surface]) -> Int {
+  surfaces.sum(surface => surface.distance_tolerance?.upper.in_grains() else 0)
+}
+
+spec fn total_lower(surfaces: [Surface]) -> Int {
+  surfaces.sum(surface => surface.distance_tolerance?.lower.in_grains() else 0)
+}
+
+// The tolerance is the worst case of those that were given for these distances, if any were, to the
+// nearest picometer.
 spec fn is_total_tolerance(total: Tolerance?, surfaces: [Surface]) -> Bool {
   (total is none) == (every surface in surfaces { surface.distance_tolerance is none })
-    and (total?.upper else 0)
-      == surfaces.sum(surface => Int(surface.distance_tolerance?.upper else 0))
-    and (total?.lower else 0)
-      == surfaces.sum(surface => Int(surface.distance_tolerance?.lower else 0))
+    and is_nearest(total?.upper else 0, total_upper(surfaces))
+    and is_nearest(total?.lower else 0, total_lower(surfaces))
 }
 
 // Every distance between two real surfaces was given. `back` is as far on as their sum, to the
@@ -143,7 +150,7 @@ fn advance(start: Length, surfaces: [Surface]) -> Length {
     every surface in surfaces { surface.distance is not none }
   }
 
-  var position = start, total = Precise { picometers: 0 }
+  var position = start, total = precise.zero
   for surface in surfaces {
     distance = surface.distance else fail Problem.no_distance(surface.line)
     total = total.plus(distance)
@@ -157,12 +164,12 @@ fn advance(start: Length, surfaces: [Surface]) -> Length {
 fn total_tolerance(surfaces: [Surface]) -> Tolerance? {
   claim if succeeds { is_total_tolerance(result, surfaces) }
 
-  var total: Tolerance? = none
+  var total: PreciseTolerance? = none
   for surface in surfaces {
     given = surface.distance_tolerance else continue
-    so_far = total else Tolerance { upper: 0, lower: 0 }
+    so_far = total else PreciseTolerance { upper: precise.zero, lower: precise.zero }
     total = so_far.plus(given) else fail Problem.too_long(surface.line)
   }
 
-  total
+  total?.kept()
 }

@@ -54,6 +54,13 @@ test "the tolerances of a split distance add up" {
     == Tolerance { upper: 10 * micrometer, lower: -30 * micrometer }
 }
 
+test "the tolerances of a split distance are added up before they're kept" {
+  third = "0.033333333333333333"
+  found = real_surfaces(["0,9,1,F2,,,{third}", "0,,1,F2,,,{third}", "0,,1,F2,,,{third}", "0,9,,"])
+  expect found[1].approach_tolerance
+    == Tolerance { upper: 100 * micrometer, lower: -100 * micrometer }
+}
+
 test "a design that can't be made is refused" {
   expect real_surfaces([]) fails Problem.no_lenses
   expect real_surfaces(["50,20,4,air"]) fails Problem.no_lenses
