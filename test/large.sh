@@ -37,3 +37,16 @@ awk 'BEGIN {
 cp tapers.json before.json
 "$PROGRAM" --catalog tapers.json tapers.csv > out_again
 cmp before.json tapers.json
+
+# Numbers of 40 decimals. Each of a million reference surfaces is too close to the next to be kept,
+# but together they lengthen the air gap by 0.4 micrometers.
+awk 'BEGIN {
+  noise = "000000000000000000000000000001"
+  print "radius,diameter,distance,material"
+  print "1e10,25.0000000000" noise ",5.0000000000" noise ",F2\n1e10,25,10,"
+  for (surface = 0; surface < 1000000; surface++) print "1e10,1e10,4." noise "E-010,"
+  print "1e10,25,5,F2\n1e10,25,1e10,"
+}' > export.csv
+
+"$PROGRAM" --catalog export.json export.csv > out
+grep -q '^ *15.0004  L-0001 ' out
