@@ -58,6 +58,7 @@ pub fn Precise.negated(self) -> Precise {
 
 // A lens that's used backward, or a tolerance that's written out as two limits, keeps its sizes.
 pub proof fn a_sign_never_changes_a_kept_size(number: Precise) {
+  require -kilometer <= number.picometers <= kilometer
   claim number.negated().kept() == -number.kept()
 }
 

@@ -151,7 +151,10 @@ fn advance(start: Length, surfaces: [Surface]) -> Length {
   }
 
   var position = start, total = precise.zero
-  for surface in surfaces {
+  for at, surface in surfaces {
+    invariant total.in_grains() == total_distance(surfaces[..at])
+    invariant is_nearest(position - start, total.in_grains())
+
     distance = surface.distance else fail Problem.no_distance(surface.line)
     total = total.plus(distance)
     position = Length.of(start + total.kept()) else fail Problem.too_long(surface.line)
@@ -165,7 +168,10 @@ fn total_tolerance(surfaces: [Surface]) -> Tolerance? {
   claim if succeeds { is_total_tolerance(result, surfaces) }
 
   var total: PreciseTolerance? = none
-  for surface in surfaces {
+  for at, surface in surfaces {
+    invariant (total?.upper.in_grains() else 0) == total_upper(surfaces[..at])
+    invariant (total?.lower.in_grains() else 0) == total_lower(surfaces[..at])
+
     given = surface.distance_tolerance else continue
     so_far = total else PreciseTolerance { upper: precise.zero, lower: precise.zero }
     total = so_far.plus(given) else fail Problem.too_long(surface.line)
