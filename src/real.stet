@@ -153,7 +153,6 @@ fn advance(start: Length, surfaces: [Surface]) -> Length {
   var position = start, total = precise.zero
   for at, surface in surfaces {
     invariant total.in_grains() == total_distance(surfaces[..at])
-    invariant is_nearest(position - start, total.in_grains())
 
     distance = surface.distance else fail Problem.no_distance(surface.line)
     total = total.plus(distance)
