@@ -1,5 +1,5 @@
 // A number of millimeters just as a design gives it, before it's kept to the catalog's 9 decimals.
-import ./length { kilometer }
+import ./length { Length, Millimeters, kilometer }
 
 const max_decimals = 40
 const kept_decimals = 9
@@ -64,6 +64,12 @@ pub proof fn a_sign_never_changes_a_kept_size(number: Precise) {
 
 // Reads a number of millimeters. Returns none if it's over a kilometer, or has over 40 decimals.
 pub fn parse(text: Str) -> Precise? {
+  // This is quicker, but reads only 9 decimals.
+  short = Millimeters.read(text) else return parse_by_digits(text)
+  Precise { picometers: try Length.of(short.units) }
+}
+
+fn parse_by_digits(text: Str) -> Precise? {
   number = try read_digits(text)
   if number.point > "1000000".size or number.digits.size - number.point > max_decimals {
     return none

@@ -1,5 +1,5 @@
 import big
-import ./length { Length, Millimeters, micrometer, millimeter }
+import ./length { micrometer, millimeter }
 
 fn kept(text: Str) -> Int? { parse(text)?.kept() }
 
@@ -89,6 +89,7 @@ test "every short text that was a length is the same length, and no other has be
   for _ in 0..5 {
     texts = texts.flat_map(text => "+-.eE019".chars.map(c => "{text}{c}"))
     for text in texts {
+      expect parse_by_digits(text) == parse(text)
       before = Millimeters.read(text).map(number => Length.of(number.units)) else none
       if before is some(picometers) {
         expect parse(text) == Precise { picometers }
@@ -115,6 +116,7 @@ test "a number is read and kept as exact arithmetic says" (
   decimals = fraction.map(digit => "{digit}").join("")
   text = "{sign}{whole}.{decimals}E{exponent}"
   found = parse(text)
+  expect parse_by_digits(text) == found
 
   // This counts in the 100th decimal.
   digits = big.Integer.parse_decimal("{sign}{whole}{decimals}") else panic("they're digits")
