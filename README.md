@@ -32,7 +32,7 @@ Later runs add to the same catalog. A design is named after its file, and replac
 | 101, 141 | The tables couldn't be printed, as on a full disk or a closed pipe. The catalog is saved before they are. |
 
 ## Designs
-A design is a CSV file with a header, and a row for each surface in the order that light meets them. Lengths are millimeters, up to 1,000,000 and with at most 9 decimals. A line break in any cell withholds the design, so don't use `"` as a ditto mark: CSV takes it to open a cell that runs on to the next one.
+A design is a CSV file with a header, and a row for each surface in the order that light meets them. Lengths are millimeters, written as under [Numbers](#numbers). A line break in any cell withholds the design, so don't use `"` as a ditto mark: CSV takes it to open a cell that runs on to the next one.
 
 | Column | What it holds |
 |-|-|
@@ -53,6 +53,20 @@ An uneven `radius_tol` goes by the radius's size, and not its sign: `+0.1/-0` al
 A lens whose faces have the same diameter has one rim. Give its `diameter_tol` on either of its rows, or the same on both. Two different ones withhold the design. One on a cemented row counts for both lenses and passes no further, so cemented lenses may differ in it. A lens with faces of different diameters has a tolerance for each.
 
 An accepted design gets a warning on standard error for each lens or ring of which its `lower limit` leaves nothing. A lens's lower thickness limit is added to its center and to its edge, as the catalog gives them. A ring's lower length limit is added to its length and to its designed air gap on the axis. If a result is 0 or less, the warning says which, and names the line of the real surface where that distance starts. The table and the exit code stay the same. Radius and diameter tolerances play no part in this, so a part with no warning may still be impossible at their limits.
+
+### Numbers
+A design program's export can be used as it comes, with numbers such as `22.013590000000001` or `-4.3576044000000002E+002`.
+
+| A number with | As a radius, diameter, aperture or distance | As a tolerance |
+|-|-|-|
+| a size up to 1,000,000, and at most 40 decimals | is kept to 9 decimals | is kept to 9 decimals |
+| a size up to 1,000,000, and more decimals | withholds the design | withholds the design |
+| a size over 1,000,000 and under 1e10 | withholds the design | withholds the design |
+| a size of 1e10 or more, with either sign | means `inf` | withholds the design |
+
+Decimals are counted as if the number had no exponent and no trailing zeros, so `1e-41` has too many. A number that's refused is reported with its line and column.
+
+What's kept is the nearest ninth decimal, and a half goes up in size, whatever the sign. So `22.013590000000001` and `22.013589999999997` both give a radius of 22.01359, with no warning, and one under 0.0000000005 is 0, which is flat. Where reference surfaces split a thickness or an air gap, its pieces and their tolerances are added up exactly, and the sums are kept. Positions, edges, rings and the checks on a design go by what's kept.
 
 ### Clear apertures
 Give a face an `aperture`, and the ring that rests on it leaves that diameter open. This is examples/cooke.csv:
@@ -81,7 +95,7 @@ Where the wider lens's aperture is over 95% of the narrower lens's diameter, the
 An aperture isn't saved, and never changes a lens's or a group's number. On a reference surface, such as a stop, it counts for nothing.
 
 ## The catalog
-It's a JSON object with two lists. Lengths are millimeters, and a tolerance, if there is one, is an object with `upper` and `lower`.
+It's a JSON object with two lists. Lengths are millimeters with 9 decimals, and one that needs more is damage. A tolerance, if there is one, is an object with `upper` and `lower`.
 
 - Each of the `parts` has a `number` and a `kind`.
   - A `lens` has `glass`, `diameter`, `center_thickness`, `center_thickness_tolerance`, `edge_thickness`, `front` and `back`. Each face has a `shape` (`convex`, `concave` or `flat`), `radius`, `diameter`, `radius_tolerance` and `diameter_tolerance`.
@@ -93,11 +107,15 @@ It's a JSON object with two lists. Lengths are millimeters, and a tolerance, if 
 A new lens gives its rim's tolerance on both faces. An older entry may give it on just one, so an older catalog may have one lens or group under several numbers. They all stay as they are, and new lists and new groups use the lowest.
 
 ## What's proved
-The proofs start from a design's surfaces once they've been read from CSV, and end at the text of the JSON that's saved. The depth of a curve is taken to the picometer. They're about nominal sizes: tolerances are carried along, but it isn't proved that parts at their limits still fit or can be made. The warning about lower limits is only tested.
+The proofs start from a design's surfaces once they've been read from CSV, and end at the text of the JSON that's saved. The depth of a curve is taken to the picometer, which is the ninth decimal. Designed sizes and positions are those that are kept. They're about nominal sizes: tolerances are carried along, but it isn't proved that parts at their limits still fit or can be made. The warning about lower limits is only tested.
+
+**Keeping 9 decimals**
+- A number is rounded to the nearest picometer, with a half going up in size, so its sign never changes the size that's kept.
+- Each thickness and air gap is the exact sum of the distances that it spans, rounded once in that way. So a surface's position differs from the sum of the distances as they were written by at most half a picometer for each real surface before it.
 
 **From surfaces to parts**
-- The real surfaces are all kept, as they were designed and where the distances put them, and no others are. Each lens has the glass, thickness and faces of the two surfaces that it comes from, with their tolerances. Its edge thickness is the distance between them at its rim.
-- A lens's thickness tolerance and a ring's length tolerance are the sum of those given for the distances that they span, and are absent only if none was given.
+- The real surfaces are all kept, as they were designed and where those thicknesses and air gaps put them, and no others are. Each lens has the glass, thickness and faces of the two surfaces that it comes from, with their tolerances. Its edge thickness is the distance between them at its rim.
+- A lens's thickness tolerance and a ring's length tolerance are the exact sum of those given for the distances that they span, rounded once, and are absent only if none was given.
 - In an accepted design, each real surface is behind all the earlier ones, at every diameter where both have glass. A design is only said to intersect if two of its surfaces come within a micrometer, at the lines and the diameter that are reported.
 - Every lens has a center and an edge, no rim has two different tolerances, and cemented faces mate. Every ring has a length of whole micrometers, and a wall and a hole at each end. It's no wider than the wider lens that it touches, and each bore is smaller than its own lens. If neither face has an aperture, it's straight and as wide as the smaller lens.
 - No ring's end covers any of its face's aperture.
@@ -126,6 +144,7 @@ That each lens of a group has an entry of its own is checked as the file is writ
 
 ## What's only tested
 - Reading designs from CSV, giving each glass one spelling, saving each design under its file's name, the printed tables and warnings, and the exit codes.
+- Reading a number's digits, its limits, taking 1e10 for infinity, and that each radius, diameter and aperture and their tolerances are rounded as they're read. Generated numbers are compared with exact arithmetic, and generated exports with the same designs as they'd be typed.
 - Which gaps get a wide ring, that one is used whenever it fits, and how thick each wall is.
 - That surfaces less than a micrometer apart are withheld even if they don't touch.
 - That a new entry gives its rim's tolerance on both faces, and that new lists and groups name the lowest numbers that were found.
