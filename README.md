@@ -107,25 +107,31 @@ It's a JSON object with two lists. Lengths are millimeters with 9 decimals, and 
 A new lens gives its rim's tolerance on both faces. An older entry may give it on just one, so an older catalog may have one lens or group under several numbers. They all stay as they are, and new lists and new groups use the lowest.
 
 ## What's proved
-The proofs start from a design's surfaces once they've been read from CSV, and end at the text of the JSON that's saved. The depth of a curve is taken to the picometer, which is the ninth decimal. Designed sizes and positions are those that are kept. They're about nominal sizes: tolerances are carried along, but it isn't proved that parts at their limits still fit or can be made. The warning about lower limits is only tested.
+The proofs start from a design's surfaces once they've been read from CSV, and end at the text of the JSON that's saved. Below, "designed" means after rounding to the picometer, which is the ninth decimal. The depth of a curve is taken to the picometer too.
+
+Only nominal sizes are covered. Tolerances are carried along, but it isn't proved that parts at their limits still fit or can be made.
 
 **Keeping 9 decimals**
-- A number is rounded to the nearest picometer, with a half going up in size, so its sign never changes the size that's kept.
-- Each thickness and air gap is the exact sum of the distances that it spans, rounded once in that way. So a surface's position differs from the sum of the distances as they were written by at most half a picometer for each real surface before it.
+- Rounding gives the nearest picometer, and a half goes up in size, whatever the sign.
+- Each thickness and air gap is the exact sum of the distances that it spans, rounded once. So rounding moves a surface by at most half a picometer for each real surface before it.
 
 **From surfaces to parts**
-- The real surfaces are all kept, as they were designed and where those thicknesses and air gaps put them, and no others are. Each lens has the glass, thickness and faces of the two surfaces that it comes from, with their tolerances. Its edge thickness is the distance between them at its rim.
+- No real surface is lost or changed, and no reference surface becomes part of a lens.
+- Each lens has the glass, thickness and faces of the two surfaces that it comes from, with their tolerances. Its edge thickness is the distance between them at its rim.
 - A lens's thickness tolerance and a ring's length tolerance are the exact sum of those given for the distances that they span, rounded once, and are absent only if none was given.
 - In an accepted design, each real surface is behind all the earlier ones, at every diameter where both have glass. A design is only said to intersect if two of its surfaces come within a micrometer, at the lines and the diameter that are reported.
-- Every lens has a center and an edge, no rim has two different tolerances, and cemented faces mate. Every ring has a length of whole micrometers, and a wall and a hole at each end. It's no wider than the wider lens that it touches, and each bore is smaller than its own lens. If neither face has an aperture, it's straight and as wide as the smaller lens.
+- Every lens has a center and an edge, no rim has two different tolerances, and cemented faces mate.
+- Every ring has a length of whole micrometers, and a wall and a hole at each end. It's no wider than the wider lens that it touches, and each bore is smaller than its own lens. If neither face has an aperture, it's straight and as wide as the smaller lens.
 - No ring's end covers any of its face's aperture.
-- No part of a ring reaches into any lens of its design, with the lenses where they were designed and either end of the ring resting on its face. That leaves out the half micrometer by which stacking may move each lens. A wide ring keeps a micrometer from the lenses that it doesn't rest on to allow for that, which is only tested.
+- No ring reaches into either of the faces that it rests on, and one that's no wider than the smaller of those lenses reaches into no other glass either. A wide ring is checked against the design's other lenses, but finding where its ends lie for that check is only tested.
+
+The rules on intersecting surfaces and on rings take the lenses to be where they were designed. Stacking may move each by half a micrometer. To allow for that, surfaces are kept a micrometer apart, and so is a wide ring from the lenses that it doesn't rest on. That margin is only tested.
 
 **In the catalog**
 - A design's list has its parts and no others, in order, and the designed position of each lens or group.
 - Taking those parts from the catalog, turning them as the list says and stacking them by their own dimensions puts every real surface within half a micrometer of its designed position, however many rings there are, and whichever way a taper is turned. Adding other designs doesn't change that.
 - Two lenses get the same entry only if their glass, thickness, faces and tolerances match, one way round or the other. A face's tolerances turn around with it, and a single rim's counts the same on either face or on both.
-- Entering a part that's there already, either way round and whichever row has its rim's tolerance, adds nothing and finds its lowest number. No two entries have one number.
+- A part that's in the catalog already gets no new number, either way round and whichever row has its rim's tolerance. If it has several, the lowest is found. No two entries have one number.
 
 **In the file**
 - The JSON that's saved has exactly the catalog's parts and lists: each dimension and tolerance, each edge thickness to the nearest micrometer, the lenses and directions that a group names, and each item's number, direction and position.
@@ -135,10 +141,12 @@ The proofs start from a design's surfaces once they've been read from CSV, and e
 A catalog that's read is refused as damaged unless:
 - its numbers are in sequence, its glasses are in capitals with no space around them, no entry is there twice, the parts that it refers to exist, and its edge thicknesses fit their curves;
 - no lens has a glass that's empty, `AIR` or `VACUUM`, or a face of diameter 0;
-- its lenses have a center and an edge, its cemented faces mate, and its rings can be made, as above, with two different bores for a taper;
+- its lenses have a center and an edge, its cemented faces mate, and each ring has a length of whole micrometers, a wall and a hole at each end, and two different bores if it's a taper;
 - each list has a ring between each lens or group and the next, no wider than the wider of the two and with each bore smaller than its lens, and restacks to the positions that it gives.
 
-It's proved that no catalog is used without meeting the last two, and that the parts and lists which this program makes do meet them. The checks can't notice an edit that leaves the file agreeing with itself, such as another glass or tolerance, or the only lens of a design turned around. Nor do they look again for intersecting surfaces, beyond each lens's own center and edge, or for a ring that reaches into glass or covers an aperture.
+It's proved that every catalog that's used passes the last two of those checks, and that the parts and lists which this program makes pass them too.
+
+The checks can't notice an edit that leaves the file agreeing with itself, such as another glass or tolerance, or the only lens of a design turned around. Nor do they look again for intersecting surfaces, beyond each lens's own center and edge, or for a ring that reaches into glass or covers an aperture.
 
 That each lens of a group has an entry of its own is checked as the file is written.
 
@@ -146,7 +154,6 @@ That each lens of a group has an entry of its own is checked as the file is writ
 - Reading designs from CSV, giving each glass one spelling, saving each design under its file's name, the printed tables and warnings, and the exit codes.
 - Reading a number's digits, its limits, taking 1e10 for infinity, and that each radius, diameter and aperture and their tolerances are rounded as they're read. Generated numbers are compared with exact arithmetic, and generated exports with the same designs as they'd be typed.
 - Which gaps get a wide ring, that one is used whenever it fits, and how thick each wall is.
-- That surfaces less than a micrometer apart are withheld even if they don't touch.
 - That a new entry gives its rim's tolerance on both faces, and that new lists and groups name the lowest numbers that were found.
 - That sound designs are accepted, and that a catalog which this program saved is read again.
 - The whole way from CSV to JSON. Generated designs, with tolerances, are restacked from the JSON by separate floating-point geometry, which also says which ones should be withheld. For designs with apertures, it says which ring each gap should get, and looks for collisions among the stacked parts.
