@@ -1,8 +1,6 @@
 # Notes
 
 ## Open questions
-- Where reference surfaces split a distance, is it the whole that's kept to 9 decimals, or each piece? It's the whole, and likewise for its tolerance. Otherwise a reference surface could move a part, or give a lens a second number, against rules 2 and 4.
-- Which way does half of a negative number go? Its size goes up, so -30.0000000005 is kept as -30.000000001. Otherwise a lens would get a second number when it's used backward, against rule 4.
 - Should a radius under 0.0000000005 withhold the design? It's kept as 0, just as if that had been typed, so it's flat.
 
 ## Rules that must always hold
