@@ -817,3 +817,33 @@ test "a lens keeps its number, backward or around a reference surface, however i
     }
   })
 }
+
+test "an index withholds a design, though it has an exponent or a comma" with scenarios {
+  with_tool(() => {
+    indexes = [("export", "1.0000000000000000E+000"), ("comma", `"1,0"`), ("both", `"99,9e-1"`)]
+    var withheld = ""
+    for (name, index) in indexes {
+      write_file(
+        "{name}.csv",
+        "radius,diameter,distance,material\n50,20,5,BK7\n-50,20,5,{index}\n50,20,5,F2\n1e10,20,1e10,\n",
+      )
+      withheld.add(
+        "lensparts: {name} is withheld: line 3: "
+          + "material must be a glass, or blank for air, and not an index\n"
+      )
+    }
+
+    write_file("code.csv", design_text(["50,20,5,1E1", "inf,20,,"]))
+    expect run_command("-c c.json export.csv comma.csv both.csv code.csv") == CommandResult {
+      exit_code: 1,
+      stdout: """
+        code
+        position  part    description
+               0  L-0001  1E1, convex 50 / flat, diameter 20, center 5, edge 3.99
+
+
+        """,
+      stderr: withheld,
+    }
+  })
+}
