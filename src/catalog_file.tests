@@ -73,8 +73,8 @@ test "a glass is refused unless it's spelled as a design's would be" {
 
 // Earlier versions saved these, and parts are never removed.
 test "a glass whose name would withhold a design is still read" {
-  expect refusal(`"F2"`, each(`"-"`, `"F2\u200b"`, `"1.0"`, `"N/A"`, `"NONE"`, `"OIL"`, `"CEMENT"`))
-    == "accepted"
+  name = each("-", `F2\u200b`, "1.0", "1.0E+000", "1,0", "N/A", "NONE", "OIL", "CEMENT")
+  expect refusal(`"F2"`, "\"{name}\"") == "accepted"
 }
 
 test "a ring that can't be made is refused" {

@@ -194,8 +194,45 @@ test "a plain number is a glass code from 10 up, and never a glass below" (
   }
 }
 
+type Shift = Int where -50 <= it <= 50
+
+test "a number's value decides whether it's a glass, wherever its exponent puts its point" (
+  whole: u8,
+  fraction: Digits,
+  shift: Shift,
+) {
+  zeros = "0".repeat(50)
+  digits = "{zeros}{whole}{fraction.map(digit => "{digit}").join("")}{zeros}"
+  at = "{zeros}{whole}".size - shift
+  exponent = each("E{shift}", "e{if shift < 0 { "-" } else { "+" }}{shift.abs().zero_pad(3)}")
+  sign = each("", "+", "-")
+  number = "{sign}{digits[..at]}{each(".", ",")}{digits[at..]}{exponent}"
+  cells: List<Text> = ["", "50", "20", "4", number]
+  if whole < 10 or sign == "-" {
+    expect surfaces_of(cells) fails Problem.bad_cell(2, "material", _)
+  } else {
+    expect surfaces_of(cells)[0].material == :glass(number.upper_ascii())
+  }
+}
+
 test "an index is never a glass, however it's written" {
-  index = each("0", ".5", "-1", "-1.5168", " 1.0 ", "9.99999999999999999999999")
+  index = each(
+    "0",
+    ".5",
+    "-1",
+    "-1.5168",
+    " 1.0 ",
+    "9.99999999999999999999999",
+    "1E0",
+    "1,5",
+    ",5",
+    "1,000",
+    "-1e300",
+    "0e99",
+    "9,{"9".repeat(400)}",
+    "{"9".repeat(400)}e-399",
+    "1e-{"9".repeat(30)}",
+  )
   expect surfaces_of(["", "50", "20", "4", index]) fails Problem.bad_cell(2, "material", _)
 }
 
@@ -214,6 +251,9 @@ test "a word for no glass is refused in every mix of cases, but not as part of a
 }
 
 test "a name that's near to an index is still a glass" {
-  name = each("10", "10.0", "517.642", "1.5.2", "1E0", "1E10", "7980 0F", "5-1", "+-1")
+  name = each(
+    each("10", "10.0", "517.642", "517,642", "1E1", "1E10", "0,1E2", "1E{"9".repeat(30)}"),
+    each("1.5.2", "1,5,2", "1,5.2", "1E", "E0", "1E0,5", "1E0E0", "7980 0F", "5-1", "+-1"),
+  )
   expect surfaces_of(["", "50", "20", "4", name])[0].material == :glass(name)
 }
