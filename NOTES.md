@@ -34,7 +34,7 @@
 - There's no least size but a micrometer, so a ring may be 0.029 long with a wall of 0.156.
 - No tolerance is different from a tolerance of 0. A tolerance that could be misread, such as `+0.05` alone, withholds the design.
 - Glass names are compared without regard to ASCII case, and are written in capitals. Nothing else is taken as equivalent, so `N-BK7` with another kind of hyphen is another glass.
-- A plain decimal number is ASCII digits with at most one point, and perhaps a sign. So the materials `-1` and `.5` withhold a design, while `1E0` and `1,5` are glasses.
+- A material is a number if it's ASCII digits with at most one point or comma, and perhaps a sign and an exponent. So `-20`, `.5` and `1,000` are indexes, while `1E1`, `1E` and `1,5.2` are glasses. In any other column, a comma is never a point.
 - A distance to or from a reference surface may be negative, as long as the real surfaces are in order.
 - A number with over 40 decimals, or a size over 1,000,000 and under 1e10, withholds the design, even on a reference surface. So does any tolerance over 1,000,000. These limits go by the number as it's written, so 1000000.0000000001 and 9999999999.9999999999 are both refused.
 - A radius, diameter, aperture or distance of size 1e10 or more means `inf`, whatever its sign, and however many digits it or its exponent has.

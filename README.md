@@ -44,7 +44,7 @@ A design is a CSV file with a header, and a row for each surface in the order th
 | `radius_tol`, `diameter_tol`, `distance_tol` | Optional. Write `0.05` for ±0.05, or both limits, as in `+0/-0.05`. |
 | `surface`, `note` | Optional, and not read. |
 
-A material withholds the design if it's a plain decimal number under 10, which is an index, or is `n/a`, `none`, `oil`, `cement` or `mirror`, in any case. There's no list of stocked glasses: any other name is taken for a glass, whether it's a code such as `517642` or `517.642`, or a misspelling.
+A material withholds the design if it's a number under 10, which is an index, or is `n/a`, `none`, `oil`, `cement` or `mirror`, in any case. An index may have any number of digits, an exponent, or a comma for its point, as in `1.0E+000` or `1,0`. There's no list of stocked glasses: any other name is taken for a glass, whether it's a code such as `517642` or `517.642`, or a misspelling.
 
 A surface with the same material on both sides, such as a stop or the image, is a reference surface, and is dropped. Where one glass meets another, the lenses are cemented.
 

@@ -144,15 +144,8 @@ fn read_material(row: csv.Reader) -> Material {
   }
 }
 
-// A plain decimal number under 10. Its digits are counted, since reading it could round it up.
-fn is_index(name: Str) -> Bool {
-  negative = name.strip_prefix("-")
-  (whole, fraction) = (negative else name.trim_prefix("+")).cut('.')
-  digits = "{whole}{fraction else ""}"
-  not digits.is_empty()
-    and digits.bytes.all(byte => byte.is_digit())
-    and (negative is not none or whole.size - whole.skip(0, "0") <= 1)
-}
+// A number under 10, which may have a comma for its point.
+fn is_index(name: Str) -> Bool { precise.is_under_ten(name.replace(",", ".")) }
 
 // A dash may have been meant as air, and a name with a hidden character looks like another.
 fn is_legible(name: Str) -> Bool {

@@ -89,6 +89,11 @@ pub fn means_infinity(text: Str) -> Bool {
   read_digits(text) is some(number) and number.point >= "10000000000".size
 }
 
+// True of a number under 10, however many digits it has.
+pub fn is_under_ten(text: Str) -> Bool {
+  read_digits(text) is some(number) and (number.is_negative or number.point < "10".size)
+}
+
 // A number's digits, with no zero at either end, and how many of them come before its point. So
 // 120 has "12" and 3, and 0.005 has "5" and -2.
 data Digits { is_negative: Bool, digits: Text, point: Int }
