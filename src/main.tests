@@ -847,3 +847,42 @@ test "an index withholds a design, though it has an exponent or a comma" with sc
     }
   })
 }
+
+const dropped = "curved surface dropped, since it has the same material on both sides"
+
+test "the user is told when a blank material loses a lens" with scenarios {
+  with_tool(() => {
+    write_apertures("blank.csv", [
+      "22.01359,19,18,3.258956,SK16", "-435.76044,19,17.5,6.007551,", "-22.21328,10,9,0.999975,",
+      "20.29192,10,9,4.750409,", "79.6836,15,13,2.952076,SK16", "-18.39533,15,14,42.20778,",
+    ])
+    expect run_command("-c c.json blank.csv") == CommandResult {
+      stdout: """
+        blank
+         position  part    description
+                0  L-0001  SK16, convex 22.01359 / convex 435.76044, diameter 19, center 3.258956, edge 1
+                   T-0002  tapered ring, diameter 19, bore 17.5 / 13.5, length 12.132
+        15.016891  L-0003  SK16, convex 79.6836 / convex 18.39533, diameter 15, center 2.952076, edge 1
+
+
+        """,
+      stderr: "lensparts: blank: line 4: {dropped}\nlensparts: blank: line 5: {dropped}\n",
+    }
+  })
+}
+
+test "the user is told when a glass that's filled down joins two lenses" with scenarios {
+  with_tool(() => {
+    write_file("filled.csv", design_text(["50,20,5,F2", "-50,20,10,F2", "50,20,5,F2", "-50,20,,"]))
+    expect run_command("-c c.json filled.csv") == CommandResult {
+      stdout: """
+        filled
+        position  part    description
+               0  L-0001  F2, convex 50 / convex 50, diameter 20, center 20, edge 17.98
+
+
+        """,
+      stderr: "lensparts: filled: line 3: {dropped}\nlensparts: filled: line 4: {dropped}\n",
+    }
+  })
+}
