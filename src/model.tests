@@ -5,8 +5,7 @@ import random
 import ./catalog { Catalog }
 import ./catalog_file
 import ./problem { Problem }
-import ./report
-import ./samples { stack_of }
+import ./samples { cautions_for, stack_of }
 
 // There are few choices, so that the same lens often comes up twice, and surfaces often collide.
 table Radius | value: F64 {
@@ -461,7 +460,7 @@ test "each lens or ring is warned of once, if its lower limit leaves nothing" (
     }
   }
 
-  said = report.cautions(stack_of(rows_of(caps).map(row => row[..])))
+  said = cautions_for(rows_of(caps).map(row => row[..]))
     .filter(caution => caution.contains("lower limit"))
     .map(caution => {
       named = ["center", "edge", "length", "air gap"].filter(name => caution.contains(name))
@@ -469,6 +468,41 @@ test "each lens or ring is warned of once, if its lower limit leaves nothing" (
     })
 
   expect said == wanted
+}
+
+// The rows of a design that's never withheld, which goes on in air behind its last lens.
+fn spread_out(rows: [Row], images: [Row]) -> List<Row> {
+  (completed(rows) + images.map(row => Row { ..row, medium: :air })).map(row => Row {
+    ..row,
+    distance: :long,
+    width_allowance: :blank,
+  })
+}
+
+test "each curve of a design is either in its parts or warned of, and never both" (
+  rows: Rows,
+  images: Rows,
+) {
+  all_rows = spread_out(rows, images)
+  texts = all_rows.map(row => row.text())
+  var parts = Catalog()
+  record(edit parts, "", texts)
+  built = restacked(json.parse(catalog_file.encode(parts)).root(), 0)
+
+  // The rows are evenly spaced, and the first with glass is at 0.
+  first = all_rows.find_where(row => row.medium != :air) else panic("it has glass")
+  var wanted = List<Text>()
+  for i, row in all_rows {
+    position = F64(i - first) * Distance.long.value
+    is_made = built.any(
+      cap => (cap.position - position).abs() < 0.001 and cap.radius == row.signed_radius()
+    )
+    if row.radius != :flat and not is_made { wanted.push("line {i + 2}") }
+  }
+
+  said = cautions_for(texts.map(row => row[..]))
+    .filter(caution => caution.contains("curved surface dropped"))
+  expect said.map(caution => "{caution.cut(':').0}") == wanted
 }
 
 // How far the ring reaches into any lens, along the axis. It's 0 if the ring stays out.

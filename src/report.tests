@@ -1,6 +1,4 @@
-import ./samples { stack_of }
-
-fn cautions_for(rows: [Str]) -> List<Text> { cautions(stack_of(rows)) }
+import ./samples { cautions_for }
 
 test "a lens that runs out twice gets one warning, in each place where it's used" {
   window: List<Str> = ["0,20,1,F2,,,+0/-1", "0,20,5,"]
@@ -36,4 +34,9 @@ test "only a face's own aperture stops the warning about blocked light" {
 test "a taper is warned of like any ring" {
   expect cautions_for(["0,30,5,F2", "0,30,1,,,,1,25", "0,20,5,F2", "0,20,,"])
     == ["line 3: the lower limit of -1 leaves nothing of the ring's length (1) or air gap (1)"]
+}
+
+test "a reference surface is curved if its radius is, as it's kept" {
+  (radius, count) = each((each("5e-10", "-5e-10", "1e6"), 1), (each("4e-10", "-0", "1e10"), 0))
+  expect cautions_for(["0,20,5,F2", "0,20,30,", "{radius},,,"]).size == count
 }

@@ -1,6 +1,7 @@
 // Helpers for the tests that start from a design's text.
 import ./design
 import ./real { RealSurface }
+import ./report
 import ./stack { Stack }
 
 // Makes a design from rows of radius, diameter, distance and material. A row may go on to give the
@@ -16,6 +17,8 @@ pub fn real_surfaces(rows: [Str]) -> List<RealSurface> {
 }
 
 pub fn stack_of(rows: [Str]) -> Stack { stack.build(real_surfaces(rows)) }
+
+pub fn cautions_for(rows: [Str]) -> List<Text> { report.cautions(stack_of(rows)) }
 
 // A cemented doublet, a stop and a single lens.
 pub const objective: List<Str> = [
