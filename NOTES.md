@@ -5,7 +5,7 @@
 
 ## Rules that must always hold
 1. When I stack the listed parts, every real surface is where I designed it, to the micrometer, however many spacers come before it, and whichever way a taper is turned.
-2. No real surface is lost, and no reference surface becomes a part or moves one. No line of an accepted design is swallowed by another row.
+2. No real surface is lost, and no reference surface becomes a part or moves one. No line of an accepted design is swallowed by another row, and none of its curved surfaces is left out of its parts without a warning.
 3. Two lenses share a part number only if their glass, dimensions and tolerances match, one way round or the other. Lenses whose rims have different tolerances never share one.
 4. The same lens never gets a new number, whether it's used backward, in another design, or with its rim's tolerance on another row.
 5. A design whose surfaces intersect never reaches the workshop, and doesn't hold up the others.

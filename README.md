@@ -48,6 +48,8 @@ A material withholds the design if it's a number under 10, which is an index, or
 
 A surface with the same material on both sides, such as a stop or the image, is a reference surface, and is dropped. Where one glass meets another, the lenses are cemented.
 
+So one wrong `material` cell, left blank or filled down too far, can lose a lens. An accepted design gets the warning `curved surface dropped`, with the line, for each reference surface whose radius isn't flat as it's kept, even a curved image. A lost flat gets no warning, since it looks just like a stop.
+
 An uneven `radius_tol` goes by the radius's size, and not its sign: `+0.1/-0` allows a flatter surface, whichever way it curves. On a radius of -50, it allows -50 to -50.1.
 
 A lens whose faces have the same diameter has one rim. Give its `diameter_tol` on either of its rows, or the same on both. Two different ones withhold the design. One on a cemented row counts for both lenses and passes no further, so cemented lenses may differ in it. A lens with faces of different diameters has a tolerance for each.

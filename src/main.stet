@@ -31,8 +31,12 @@ Options is cli.Cli { catalog as "-c --catalog FILE", designs as "DESIGN" }
 // Why a run stops with nothing done. Each holds the message for the user.
 type Failure = bad_input(Text) | bad_catalog(Text)
 
-// The designs that can be made, and the reasons for withholding the others, by name.
-data Batch { accepted: Map<Text, Stack> = Map(), withheld: Map<Text, Text> = Map() }
+// By name, the designs that can be made, their warnings, and why the others are withheld.
+data Batch {
+  accepted: Map<Text, Stack> = Map(),
+  cautions: Map<Text, List<Text>> = Map(),
+  withheld: Map<Text, Text> = Map(),
+}
 
 // A design is named after its file, without the folder or the extension.
 fn design_name(path: Str) -> Str {
@@ -50,15 +54,24 @@ fn read_designs(files: [cli.File]) -> Batch {
     }
 
     contents = io.read(file.path()) catch e { fail Failure.bad_input("{e}") }
-    built = stack.build(real.find(design.parse(contents))) catch problem {
+    (built, cautions) = build_design(contents) catch problem {
       batch.withheld[name] = problem.message()
       continue
     }
 
     batch.accepted[name] = built
+    batch.cautions[name] = cautions
   }
 
   batch
+}
+
+// Returns the design's parts, and its warnings.
+fn build_design(contents: [u8]) -> (Stack, List<Text>) {
+  rows = design.parse(contents)
+  built = stack.build(real.find(rows))
+  cautions = report.cautions(rows, built)
+  (built, cautions)
 }
 
 // The catalog as it was saved, and the designs whose earlier lists have changed.
@@ -133,8 +146,8 @@ fn run(options: Options) -> u8 {
     }
   }
 
-  for name, built in batch.accepted {
-    for caution in report.cautions(built) { complain("{name}: {caution}") }
+  for name, cautions in batch.cautions {
+    for caution in cautions { complain("{name}: {caution}") }
     Console.print(printf.replace_control_chars(name))
     Console.print(report.assembly(saved.register, saved.assemblies[name]))
   }

@@ -2,6 +2,7 @@
 import unicode
 import ./assembly { Item }
 import ./curve { Curve }
+import ./design { Surface }
 import ./length
 import ./lens { Lens }
 import ./register { Register, Use }
@@ -31,8 +32,38 @@ pub fn assembly(known: Register, items: [Item]) -> Text {
   unicode.format_table([header] + rows, [:right])
 }
 
-// What the designer should look at in a design that was accepted.
-pub fn cautions(design: Stack) -> List<Text> { light_cautions(design) + limit_cautions(design) }
+// What the designer should look at in a design that was accepted, and was built from these rows.
+pub fn cautions(rows: [Surface], design: Stack) -> List<Text> {
+  claim warns_of_lost_curves(result, rows, design)
+
+  dropped_cautions(rows, design) + light_cautions(design) + limit_cautions(design)
+}
+
+// No curved surface is left out of the parts without a warning.
+spec fn warns_of_lost_curves(said: [Text], rows: [Surface], design: Stack) -> Bool {
+  every index, row in rows {
+    row.radius == 0
+      or design.surfaces.any(real => real.index == index)
+      or said.has(dropped_caution(row.line))
+  }
+}
+
+// A curve on a reference surface may be all that's left of a lens with a wrong material cell.
+fn dropped_cautions(rows: [Surface], design: Stack) -> List<Text> {
+  claim warns_of_lost_curves(result, rows, design)
+
+  made = Set.of(design.surfaces.map(real => real.index))
+  var found = List<Text>()
+  for index, row in rows {
+    if row.radius != 0 and not made.has(index) { found.push(dropped_caution(row.line)) }
+  }
+
+  found
+}
+
+fn dropped_caution(line: Int) -> Text {
+  "line {line}: curved surface dropped, since it has the same material on both sides"
+}
 
 fn light_cautions(design: Stack) -> List<Text> {
   var found = List<Text>()

@@ -18,7 +18,9 @@ pub fn real_surfaces(rows: [Str]) -> List<RealSurface> {
 
 pub fn stack_of(rows: [Str]) -> Stack { stack.build(real_surfaces(rows)) }
 
-pub fn cautions_for(rows: [Str]) -> List<Text> { report.cautions(stack_of(rows)) }
+pub fn cautions_for(rows: [Str]) -> List<Text> {
+  report.cautions(design.parse(design_text(rows)), stack_of(rows))
+}
 
 // A cemented doublet, a stop and a single lens.
 pub const objective: List<Str> = [
