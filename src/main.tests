@@ -886,3 +886,14 @@ test "the user is told when a glass that's filled down joins two lenses" with sc
     }
   })
 }
+
+test "a reader that goes away loses no warning of a design that was saved" with scenarios {
+  with_tool(() => {
+    write_file("field.csv", design_text(["50,20,5,F2", "-50,20,40,", "-30,,,"]))
+    process = start_command("-c c.json relay.csv field.csv")
+    process.close_output()
+    expect process.wait_for_exit(1m) == 141
+    expect compact_file("c.json").contains(`"design":"field"`)
+    expect process.stderr() == "lensparts: field: line 4: {dropped}\n"
+  })
+}
