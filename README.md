@@ -29,7 +29,7 @@ Later runs add to the same catalog. A design is named after its file, and replac
 | 1 | Some were withheld, for the reasons on standard error. The others are in the catalog. |
 | 2 | The command line is wrong, or a design's file can't be read. Nothing was changed. |
 | 3 | The catalog is damaged, or couldn't be saved. |
-| 101, 141 | The tables couldn't be printed, as on a full disk or a closed pipe. The catalog is saved before they are. |
+| 101, 141 | The tables couldn't be printed, as on a full disk or a closed pipe. The catalog is saved, and all warnings are given, before they are. |
 
 ## Designs
 A design is a CSV file with a header, and a row for each surface in the order that light meets them. Lengths are millimeters, written as under [Numbers](#numbers). A line break in any cell withholds the design, so don't use `"` as a ditto mark: CSV takes it to open a cell that runs on to the next one.

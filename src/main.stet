@@ -151,6 +151,9 @@ fn run(options: Options) -> u8 {
 
   for name, cautions in batch.cautions {
     for caution in cautions { complain("{name}: {caution}") }
+  }
+
+  for name, _ in batch.accepted {
     Console.print(printf.replace_control_chars(name))
     Console.print(report.assembly(saved.register, saved.assemblies[name]))
   }
