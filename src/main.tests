@@ -897,3 +897,80 @@ test "a reader that goes away loses no warning of a design that was saved" with 
     expect process.stderr() == "lensparts: field: line 4: {dropped}\n"
   })
 }
+
+test "a radius tolerance on a flat gives no new number, and isn't saved" with scenarios {
+  with_tool(() => {
+    write_file("column.csv", design_text(["50,20,5,F2,0.1", "inf,20,,,0.1"]))
+    write_file("curve.csv", design_text(["0,20,5,F2", "-50,20,,,0.1"]))
+    write_file("joint.csv", design_text(["50,20,5,F2,0.1", "1e10,20,3,BK7,0.2", "-80,20,,"]))
+    write_file("finer.csv", design_text(["50,20,5,F2,0.05", "inf,20,,,0.1"]))
+    expect run_command("-c c.json column.csv curve.csv joint.csv finer.csv") == CommandResult {
+      stdout: """
+        column
+        position  part    description
+               0  L-0001  F2, convex 50 / flat, diameter 20, center 5, edge 3.99
+
+        curve
+        position  part             description
+               0  L-0001 reversed  F2, flat / convex 50, diameter 20, center 5, edge 3.99
+
+        joint
+        position  part      description
+               0  G-0003    cemented group
+                    L-0001  F2, convex 50 / flat, diameter 20, center 5, edge 3.99
+                    L-0002  BK7, flat / convex 80, diameter 20, center 3, edge 2.373
+
+        finer
+        position  part    description
+               0  L-0004  F2, convex 50 / flat, diameter 20, center 5, edge 3.99
+
+
+        """,
+    }
+
+    expect not compact_file("c.json").contains(`"flat","radius_tolerance"`)
+  })
+}
+
+const radius_limits = `,"radius_tolerance":{"upper":0.100000000,"lower":-0.100000000}`
+
+// A saved lens of diameter 20, with a radius tolerance on its convex face and these on its flat.
+fn toleranced_lens(number: Str, flat_limits: Str) -> Text {
+  "\{\"kind\":\"lens\",\"number\":\"{number}\","
+    + `"glass":"F2","diameter":20.000000000,`
+    + `"center_thickness":5.000000000,"edge_thickness":3.990000000,`
+    + `"front":{"shape":"convex","radius":50.000000000`
+    + radius_limits
+    + `,"diameter":20.000000000},"back":{"shape":"flat"`
+    + flat_limits
+    + `,"diameter":20.000000000}}`
+}
+
+test "a saved flat keeps its radius tolerance, and matches as if it had none" with scenarios {
+  with_tool(() => {
+    saved = `{"parts":[`
+      + toleranced_lens("L-0001", radius_limits)
+      + `,{"kind":"spacer","number":"S-0002",`
+      + `"diameter":20.000000000,"bore":18.000000000,"length":5.817000000},`
+      + toleranced_lens("L-0003", "")
+      + `],"assemblies":[{"design":"old","items":[`
+      + `{"part":"L-0001","reversed":false,"position":0.000000000},`
+      + `{"part":"S-0002","reversed":false},`
+      + `{"part":"L-0003","reversed":false,"position":10.000000000}]}`
+    write_file("c.json", saved + "]}")
+    write_file("new.csv", design_text(["inf,20,5,F2", "-50,20,,,0.1"]))
+    expect run_command("-c c.json new.csv") == CommandResult {
+      stdout: """
+        new
+        position  part             description
+               0  L-0001 reversed  F2, flat / convex 50, diameter 20, center 5, edge 3.99
+
+
+        """,
+    }
+
+    expect compact_file("c.json")
+      == saved
+        + `,{"design":"new","items":[{"part":"L-0001","reversed":true,"position":0.000000000}]}]}`
+  })
+}
