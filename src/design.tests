@@ -257,3 +257,9 @@ test "a name that's near to an index is still a glass" {
   )
   expect surfaces_of(["", "50", "20", "4", name])[0].material == :glass(name)
 }
+
+test "a radius tolerance that can't be read withholds a design, even on a flat" {
+  expect parse(
+    "radius_tol,{header}{each("1%", "+0.05", "1e10")},inf,20,4,F2\n"
+  ) fails Problem.bad_cell(2, "radius_tol", _)
+}

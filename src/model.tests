@@ -94,7 +94,7 @@ fn designed(rows: [Row]) -> List<Cap> {
         radius: row.signed_radius(),
         diameter: row.width.value,
         behind: row.medium.name.upper_ascii(),
-        radius_limits: row.radius_allowance.limits,
+        radius_limits: if row.radius is :flat { none } else { row.radius_allowance.limits },
         diameter_limits: row.width_allowance.limits,
       })
     }

@@ -1,6 +1,6 @@
 // Checks the numbers that lenses and groups get against a plain list, starting from a catalog that
-// was saved while each face had its own diameter tolerance. The list uses none of the program's
-// code.
+// was saved while each face had its own diameter tolerance, and a flat could have a radius
+// tolerance. The list uses none of the program's code.
 import random
 import ./catalog_file
 import ./samples { stack_of }
@@ -11,15 +11,18 @@ table Allowance | cell: Str  | limits: Str {
   under         | "+0/-0.05" | `{"upper":0.000000000,"lower":-0.050000000}`
 }
 
-// Every face is flat, and a radius tolerance tells one from another.
-data Side { width: Int, radius_allowance: Allowance, width_allowance: Allowance }
+// A curve is so shallow that it changes no edge thickness. Its radius is signed as in a design.
+data Side { radius: Int, width: Int, radius_allowance: Allowance, width_allowance: Allowance }
 data Window { glass: Text, front: Side, back: Side }
 
 // One window, or several that are cemented.
 type Optic = List<Window>
 
+fn Side.turned(self) -> Side { Side { ..self, radius: -@radius } }
+
 fn turned_around(optic: [Window]) -> Optic {
-  optic.reversed().map(window => Window { ..window, front: window.back, back: window.front })
+  optic.reversed()
+    .map(window => Window { ..window, front: window.back.turned(), back: window.front.turned() })
 }
 
 // The different tolerances that are given for the window's rim, if it has just one rim.
@@ -28,13 +31,17 @@ fn Window.rim_allowances(self) -> List<Allowance> {
   Allowance.all.filter(one => @front.width == @back.width and one != :blank and given.has(one))
 }
 
-fn Window.as_ground(self) -> Window {
-  [width_allowance] = @rim_allowances() else return self
-  Window {
+fn Side.as_ground(self, rim_allowances: [Allowance]) -> Side {
+  Side {
     ..self,
-    front: Side { ..@front, width_allowance },
-    back: Side { ..@back, width_allowance },
+    radius_allowance: if @radius == 0 { :blank } else { @radius_allowance },
+    width_allowance: if rim_allowances is [only] { only } else { @width_allowance },
   }
+}
+
+fn Window.as_ground(self) -> Window {
+  rim = @rim_allowances()
+  Window { ..self, front: @front.as_ground(rim), back: @back.as_ground(rim) }
 }
 
 fn field(name: Str, allowance: Allowance) -> Text {
@@ -42,7 +49,9 @@ fn field(name: Str, allowance: Allowance) -> Text {
 }
 
 fn Side.json(self) -> Text {
-  `{"shape":"flat"`
+  shape = if @radius == 0 { "flat" } else if @radius > 0 { "convex" } else { "concave" }
+  "\{\"shape\":\"{shape}\""
+    + (if @radius == 0 { "" } else { ",\"radius\":{@radius.abs()}.000000000" })
     + field("radius_tolerance", @radius_allowance)
     + ",\"diameter\":{@width}.000000000{field("diameter_tolerance", @width_allowance)}}"
 }
@@ -50,22 +59,22 @@ fn Side.json(self) -> Text {
 fn Window.json(self) -> Text {
   "\"glass\":\"{@glass}\",\"diameter\":{max(@front.width, @back.width)}.000000000,"
     + `"center_thickness":5.000000000,"edge_thickness":5.000000000,`
-    + "\"front\":{@front.json()},\"back\":{@back.json()}"
+    + "\"front\":{@front.json()},\"back\":{@back.turned().json()}"
 }
 
 fn Side.row(self, material: Str) -> Text {
-  "0,{@width},5,{material},{@radius_allowance.cell},{@width_allowance.cell}"
+  "{@radius},{@width},5,{material},{@radius_allowance.cell},{@width_allowance.cell}"
 }
 
 data Shop {
-  knows_rims: Bool = false,
+  knows_twins: Bool = false,
   optics: List<Optic> = [],
   entries: List<Text> = [],
   lists: List<Text> = [],
 }
 
 fn Shop.as_understood(self, optic: [Window]) -> Optic {
-  optic.map(window => if @knows_rims { window.as_ground() } else { window })
+  optic.map(window => if @knows_twins { window.as_ground() } else { window })
 }
 
 // Returns the fields that name the first entry for this optic, after adding one if there's none.
@@ -114,8 +123,9 @@ fn draw_optic(edit rng: random.Rng) -> Optic {
   var sides = List<Side>()
   for _ in 0..2 + rng.below(3) {
     sides.push(Side {
+      radius: if rng.below(6) == 0 { 1_000_000 } else { 0 },
       width: if rng.below(8) == 0 { 20 } else { 25 },
-      radius_allowance: if rng.below(8) == 0 { :exact } else { :blank },
+      radius_allowance: [Allowance.blank, :blank, :under, :exact][rng.below(4)],
       width_allowance: [Allowance.blank, :blank, :under, :under, :exact][rng.below(5)],
     })
   }
@@ -134,7 +144,7 @@ test "saved entries stay as they are, and an optic gets the lowest that fits it"
   for _ in 0..rng.below(30) { _ = shop.add(draw_optic(edit rng)) }
   var parts = catalog_file.decode(shop.json())
 
-  shop.knows_rims = true
+  shop.knows_twins = true
   for _ in 0..30 {
     optic = draw_optic(edit rng)
     if optic.any(window => window.rim_allowances().size > 1) { continue }

@@ -191,8 +191,8 @@ pub proof fn lenses_that_share_a_number_match(
 }
 
 // And the other way: whatever entry stands for a lens does so wherever its rim's tolerance is
-// given.
-pub proof fn a_rims_row_changes_no_number(parts: [Part], use: Use, a: Lens, b: Lens) {
+// given, and whatever radius tolerance its flats have.
+pub proof fn lenses_that_match_share_a_number(parts: [Part], use: Use, a: Lens, b: Lens) {
   require b == Lens { ..a, front: b.front, back: b.back }, has_faces(a, b.front, b.back)
   require not a.has_rim_conflict()
   claim stands_for(use, parts, part.of_lens(a)) == stands_for(use, parts, part.of_lens(b))
@@ -200,14 +200,16 @@ pub proof fn a_rims_row_changes_no_number(parts: [Part], use: Use, a: Lens, b: L
 
 // The lens has these faces, except that a single rim's tolerance may be on either, or on both.
 spec fn has_faces(single: Lens, front: Face, back: Face) -> Bool {
-  if front.curve.diameter != back.curve.diameter {
-    return single.front == front and single.back == back
-  }
-
+  if not (has_curve(single.front, front) and has_curve(single.back, back)) { return false }
   own = [single.front.diameter_tolerance, single.back.diameter_tolerance]
   given = [front.diameter_tolerance, back.diameter_tolerance]
-  single.front == Face { ..front, diameter_tolerance: own[0] }
-    and single.back == Face { ..back, diameter_tolerance: own[1] }
-    and every limits in own { limits is none or given.has(limits) }
+  if front.curve.diameter != back.curve.diameter { return own == given }
+  (every limits in own { limits is none or given.has(limits) })
     and every limits in given { limits is none or own.has(limits) }
+}
+
+// The faces have one curve, and one tolerance of its radius unless it's flat.
+spec fn has_curve(face: Face, other: Face) -> Bool {
+  face.curve == other.curve
+    and (face.curve.radius == 0 or face.radius_tolerance == other.radius_tolerance)
 }
