@@ -6,10 +6,10 @@
 ## Rules that must always hold
 1. When I stack the listed parts, every real surface is where I designed it, to the micrometer, however many spacers come before it, and whichever way a taper is turned.
 2. No real surface is lost, and no reference surface becomes a part or moves one. No line of an accepted design is swallowed by another row, and none of its curved surfaces is left out of its parts without a warning.
-3. Two lenses share a part number only if their glass, dimensions and tolerances match, one way round or the other. Lenses whose rims have different tolerances never share one.
-4. The same lens never gets a new number, whether it's used backward, in another design, or with its rim's tolerance on another row.
+3. Two lenses share a part number only if their glass, dimensions and tolerances match, one way round or the other, apart from a radius tolerance on a flat. Lenses whose rims have different tolerances never share one.
+4. The same lens never gets a new number, whether it's used backward, in another design, with its rim's tolerance on another row, or with a radius tolerance on a flat.
 5. A design whose surfaces intersect never reaches the workshop, and doesn't hold up the others.
-6. A part number never changes its meaning, and a crash or a second run at the same time loses nothing from the catalog.
+6. Every catalog that the program has saved still opens, a part number never changes its meaning, and a crash or a second run at the same time loses nothing from the catalog.
 7. Every part in the catalog can be made at its nominal sizes, and has the tolerances that were designed. I'm warned of a lens or ring of which its lower limit leaves nothing.
 8. A run never builds on a catalog whose lists don't restack to their positions.
 9. No ring's end covers any of its face's aperture, and no ring reaches into glass.
@@ -22,6 +22,7 @@
 - A lens is as wide as its wider face. The narrower face has a flat around it, which counts for edge thickness, rings and intersections.
 - A saved lens that gives one rim two different tolerances keeps its entry, and no new lens gets its number.
 - A saved group keeps the lenses that it names, even where one of them also has a lower number.
+- Two cemented flats mate whatever radius tolerances their entries have, so a new group may join a saved lens that has one to a lens that doesn't.
 - Lens dimensions and tolerances are kept to the nearest ninth decimal, and then compared exactly. Positions, edges, rings and the checks on a design go by what's kept. Ring lengths and edge thicknesses are rounded to the micrometer.
 - A ring has square-cut ends, and each rests where it first meets its face. A bore is a diameter less two walls. The usual wall is a twentieth of that diameter, and one that clears an aperture is at most half their difference. Both are rounded down to the micrometer.
 - A wide ring is tried first where the two lenses differ in diameter, and the wider one's aperture there is over 95% of the narrower one's diameter. It's as wide as the wider lens, and its hole is a straight cone. Each end's bore is worked out from the lens that it touches, with the usual wall or one that clears that face's aperture, and is never halved.

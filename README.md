@@ -50,7 +50,7 @@ A surface with the same material on both sides, such as a stop or the image, is 
 
 So one wrong `material` cell, left blank or filled down too far, can lose a lens. An accepted design gets the warning `curved surface dropped`, with the line, for each reference surface whose radius isn't flat as it's kept, even a curved image. A lost flat gets no warning, since it looks just like a stop.
 
-An uneven `radius_tol` goes by the radius's size, and not its sign: `+0.1/-0` allows a flatter surface, whichever way it curves. On a radius of -50, it allows -50 to -50.1.
+An uneven `radius_tol` goes by the radius's size, and not its sign: `+0.1/-0` allows a flatter surface, whichever way it curves. On a radius of -50, it allows -50 to -50.1. On a flat face, cemented or not, a `radius_tol` counts for nothing, though one that can't be read still withholds the design.
 
 A lens whose faces have the same diameter has one rim. Give its `diameter_tol` on either of its rows, or the same on both. Two different ones withhold the design. One on a cemented row counts for both lenses and passes no further, so cemented lenses may differ in it. A lens with faces of different diameters has a tolerance for each.
 
@@ -106,7 +106,7 @@ It's a JSON object with two lists. Lengths are millimeters with 9 decimals, and 
   - A `taper` has `diameter`, `front_bore`, `back_bore`, `length` and `length_tolerance`. Its hole is a straight cone. Like a lens, it has the front that it was first seen with, and is `reversed` where it's used backward.
 - Each of the `assemblies` has a `design` and its `items` from front to back, each with `part` and `reversed`. A lens or a group also has the designed `position` of its first vertex, measured from the first real surface.
 
-A new lens gives its rim's tolerance on both faces. An older entry may give it on just one, so an older catalog may have one lens or group under several numbers. They all stay as they are, and new lists and new groups use the lowest.
+A new lens gives its rim's tolerance on both faces, and has no radius tolerance on a flat. An older entry may give the rim's on just one face, or have one on a flat, and matches as if it were written the new way. So an older catalog may have one lens or group under several numbers. They all stay as they are, and new lists and new groups use the lowest.
 
 ## What's proved
 The proofs start from a design's surfaces once they've been read from CSV, and end at the text of the JSON that's saved. Below, "designed" means after rounding to the picometer, which is the ninth decimal. The depth of a curve is taken to the picometer too.

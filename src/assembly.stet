@@ -126,7 +126,7 @@ pub spec fn lists(items: [Item], parts: [Part], design: Stack) -> Bool {
     }
 }
 
-// They differ at most in which faces give a rim's tolerance.
+// They differ at most in which faces give a rim's tolerance, and in a flat's radius tolerance.
 spec fn are_alike(lenses: [Lens], others: [Lens]) -> Bool {
   lenses.size == others.size
     and every k, lens in lenses { lens.normalized() == others[k].normalized() }

@@ -115,6 +115,15 @@ test "cemented faces may differ in their diameter's tolerance, but not in their 
   expect refusal(face, face + "\"{field}\":" + `{"upper":0.1,"lower":0},`) == verdict
 }
 
+test "cemented flats may differ in their radius's tolerance" {
+  var windows = Catalog()
+  windows.record("pair", stack_of(["0,20,3,F2", "0,20,3,K7", "0,20,,"]))
+  flat = `"back":{"shape":"flat",`
+  contents = compact(windows)
+    .replace(flat, flat + `"radius_tolerance":{"upper":0.100000000,"lower":0.000000000},`)
+  expect compact(decode(contents)) == contents
+}
+
 const objective_refused = `the assembly "objective" isn't consistent`
 
 test "a list that no longer restacks is refused" {

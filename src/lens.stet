@@ -44,20 +44,27 @@ pub fn Lens.has_rim_conflict(self) -> Bool {
     and front != back
 }
 
-// The same lens with its rim's tolerance on both faces, whichever of them it was given on. A saved
-// lens may have a conflict, which it keeps, so that it's never taken for a lens that has none.
+// A flat has no radius, so a tolerance of one counts for nothing.
+fn Face.normalized(self) -> Face {
+  if @curve.radius == 0 { Face { ..self, radius_tolerance: none } } else { self }
+}
+
+// The same lens with no radius tolerance on a flat, and with its rim's tolerance on both faces,
+// whichever of them it was given on. A saved lens may have a conflict, which it keeps, so that it's
+// never taken for a lens that has none.
 pub fn Lens.normalized(self) -> Lens {
-  if not @has_one_rim() { return self }
-  (front, back) = (@front.diameter_tolerance, @back.diameter_tolerance)
-  Lens {
-    ..self,
-    front: Face { ..@front, diameter_tolerance: front else back },
-    back: Face { ..@back, diameter_tolerance: back else front },
+  var front = @front.normalized(), back = @back.normalized()
+  if @has_one_rim() {
+    front.diameter_tolerance = @front.diameter_tolerance else @back.diameter_tolerance
+    back.diameter_tolerance = @back.diameter_tolerance else @front.diameter_tolerance
   }
+
+  Lens { ..self, front, back }
 }
 
 // The two faces are one surface, seen from either side, so they can be cemented. Each lens is edged
 // by itself, so their diameter tolerances may differ.
 pub fn Face.mates_with(self, other: Face) -> Bool {
-  other.curve == @curve.reversed() and other.radius_tolerance == @radius_tolerance
+  other.curve == @curve.reversed()
+    and other.normalized().radius_tolerance == @normalized().radius_tolerance
 }

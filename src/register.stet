@@ -3,8 +3,9 @@ import ./element { Element }
 import ./lens { Face, Lens }
 import ./part { Part }
 
-// A saved catalog may give a rim's tolerance on just one face, and so have one part under several
-// numbers. Its entries are kept as they were written, and the lowest is the one that's used.
+// A saved catalog may give a rim's tolerance on just one face, or a radius tolerance on a flat, and
+// so have one part under several numbers. Its entries are kept as they were written, and the lowest
+// is the one that's used.
 pub type Register {
   pub readonly parts: List<Part> = [],  // Each is the way round that it was first seen.
   indexes: Map<Part, Size> = Map(),
@@ -37,7 +38,7 @@ pub spec fn stands_for(use: Use, parts: [Part], wanted: Part) -> Bool {
       == if use.is_reversed { wanted.normalized().reversed() } else { wanted.normalized() }
 }
 
-// It also gives each rim's tolerance on the same faces.
+// It also has each tolerance written on the same faces.
 pub spec fn is_exactly(use: Use, parts: [Part], wanted: Part) -> Bool {
   use.index < parts.size
     and parts[use.index] == if use.is_reversed { wanted.reversed() } else { wanted }
@@ -101,7 +102,7 @@ pub fn Register.enter(edit self, wanted: Part) -> Use {
 }
 
 // A group is made of the entries that its lenses have, as they're written. Any other lens is new,
-// and gives its rim's tolerance on both faces.
+// and is normalized.
 fn Register.new_entry(self, wanted: Part) -> Part {
   claim result.normalized() == wanted.normalized()
 
