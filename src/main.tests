@@ -974,3 +974,44 @@ test "a saved flat keeps its radius tolerance, and matches as if it had none" wi
         + `,{"design":"new","items":[{"part":"L-0001","reversed":true,"position":0.000000000}]}]}`
   })
 }
+
+test "the user is told when a ring is narrower than the stop in its gap" with scenarios {
+  with_tool(() => {
+    write_apertures("stop.csv", [
+      "50,20,,5,BK7", "-50,20,,5,", "inf,19.5,19.5,5,", "50,20,,5,F2", "-50,20,,,",
+    ])
+    expect run_command("-c c.json stop.csv") == CommandResult {
+      stdout: """
+        stop
+        position  part    description
+               0  L-0001  BK7, convex 50 / convex 50, diameter 20, center 5, edge 2.98
+                  S-0002  spacer ring, diameter 20, bore 18, length 11.633
+              15  L-0003  F2, convex 50 / convex 50, diameter 20, center 5, edge 2.98
+
+
+        """,
+      stderr: "lensparts: stop: line 4: a ring of bore 18 may cover some of this aperture\n",
+    }
+  })
+}
+
+test "a stop in a taper is warned of if it's wider than the narrower bore" with scenarios {
+  with_tool(() => {
+    write_apertures("taper.csv", [
+      "inf,40,,5,BK7", "inf,40,37,4,", "inf,,18,4,", "inf,,18.001,4,", "inf,,inf,4,",
+      "inf,20,,3,F2", "inf,20,,9,", "inf,,50,,",
+    ])
+    expect run_command("-c c.json taper.csv") == CommandResult {
+      stdout: """
+        taper
+        position  part    description
+               0  L-0001  BK7, flat / flat, diameter 40, center 5, edge 5
+                  T-0002  tapered ring, diameter 40, bore 37 / 18, length 16
+              21  L-0003  F2, flat / flat, diameter 20, center 3, edge 3
+
+
+        """,
+      stderr: "lensparts: taper: line 5: a ring of bore 18 may cover some of this aperture\n",
+    }
+  })
+}
