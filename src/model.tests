@@ -698,3 +698,49 @@ test "each gap gets the ring that its apertures call for, and no ring reaches in
   _ = check_rings(edit parts, caps.map(cap => Cap { ..cap, aperture: none }))
   expect parts.register.parts.count(part => part is :optic(_)) == optics
 }
+
+// A reference surface's aperture, and how much wider it is than a bore, if it's near one.
+table Opening | cell: Str? | excess: F64 {
+  blank       | ""         | 0.0
+  infinite    | "inf"      | 0.0
+  exported    | "1e10"     | 0.0
+  narrower    | none       | -1e-9
+  equal       | none       | 0.0
+  noisy       | none       | 4e-10
+  wider       | none       | 1e-9
+}
+
+type Openings = List<Opening> where it.size <= 3
+
+test "a stop is warned of just when it's in a ring's gap, and wider than a bore" (
+  seed: u32,
+  openings: Openings,
+) {
+  var rng = random.new(seed), parts = Catalog()
+  var caps = draw_design(edit rng)
+  while collides(caps) { caps = draw_design(edit rng) }
+  tubes = check_rings(edit parts, caps) else return
+
+  // Stops go in front of the lenses and behind every surface. Their distances put them anywhere.
+  var rows: List<Text> = ["0,,inf,,,,,99"], wanted = List<Text>(), gap = 0
+  for i, row in rows_of(caps) {
+    rows.push(row)
+    tube = if caps[i].behind == "AIR" { tubes.get(gap) } else { none }
+    bore = tube.map(around => min(around.front_bore, around.back_bore))
+    for opening in openings {
+      aperture = opening.cell else ((bore else 99.0) + opening.excess).to_fixed(10)
+      rows.push("0,,-30,{caps[i].behind}")
+      rows.push("0,99,30,{caps[i].behind},,,,{aperture}")
+      if opening is :wider and bore is some(narrowest) {
+        wanted.push("line {rows.size + 1}: a ring of bore {narrowest}")
+      }
+    }
+
+    if tube is not none { gap += 1 }
+  }
+
+  with_stops = rows.map(row => row[..])
+  expect stack_of(with_stops).rings == stack_of(rows_of(caps).map(row => row[..])).rings
+  expect cautions_for(with_stops).filter(caution => caution.contains("may cover"))
+    == wanted.map(start => "{start} may cover some of this aperture")
+}
