@@ -28,6 +28,7 @@
 - A wide ring is tried first where the two lenses differ in diameter, and the wider one's aperture there is over 95% of the narrower one's diameter. It's as wide as the wider lens, and its hole is a straight cone. Each end's bore is worked out from the lens that it touches, with the usual wall or one that clears that face's aperture, and is never halved.
 - A wide ring fits if it has a length, both walls are a micrometer or more, and it reaches into no lens of the design. With the lenses where they were designed, it has to miss each one that it doesn't rest on by a micrometer along the axis.
 - Any other gap gets a straight ring, as wide as the smaller of the two lenses. Between lenses of very different sizes it may block light. The run warns of that only if the face has no aperture, and the whole ring is inside 90% of the face's diameter.
+- A stop is in the air gap that its row is in, wherever its distances put it. Its aperture is compared with the bore as it's kept, and its `diameter` gets no warning.
 - Each ring makes up for the rounding of those before it, so two equal gaps may get rings that differ by a micrometer, with different numbers.
 - Where a straight ring of the usual wall can't fit between nested faces, the wall is halved until one does. Only then is it thinned to clear both apertures, so an aperture that it clears anyway changes nothing. If no wall of a micrometer or more is left, the design is withheld, and the message names `aperture` if one of those leaves none.
 - A wide ring with equal bores is an ordinary spacer, and shares a number with any that matches.

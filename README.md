@@ -94,7 +94,9 @@ Without the column, its first ring has a bore of 9, on a face that passes light 
 
 Where the wider lens's aperture is over 95% of the narrower lens's diameter, the gap gets a ring as wide as the wider lens, with a bore to suit each, if one fits without reaching into any glass. The table gives a taper's bores in the order that light meets them. Any other gap gets a straight ring as wide as the smaller lens, with its wall thinned to clear both apertures. If that leaves no wall, the design is withheld. NOTES.md has the exact rules.
 
-An aperture isn't saved, and never changes a lens's or a group's number. On a reference surface, such as a stop, it counts for nothing.
+An aperture isn't saved, and never changes a lens's or a group's number.
+
+On a reference surface, such as a stop, an aperture changes no ring. But if its row is in an air gap, and it's wider than that ring's bore, or a taper's narrower one, the run warns that the ring `may cover` it, and gives the line and the bore. An equal, blank or infinite aperture gets no warning. Apertures on the faces can open the ring, so give the stop's to both of the faces that it rests on, if they're wider than that.
 
 ## The catalog
 It's a JSON object with two lists. Lengths are millimeters with 9 decimals, and one that needs more is damage. A tolerance, if there is one, is an object with `upper` and `lower`.

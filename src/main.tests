@@ -462,6 +462,7 @@ test "an aperture changes a ring only if it would be covered, and never a lens" 
 
 
         """,
+      stderr: "lensparts: roomy: line 4: a ring of bore 22.5 may cover some of this aperture\n",
     }
   })
 }

@@ -94,7 +94,7 @@ test "any other aperture on a real surface withholds the design" {
   ]) fails Problem.bad_cell(3, "aperture", _)
 }
 
-test "a reference surface's aperture is read like its diameter, and counts for nothing" {
+test "a reference surface's aperture is read like its diameter, and passes to no face" {
   expect apertures(["0,9,1,F2", "0,5,1,F2,,,,{each("0", "40", "inf", "1e10")}", "0,9,,"]) == "- -"
   expect real_surfaces([
     "0,9,1,F2",

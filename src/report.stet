@@ -36,7 +36,10 @@ pub fn assembly(known: Register, items: [Item]) -> Text {
 pub fn cautions(rows: [Surface], design: Stack) -> List<Text> {
   claim warns_of_lost_curves(result, rows, design)
 
-  dropped_cautions(rows, design) + light_cautions(design) + limit_cautions(design)
+  dropped_cautions(rows, design)
+    + stop_cautions(rows, design)
+    + light_cautions(design)
+    + limit_cautions(design)
 }
 
 // No curved surface is left out of the parts without a warning.
@@ -63,6 +66,24 @@ fn dropped_cautions(rows: [Surface], design: Stack) -> List<Text> {
 
 fn dropped_caution(line: Int) -> Text {
   "line {line}: curved surface dropped, since it has the same material on both sides"
+}
+
+// One for each reference surface whose aperture is wider than the ring in its air gap.
+fn stop_cautions(rows: [Surface], design: Stack) -> List<Text> {
+  var found = List<Text>()
+  for index, spacer in design.rings {
+    behind = design.elements[index + 1].first
+    bore = min(spacer.front_bore, spacer.back_bore)
+    for row in rows[design.surfaces[behind - 1].index + 1..design.surfaces[behind].index] {
+      if row.aperture is some(open) and open > bore {
+        found.push(
+          "line {row.line}: a ring of bore {length.text(bore)} may cover some of this aperture"
+        )
+      }
+    }
+  }
+
+  found
 }
 
 fn light_cautions(design: Stack) -> List<Text> {
