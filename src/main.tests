@@ -1016,3 +1016,24 @@ test "a stop in a taper is warned of if it's wider than the narrower bore" with 
     }
   })
 }
+
+test "a tiny radius withholds a design, unless it's on a reference surface" with scenarios {
+  with_tool(() => {
+    write_file("tiny.csv", design_text(["1e-12,20,5,F2", "-50,20,,"]))
+    write_file("zero.csv", design_text([
+      "0.0000000000000000E+000,20,5,F2", "-50,20,30,", "1e-12,,,",
+    ]))
+    expect run_command("-c c.json tiny.csv zero.csv") == CommandResult {
+      exit_code: 1,
+      stdout: """
+        zero
+        position  part    description
+               0  L-0001  F2, flat / convex 50, diameter 20, center 5, edge 3.99
+
+
+        """,
+      stderr: "lensparts: tiny is withheld: line 2: "
+        + "radius must be 0 or inf for a flat, and not so small that it rounds to 0 at 9 decimals\n",
+    }
+  })
+}
