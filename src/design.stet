@@ -2,7 +2,7 @@
 import csv
 import unicode
 import ./glass { Glass }
-import ./length { Extent, Length }
+import ./length { Extent }
 import ./precise { Precise }
 import ./problem { Problem }
 import ./tolerance { PreciseTolerance, Tolerance }
@@ -10,10 +10,10 @@ import ./tolerance { PreciseTolerance, Tolerance }
 pub type Material = air | glass(Glass)
 
 // A distance and its tolerance have all of their decimals, since it may be only a piece of a
-// thickness or an air gap.
+// thickness or an air gap. So does a radius, since a tiny one isn't a flat.
 pub data Surface {
   line: Int,
-  radius: Length,      // This is 0 for a flat.
+  radius: Precise,     // This is 0 for a flat.
   diameter: Extent?,   // A reference surface doesn't need one.
   distance: Precise?,  // Nor does a surface outside the lenses, such as an object at infinity.
   material: Material,  // What's behind the surface.
@@ -88,7 +88,7 @@ fn check_columns(names: [Text]) {
 fn read_surface(row: csv.Reader) -> Surface {
   Surface {
     line: row.line,
-    radius: read_length(row, :radius)?.kept() else 0,
+    radius: read_length(row, :radius) else precise.zero,
     diameter: read_diameter(row, :diameter),
     distance: read_length(row, :distance),
     material: read_material(row),

@@ -12,12 +12,18 @@ test "each row is a surface" {
   expect parse(header + "51.68,25,4,n-bk7\n\nInfinity,25,,\n") == [
     Surface {
       line: 2,
-      radius: 51_680 * micrometer,
+      radius: Precise { picometers: 51_680 * micrometer },
       diameter: 25 * millimeter,
       distance: Precise { picometers: 4 * millimeter },
       material: :glass("N-BK7"),
     },
-    Surface { line: 4, radius: 0, diameter: 25 * millimeter, distance: none, material: :air },
+    Surface {
+      line: 4,
+      radius: precise.zero,
+      diameter: 25 * millimeter,
+      distance: none,
+      material: :air,
+    },
   ]
 }
 
@@ -29,7 +35,7 @@ test "a spreadsheet's file is read, with its columns in any order" {
   expect surfaces == [
     Surface {
       line: 2,
-      radius: 0,
+      radius: precise.zero,
       diameter: none,
       distance: none,
       material: :air,

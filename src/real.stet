@@ -66,7 +66,8 @@ spec fn is_in_place(real: RealSurface, surfaces: [Surface], first: Size, gaps: I
 spec fn is_as_designed(real: RealSurface, surfaces: [Surface]) -> Bool {
   if real.index >= surfaces.size { return false }
   surface = surfaces[real.index]
-  real.curve.radius == surface.radius
+  is_nearest(real.curve.radius, surface.radius.in_grains())
+    and (real.curve.radius == 0) == (surface.radius.in_grains() == 0)
     and real.curve.diameter == surface.diameter
     and real.aperture == surface.aperture
     and (real.aperture is none or real.aperture is some(open) and 0 < open <= real.curve.diameter)
@@ -125,11 +126,9 @@ pub fn find(surfaces: [Surface]) -> List<RealSurface> {
 fn curve_of(surface: Surface) -> Curve {
   diameter = surface.diameter else fail Problem.no_diameter(surface.line)
   if diameter == 0 { fail Problem.no_diameter(surface.line) }
-  if not curve.fits_on_sphere(surface.radius, diameter) {
-    fail Problem.wider_than_sphere(surface.line)
-  }
-
-  Curve { radius: surface.radius, diameter }
+  radius: Length = surface.radius.kept()
+  if not curve.fits_on_sphere(radius, diameter) { fail Problem.wider_than_sphere(surface.line) }
+  Curve { radius, diameter }
 }
 
 fn aperture_of(surface: Surface) -> Extent? {

@@ -102,3 +102,38 @@ test "a reference surface's aperture is read like its diameter, and passes to no
     "0,9,,",
   ]) fails Problem.bad_cell(3, "aperture", _)
 }
+
+type TinyExponent = Int where -40 <= it <= -10
+
+test "a real surface is flat only if its radius is written as 0, and a reference surface may be tiny" (
+  digit: u8,
+  exponent: TinyExponent,
+) {
+  radius = "{each("", "-")}{digit % 5}e{exponent}"
+  var rows: List<Text> = ["0,20,5,F2", "0,20,1,K7", "0,,4,K7", "0,20,9,", "0,,,"]
+  flats = real_surfaces(rows.map(row => row[..]))
+  (at, is_reference) = each((0, false), (1, false), (2, true), (3, false), (4, true))
+  rows[at] = radius + rows[at][1..]
+  changed = rows.map(row => row[..])
+  if digit % 5 == 0 or is_reference {
+    expect real_surfaces(changed) == flats
+  } else {
+    expect real_surfaces(changed) fails Problem.bad_cell(line, "radius", _) and line == at + 2
+  }
+}
+
+test "a true 0 is flat, however it's written" {
+  zero = each("0", "-0", "+.0", "0e-99", "0E+999", "0.{"0".repeat(99)}")
+  expect real_surfaces(["{zero},20,5,F2", "0,20,,"])[0].curve.radius == 0
+}
+
+test "no small radius is taken for a flat, on either side of the least that's kept" {
+  radius =
+    each("", "-") + each("1e-400", "1e-41", "1e-40", "4.{"9".repeat(30)}e-10", "5e-10", "1e-9")
+  _ = real_surfaces(["0,20,5,F2", "{radius},20,,"]) catch problem {
+    expect problem.message().starts_with("line 3: ") and problem.message().contains("radius")
+    return
+  }
+
+  panic("it was accepted")
+}

@@ -45,7 +45,7 @@ pub fn cautions(rows: [Surface], design: Stack) -> List<Text> {
 // No curved surface is left out of the parts without a warning.
 spec fn warns_of_lost_curves(said: [Text], rows: [Surface], design: Stack) -> Bool {
   every index, row in rows {
-    row.radius == 0
+    row.radius.kept() == 0
       or design.surfaces.any(real => real.index == index)
       or said.has(dropped_caution(row.line))
   }
@@ -58,7 +58,7 @@ fn dropped_cautions(rows: [Surface], design: Stack) -> List<Text> {
   made = Set.of(design.surfaces.map(real => real.index))
   var found = List<Text>()
   for index, row in rows {
-    if row.radius != 0 and not made.has(index) { found.push(dropped_caution(row.line)) }
+    if row.radius.kept() != 0 and not made.has(index) { found.push(dropped_caution(row.line)) }
   }
 
   found
