@@ -1,7 +1,7 @@
 # Notes
 
 ## Open questions
-- Should a radius under 0.0000000005 withhold the design? It's kept as 0, just as if that had been typed, so it's flat.
+- Is a radius of `1e-41` flat on a reference surface, as `1e-40` is? It has over 40 decimals, so it withholds the design, as any such number does.
 
 ## Rules that must always hold
 1. When I stack the listed parts, every real surface is where I designed it, to the micrometer, however many spacers come before it, and whichever way a taper is turned.

@@ -68,7 +68,7 @@ A design program's export can be used as it comes, with numbers such as `22.0135
 
 Decimals are counted as if the number had no exponent and no trailing zeros, so `1e-41` has too many. A number that's refused is reported with its line and column.
 
-What's kept is the nearest ninth decimal, and a half goes up in size, whatever the sign. So `22.013590000000001` and `22.013589999999997` both give a radius of 22.01359, with no warning, and one under 0.0000000005 is 0, which is flat. Where reference surfaces split a thickness or an air gap, its pieces and their tolerances are added up exactly, and the sums are kept. Positions, edges, rings and the checks on a design go by what's kept.
+What's kept is the nearest ninth decimal, and a half goes up in size, whatever the sign. So `22.013590000000001` and `22.013589999999997` both give a radius of 22.01359, with no warning. A radius that isn't 0 but would be kept as 0, such as `1e-12`, withholds the design on a real surface, and is flat on a reference surface. Where reference surfaces split a thickness or an air gap, its pieces and their tolerances are added up exactly, and the sums are kept. Positions, edges, rings and the checks on a design go by what's kept.
 
 ### Clear apertures
 Give a face an `aperture`, and the ring that rests on it leaves that diameter open. This is examples/cooke.csv:

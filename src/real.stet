@@ -126,9 +126,20 @@ pub fn find(surfaces: [Surface]) -> List<RealSurface> {
 fn curve_of(surface: Surface) -> Curve {
   diameter = surface.diameter else fail Problem.no_diameter(surface.line)
   if diameter == 0 { fail Problem.no_diameter(surface.line) }
-  radius: Length = surface.radius.kept()
+  radius = radius_of(surface)
   if not curve.fits_on_sphere(radius, diameter) { fail Problem.wider_than_sphere(surface.line) }
   Curve { radius, diameter }
+}
+
+// A radius of 0 stands for a flat, which is the opposite of one that's too small to keep.
+fn radius_of(surface: Surface) -> Length {
+  radius = surface.radius.kept()
+  if radius != 0 or surface.radius == precise.zero { return radius }
+  fail Problem.bad_cell(
+    surface.line,
+    "radius",
+    "0 or inf for a flat, and not so small that it rounds to 0 at 9 decimals",
+  )
 }
 
 fn aperture_of(surface: Surface) -> Extent? {
