@@ -50,3 +50,14 @@ awk 'BEGIN {
 
 "$PROGRAM" --catalog export.json export.csv > out
 grep -q '^ *15.0004  L-0001 ' out
+
+# Each of 200,000 curved stops in one ring gets both of its warnings.
+awk 'BEGIN {
+  print "radius,diameter,aperture,distance,material\ninf,25,,5,F2\ninf,25,,10,"
+  for (surface = 0; surface < 200000; surface++) print "50,,24,0,"
+  print "inf,25,,5,F2\ninf,25,,,"
+}' > stops.csv
+
+"$PROGRAM" --catalog stops.json stops.csv > out 2> err
+[ "$(grep -c 'curved surface dropped' err)" = 200000 ]
+[ "$(grep -c 'bore 22.5 may cover' err)" = 200000 ]
