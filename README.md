@@ -96,7 +96,7 @@ Where the wider lens's aperture is over 95% of the narrower lens's diameter, the
 
 An aperture isn't saved, and never changes a lens's or a group's number.
 
-On a reference surface, such as a stop, an aperture changes no ring. But if its row is in an air gap, and it's wider than that ring's bore, or a taper's narrower one, the run warns that the ring `may cover` it, and gives the line and the bore. An equal, blank or infinite aperture gets no warning. Apertures on the faces can open the ring, so give the stop's to both of the faces that it rests on, if they're wider than that.
+On a reference surface, such as a stop, an aperture changes no ring. But if its row is in an air gap, and it's wider than that ring's bore, or a taper's narrower one, the run warns that the ring `may cover` it, and gives the line and the bore. An equal, blank or infinite aperture gets no warning. Apertures on the faces can open the ring: where both faces are wider than the stop's aperture, give them that aperture too.
 
 ## The catalog
 It's a JSON object with two lists. Lengths are millimeters with 9 decimals, and one that needs more is damage. A tolerance, if there is one, is an object with `upper` and `lower`.
@@ -117,10 +117,12 @@ Only nominal sizes are covered. Tolerances are carried along, but it isn't prove
 
 **Keeping 9 decimals**
 - Rounding gives the nearest picometer, and a half goes up in size, whatever the sign.
+- A real surface is flat only if its radius was read as 0 or infinite, and never by rounding.
 - Each thickness and air gap is the exact sum of the distances that it spans, rounded once. So rounding moves a surface by at most half a picometer for each real surface before it.
 
 **From surfaces to parts**
 - No real surface is lost or changed, and no reference surface becomes part of a lens.
+- Each curved surface of an accepted design is either one that its lenses are made from, or has a warning in the design's list of them. No warning comes after the first table. Their wording, and that the list is printed, are only tested.
 - Each lens has the glass, thickness and faces of the two surfaces that it comes from, with their tolerances. Its edge thickness is the distance between them at its rim.
 - A lens's thickness tolerance and a ring's length tolerance are the exact sum of those given for the distances that they span, rounded once, and are absent only if none was given.
 - In an accepted design, each real surface is behind all the earlier ones, at every diameter where both have glass. A design is only said to intersect if two of its surfaces come within a micrometer, at the lines and the diameter that are reported.
@@ -134,8 +136,8 @@ The rules on intersecting surfaces and on rings take the lenses to be where they
 **In the catalog**
 - A design's list has its parts and no others, in order, and the designed position of each lens or group.
 - Taking those parts from the catalog, turning them as the list says and stacking them by their own dimensions puts every real surface within half a micrometer of its designed position, however many rings there are, and whichever way a taper is turned. Adding other designs doesn't change that.
-- Two lenses get the same entry only if their glass, thickness, faces and tolerances match, one way round or the other. A face's tolerances turn around with it, and a single rim's counts the same on either face or on both.
-- A part that's in the catalog already gets no new number, either way round and whichever row has its rim's tolerance. If it has several, the lowest is found. No two entries have one number.
+- Two lenses get the same entry only if their glass, thickness, faces and tolerances match, one way round or the other. A face's tolerances turn around with it, a single rim's counts the same on either face or on both, and a flat's radius tolerance doesn't count.
+- A part that's in the catalog already gets no new number, either way round, whichever row has its rim's tolerance, and whatever radius tolerance its flats have. If it has several, the lowest is found. No two entries have one number.
 
 **In the file**
 - The JSON that's saved has exactly the catalog's parts and lists: each dimension and tolerance, each edge thickness to the nearest micrometer, the lenses and directions that a group names, and each item's number, direction and position.
@@ -155,10 +157,11 @@ The checks can't notice an edit that leaves the file agreeing with itself, such 
 That each lens of a group has an entry of its own is checked as the file is written.
 
 ## What's only tested
-- Reading designs from CSV, giving each glass one spelling, saving each design under its file's name, the printed tables and warnings, and the exit codes.
-- Reading a number's digits, its limits, taking 1e10 for infinity, and that each radius, diameter and aperture and their tolerances are rounded as they're read. Generated numbers are compared with exact arithmetic, and generated exports with the same designs as they'd be typed.
+- Reading designs from CSV, giving each glass one spelling, telling an index from a glass, saving each design under its file's name, the printed tables and warnings, and the exit codes.
+- Reading a number's digits, its limits, taking 1e10 for infinity, and that each diameter and aperture, and each tolerance of a radius or a diameter, is rounded as it's read. Generated numbers are compared with exact arithmetic, and generated exports with the same designs as they'd be typed.
 - Which gaps get a wide ring, that one is used whenever it fits, and how thick each wall is.
-- That a new entry gives its rim's tolerance on both faces, and that new lists and groups name the lowest numbers that were found.
+- Which stops get a warning, and that no other surface is said to be dropped. Generated designs are compared with their saved parts.
+- That a new entry gives its rim's tolerance on both faces and has no radius tolerance on a flat, and that new lists and groups name the lowest numbers that were found.
 - That sound designs are accepted, and that a catalog which this program saved is read again.
 - The whole way from CSV to JSON. Generated designs, with tolerances, are restacked from the JSON by separate floating-point geometry, which also says which ones should be withheld. For designs with apertures, it says which ring each gap should get, and looks for collisions among the stacked parts.
 - That a crash, a power cut or a second run at the same time loses nothing from the catalog.
