@@ -136,7 +136,7 @@ fn add_to_catalog(path: Path, designs: Map<Text, Stack>) -> Update {
 
 fn run(options: Options) -> u8 {
   // Printing a table ends the run if nobody is reading, so every warning comes before the first.
-  claim before complain(_) { Console.print never called }
+  claim before Log.line(_) { Console.print never called }
 
   batch = read_designs(options.designs)
   for name, reason in batch.withheld { complain("{name} is withheld: {reason}") }
