@@ -1,8 +1,5 @@
 # Notes
 
-## Open questions
-- Is a radius of `1e-41` flat on a reference surface, as `1e-40` is? It has over 40 decimals, so it withholds the design, as any such number does.
-
 ## Rules that must always hold
 1. When I stack the listed parts, every real surface is where I designed it, to the micrometer, however many spacers come before it, and whichever way a taper is turned.
 2. No real surface is lost, and no reference surface becomes a part or moves one. No line of an accepted design is swallowed by another row, and none of its curved surfaces is left out of its parts without a warning.
@@ -38,7 +35,7 @@
 - Glass names are compared without regard to ASCII case, and are written in capitals. Nothing else is taken as equivalent, so `N-BK7` with another kind of hyphen is another glass.
 - A material is a number if it's ASCII digits with at most one point or comma, and perhaps a sign and an exponent. So `-20`, `.5` and `1,000` are indexes, while `1E1`, `1E` and `1,5.2` are glasses. In any other column, a comma is never a point.
 - A distance to or from a reference surface may be negative, as long as the real surfaces are in order.
-- A number with over 40 decimals, or a size over 1,000,000 and under 1e10, withholds the design, even on a reference surface. So does any tolerance over 1,000,000. These limits go by the number as it's written, so 1000000.0000000001 and 9999999999.9999999999 are both refused.
+- A number with over 40 decimals, or a size over 1,000,000 and under 1e10, withholds the design, even on a reference surface, as a radius of `1e-41` does. So does any tolerance over 1,000,000. These limits go by the number as it's written, so 1000000.0000000001 and 9999999999.9999999999 are both refused.
 - A radius, diameter, aperture or distance of size 1e10 or more means `inf`, whatever its sign, and however many digits it or its exponent has.
 - A line break in a cell is an LF or a CR. It counts in the header and in an empty row too.
 - A design is also withheld if it has an unknown column, a cell that can't be read, no glass, glass or liquid that never ends, a face wider than its sphere, or a length of over a kilometer.
