@@ -3,7 +3,7 @@ import server/scenarios {
   CommandResult, check_all_or_nothing, check_concurrent, read_file, run_command, start_command,
   write_file,
 }
-import ./samples { design_text, objective, relay, tapered_catalog }
+import ./samples { cooke, design_text, objective, relay, tapered_catalog }
 
 const knife_edge: List<Str> = ["13,10,1.5,F2", "-13,10,,"]
 
@@ -426,20 +426,15 @@ test "a catalog with a lens of no glass, or a face of no size, is left alone" wi
   })
 }
 
-// Writes a design from rows of radius, diameter, aperture, distance and material.
-fn write_apertures(path: Str, rows: [Str]) {
-  write_file(path, "radius,diameter,aperture,distance,material\n{rows.join("\n")}\n")
-}
-
 test "an aperture changes a ring only if it would be covered, and never a lens" with scenarios {
   with_tool(() => {
-    write_apertures("blank.csv", ["50,25,,5,BK7", "-50,25,,10,", "50,25,,5,BK7", "-50,25,,,"])
-    write_apertures("roomy.csv", [
-      "50,25,25,5,BK7", "-50,25,20,4,", "inf,,40,6,", "50,25,22.5,5,BK7", "-50,25,,,",
-    ])
-    write_apertures("tight.csv", [
-      "50,25,,5,BK7", "-50,25,23,10,", "50,25,23.501,5,BK7", "-50,25,,,",
-    ])
+    write_file("blank.csv", design_text(["50,25,5,BK7", "-50,25,10,", "50,25,5,BK7", "-50,25,,"]))
+    write_file("roomy.csv", design_text([
+      "50,25,5,BK7,,,,25", "-50,25,4,,,,,20", "inf,,6,,,,,40", "50,25,5,BK7,,,,22.5", "-50,25,,",
+    ]))
+    write_file("tight.csv", design_text([
+      "50,25,5,BK7", "-50,25,10,,,,,23", "50,25,5,BK7,,,,23.501", "-50,25,,",
+    ]))
     expect run_command("-c c.json blank.csv roomy.csv tight.csv") == CommandResult {
       stdout: """
         blank
@@ -469,9 +464,11 @@ test "an aperture changes a ring only if it would be covered, and never a lens" 
 
 test "an aperture that's impossible, or leaves no wall, withholds a design" with scenarios {
   with_tool(() => {
-    write_apertures("wide.csv", ["50,25,,5,BK7", "inf,20,21,,"])
-    write_apertures("full.csv", ["50,25,,5,BK7", "-50,25,25,10,", "50,25,,5,BK7", "-50,25,,,"])
-    write_apertures("zero.csv", ["50,25,0,5,BK7", "inf,25,,,"])
+    write_file("wide.csv", design_text(["50,25,5,BK7", "inf,20,,,,,,21"]))
+    write_file("full.csv", design_text([
+      "50,25,5,BK7", "-50,25,10,,,,,25", "50,25,5,BK7", "-50,25,,",
+    ]))
+    write_file("zero.csv", design_text(["50,25,5,BK7,,,,0", "inf,25,,"]))
     impossible = "aperture must be blank, or above 0 and at most the diameter, at 9 decimals"
     expect run_command("-c c.json wide.csv full.csv zero.csv") == CommandResult {
       exit_code: 1,
@@ -482,13 +479,15 @@ test "an aperture that's impossible, or leaves no wall, withholds a design" with
   })
 }
 
-const backward: List<Str> = ["inf,20,,2,F2", "30,20,16,15,", "80,40,37,8,BK7", "-80,40,30,,"]
+const backward: List<Str> = [
+  "inf,20,2,F2", "30,20,15,,,,,16", "80,40,8,BK7,,,,37", "-80,40,,,,,,30",
+]
 
 test "a catalog whose taper is listed the wrong way round is left alone" with scenarios {
   with_tool(() => {
     damaged = tapered_catalog.replace(`"T-0002","reversed":false`, `"T-0002","reversed":true`)
     write_file("c.json", damaged)
-    write_apertures("backward.csv", backward)
+    write_file("backward.csv", design_text(backward))
     expect run_command("-c c.json backward.csv") == CommandResult {
       exit_code: 3,
       stderr: "lensparts: the catalog is damaged, and was left alone: "
@@ -502,7 +501,7 @@ test "a catalog whose taper is listed the wrong way round is left alone" with sc
 test "a taper that's used backward keeps its number" with scenarios {
   with_tool(() => {
     write_file("c.json", tapered_catalog)
-    write_apertures("backward.csv", backward)
+    write_file("backward.csv", design_text(backward))
     expect run_command("-c c.json backward.csv") == CommandResult {
       stdout: """
         backward
@@ -522,10 +521,7 @@ test "a taper that's used backward keeps its number" with scenarios {
 
 test "a Cooke triplet gets tapers that leave its apertures open" with scenarios {
   with_tool(() => {
-    write_apertures("cooke.csv", [
-      "22.01359,19,18,3.258956,SK16", "-435.76044,19,17.5,6.007551,", "-22.21328,10,9,0.999975,F2",
-      "20.29192,10,9,4.750409,", "79.6836,15,13,2.952076,SK16", "-18.39533,15,14,42.20778,",
-    ])
+    write_file("cooke.csv", cooke)
     expect run_command("-c c.json cooke.csv") == CommandResult {
       stdout: """
         cooke
@@ -544,16 +540,18 @@ test "a Cooke triplet gets tapers that leave its apertures open" with scenarios 
 
 test "a wide ring is tried above 95%, and is a spacer if its bores are equal" with scenarios {
   with_tool(() => {
-    write_apertures("at.csv", ["inf,30,,5,BK7", "inf,30,19,10,", "inf,20,,5,BK7", "inf,20,,,"])
-    write_apertures("over.csv", [
-      "inf,30,,5,BK7", "inf,30,19.001,10,", "inf,20,,5,BK7", "inf,20,,,",
-    ])
-    write_apertures("level.csv", [
-      "inf,25.4,,5,BK7", "inf,25.4,24,10,", "inf,25,24,5,BK7", "inf,25,,,",
-    ])
-    write_apertures("equal.csv", [
-      "inf,25.4,,5,BK7", "inf,25.4,24,10,", "inf,25.4,,5,BK7", "inf,25.4,,,",
-    ])
+    write_file("at.csv", design_text([
+      "inf,30,5,BK7", "inf,30,10,,,,,19", "inf,20,5,BK7", "inf,20,,",
+    ]))
+    write_file("over.csv", design_text([
+      "inf,30,5,BK7", "inf,30,10,,,,,19.001", "inf,20,5,BK7", "inf,20,,",
+    ]))
+    write_file("level.csv", design_text([
+      "inf,25.4,5,BK7", "inf,25.4,10,,,,,24", "inf,25,5,BK7,,,,24", "inf,25,,",
+    ]))
+    write_file("equal.csv", design_text([
+      "inf,25.4,5,BK7", "inf,25.4,10,,,,,24", "inf,25.4,5,BK7", "inf,25.4,,",
+    ]))
     expect run_command("-c c.json at.csv over.csv level.csv equal.csv") == CommandResult {
       stdout: """
         at
@@ -588,8 +586,12 @@ test "a wide ring is tried above 95%, and is a spacer if its bores are equal" wi
 
 test "a wide ring whose cone would cut its face gives way to a straight one" with scenarios {
   with_tool(() => {
-    write_apertures("close.csv", ["inf,20,,3,F2", "inf,20,,0.5,", "25,40,19.5,12,BK7", "inf,40,,,"])
-    write_apertures("far.csv", ["inf,20,,3,F2", "inf,20,,5,", "25,40,19.5,12,BK7", "inf,40,,,"])
+    write_file("close.csv", design_text([
+      "inf,20,3,F2", "inf,20,0.5,", "25,40,12,BK7,,,,19.5", "inf,40,,",
+    ]))
+    write_file("far.csv", design_text([
+      "inf,20,3,F2", "inf,20,5,", "25,40,12,BK7,,,,19.5", "inf,40,,",
+    ]))
     expect run_command("-c c.json close.csv far.csv") == CommandResult {
       stdout: """
         close
@@ -612,12 +614,12 @@ test "a wide ring whose cone would cut its face gives way to a straight one" wit
 
 test "a wide ring isn't put through another lens" with scenarios {
   with_tool(() => {
-    write_apertures("hollow.csv", [
-      "inf,40,,3,BK7", "25,40,,2,", "inf,12,,2,F2", "inf,12,,20,", "inf,40,30,5,BK7", "inf,40,,,",
-    ])
-    write_apertures("outside.csv", [
-      "inf,40,,3,BK7", "25,40,,9,", "inf,12,,2,F2", "inf,12,,20,", "inf,40,30,5,BK7", "inf,40,,,",
-    ])
+    write_file("hollow.csv", design_text([
+      "inf,40,3,BK7", "25,40,2,", "inf,12,2,F2", "inf,12,20,", "inf,40,5,BK7,,,,30", "inf,40,,",
+    ]))
+    write_file("outside.csv", design_text([
+      "inf,40,3,BK7", "25,40,9,", "inf,12,2,F2", "inf,12,20,", "inf,40,5,BK7,,,,30", "inf,40,,",
+    ]))
     expect run_command("-c c.json hollow.csv outside.csv") == CommandResult {
       exit_code: 1,
       stdout: """
@@ -747,10 +749,10 @@ test "an exported achromat is read as it comes" with scenarios {
 
 test "a size of 1e10 or more is infinite in any cell" with scenarios {
   with_tool(() => {
-    write_apertures("infinite.csv", [
-      "1e10,1e10,,1.0000000000000000E+010,", "30,24,,3,F2", "-1E+018,24,,10000000000,",
-      "1e300,,1e20,,",
-    ])
+    write_file("infinite.csv", design_text([
+      "1e10,1e10,1.0000000000000000E+010,", "30,24,3,F2", "-1E+018,24,10000000000,",
+      "1e300,,,,,,,1e20",
+    ]))
     expect run_command("-c c.json infinite.csv") == CommandResult {
       stdout: """
         infinite
@@ -765,12 +767,12 @@ test "a size of 1e10 or more is infinite in any cell" with scenarios {
 
 test "an exported stop is dropped, and rings go by the apertures that are kept" with scenarios {
   with_tool(() => {
-    write_apertures("stop.csv", [
-      "22.01359,19,18.000000000000004,3.258956,SK16",
-      "-435.76044,19,17.500000000000004,6.0075509999999997,",
-      "1e10,9.3817264500918273,,3.5527136788005009E-015,", "-22.21328,10,9,0.99997499999999995,F2",
-      "20.29192,10,9,,",
-    ])
+    write_file("stop.csv", design_text([
+      "22.01359,19,3.258956,SK16,,,,18.000000000000004",
+      "-435.76044,19,6.0075509999999997,,,,,17.500000000000004",
+      "1e10,9.3817264500918273,3.5527136788005009E-015,",
+      "-22.21328,10,0.99997499999999995,F2,,,,9", "20.29192,10,,,,,,9",
+    ]))
     expect run_command("-c c.json stop.csv") == CommandResult {
       stdout: """
         stop
@@ -853,10 +855,7 @@ const dropped = "curved surface dropped, since it has the same material on both 
 
 test "the user is told when a blank material loses a lens" with scenarios {
   with_tool(() => {
-    write_apertures("blank.csv", [
-      "22.01359,19,18,3.258956,SK16", "-435.76044,19,17.5,6.007551,", "-22.21328,10,9,0.999975,",
-      "20.29192,10,9,4.750409,", "79.6836,15,13,2.952076,SK16", "-18.39533,15,14,42.20778,",
-    ])
+    write_file("blank.csv", cooke.replace("F2", ""))
     expect run_command("-c c.json blank.csv") == CommandResult {
       stdout: """
         blank
@@ -978,9 +977,9 @@ test "a saved flat keeps its radius tolerance, and matches as if it had none" wi
 
 test "the user is told when a ring is narrower than the stop in its gap" with scenarios {
   with_tool(() => {
-    write_apertures("stop.csv", [
-      "50,20,,5,BK7", "-50,20,,5,", "inf,19.5,19.5,5,", "50,20,,5,F2", "-50,20,,,",
-    ])
+    write_file("stop.csv", design_text([
+      "50,20,5,BK7", "-50,20,5,", "inf,19.5,5,,,,,19.5", "50,20,5,F2", "-50,20,,",
+    ]))
     expect run_command("-c c.json stop.csv") == CommandResult {
       stdout: """
         stop
@@ -998,10 +997,10 @@ test "the user is told when a ring is narrower than the stop in its gap" with sc
 
 test "a stop in a taper is warned of if it's wider than the narrower bore" with scenarios {
   with_tool(() => {
-    write_apertures("taper.csv", [
-      "inf,40,,5,BK7", "inf,40,37,4,", "inf,,18,4,", "inf,,18.001,4,", "inf,,inf,4,",
-      "inf,20,,3,F2", "inf,20,,9,", "inf,,50,,",
-    ])
+    write_file("taper.csv", design_text([
+      "inf,40,5,BK7", "inf,40,4,,,,,37", "inf,,4,,,,,18", "inf,,4,,,,,18.001", "inf,,4,,,,,inf",
+      "inf,20,3,F2", "inf,20,9,", "inf,,,,,,,50",
+    ]))
     expect run_command("-c c.json taper.csv") == CommandResult {
       stdout: """
         taper

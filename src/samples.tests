@@ -43,6 +43,9 @@ pub const relay: List<Str> = [
   "-60,25,,,0.1,+0/-0.05",
 ]
 
+// A Cooke triplet with apertures, whose columns are in an order of their own.
+pub const cooke: Str = embed "../examples/cooke.csv"
+
 // A saved catalog with a taper between a lens of diameter 40 and one of 20.
 pub const tapered_catalog = `{"parts":[`
   + `{"kind":"lens","number":"L-0001","glass":"BK7","diameter":40.000000000,`
