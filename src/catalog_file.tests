@@ -1,3 +1,4 @@
+import ./catalog_text { compact }
 import ./samples { objective, relay, stack_of, tapered_catalog }
 
 fn sample() -> Catalog {
@@ -7,10 +8,7 @@ fn sample() -> Catalog {
   both
 }
 
-// The catalog's file, without its line breaks and spaces.
-fn compact(saved: Catalog) -> Text { encode(saved).words().list().join("") }
-
-fn compact_sample() -> Text { compact(sample()) }
+fn compact_sample() -> Text { compact(encode(sample())) }
 
 test "the file has each kind of part, and the assembly lists" {
   expect compact_sample().contains(
@@ -35,7 +33,7 @@ test "a group says which of its lenses go in backward" {
   var parts = Catalog()
   parts.record("flint", stack_of(["130,25,2.5,SF5", "45,25,,"]))
   parts.record("objective", stack_of(objective))
-  expect compact(parts)
+  expect compact(encode(parts))
     .contains(`"lenses":[{"part":"L-0002","reversed":false},{"part":"L-0001","reversed":true}]`)
   expect decode(encode(parts)) == parts
 }
@@ -96,7 +94,8 @@ test "a lens with no edge is refused, even if its entry says so" {
 test "a lens with no center is refused, though it has an edge" {
   var hollow = Catalog()
   hollow.record("hollow", stack_of(["-13,10,1,F2", "13,10,,"]))
-  contents = compact(hollow).replace(`1.000000000,"edge_thickness":3`, `0,"edge_thickness":2`)
+  contents =
+    compact(encode(hollow)).replace(`1.000000000,"edge_thickness":3`, `0,"edge_thickness":2`)
   expect decode(contents) fails Damaged { reason: "entry 1 of its parts isn't consistent" }
 }
 
@@ -119,9 +118,9 @@ test "cemented flats may differ in their radius's tolerance" {
   var windows = Catalog()
   windows.record("pair", stack_of(["0,20,3,F2", "0,20,3,K7", "0,20,,"]))
   flat = `"back":{"shape":"flat",`
-  contents = compact(windows)
+  contents = compact(encode(windows))
     .replace(flat, flat + `"radius_tolerance":{"upper":0.100000000,"lower":0.000000000},`)
-  expect compact(decode(contents)) == contents
+  expect compact(encode(decode(contents))) == contents
 }
 
 const objective_refused = `the assembly "objective" isn't consistent`
@@ -165,7 +164,7 @@ test "a group that's too deep for an Int is refused without a panic" {
   var windows = Catalog()
   windows.record("deep", stack_of(["0,9,999990,F2", "0,9,1,K7", "0,9,1,", "0,9,1,K7", "0,9,,"]))
   member = `{"part":"L-0001","reversed":false},`
-  expect decode(compact(windows).replace(member, member.repeat(10_000))) fails Damaged {
+  expect decode(compact(encode(windows)).replace(member, member.repeat(10_000))) fails Damaged {
     reason: `the assembly "deep" isn't consistent`,
   }
 }
@@ -186,7 +185,7 @@ test "a file with one wrong digit is refused, or else is kept exactly as it is" 
     if not byte.is_digit() { continue }
     changed = "{intact[..index]}{if byte == '9' { 8 } else { 9 }}{intact[index + 1..]}"
     loaded = decode(changed) catch _ { continue }
-    expect compact(loaded) == changed
+    expect compact(encode(loaded)) == changed
   }
 }
 
@@ -197,7 +196,7 @@ test "a lens is refused if its glass is a name for air" {
 test "a lens is refused if either face, or each, has a diameter of 0" {
   var windows = Catalog()
   windows.record("window", stack_of(["0,20,3,F2", "0,20,,"]))
-  contents = compact(windows)
+  contents = compact(encode(windows))
   damaged = each(
     contents.replace(`20.000000000},"back"`, `0},"back"`),
     contents.replace(`20.000000000}}`, `0}}`),
@@ -211,7 +210,7 @@ test "a taper reads back, with its tolerance" {
     "15.453000000",
     "15.453000000" + each("", `,"length_tolerance":{"upper":0.000000000,"lower":-0.050000000}`),
   )
-  expect compact(decode(contents)) == contents
+  expect compact(encode(decode(contents))) == contents
 }
 
 test "a taper needs a length of whole micrometers, and two different bores that leave a wall" {

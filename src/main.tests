@@ -3,6 +3,9 @@ import server/scenarios {
   CommandResult, check_all_or_nothing, check_concurrent, read_file, run_command, start_command,
   write_file,
 }
+import ./catalog_text {
+  SavedFace, SavedLens, catalog_json, compact, item_json, lens_json, list_json, spacer_json,
+}
 import ./samples { cooke, design_text, objective, relay, tapered_catalog }
 
 const knife_edge: List<Str> = ["13,10,1.5,F2", "-13,10,,"]
@@ -15,6 +18,8 @@ fn with_tool(scene: fn()) {
     scene()
   })
 }
+
+fn saved_text(path: Str) -> Text { read_file(path) else panic("the run saves it") }
 
 expect design_name("lenses/v1.2/tessar.f4.csv") == "tessar.f4"
 expect design_name("lenses.old/tessar") == "tessar"
@@ -137,7 +142,7 @@ test "a file that isn't a catalog is left alone" with scenarios {
 test "a catalog that no longer restacks is left alone" with scenarios {
   with_tool(() => {
     _ = run_command("-c parts.json objective.csv")
-    intact = read_file("parts.json") else panic("the run saves it")
+    intact = saved_text("parts.json")
     (from, to, culprit) = each(
       ("12.461", "12.961", `the assembly "objective"`),
       ("21.6", "31.6", "entry 4 of its parts"),
@@ -202,7 +207,7 @@ test "an invisible character in its glass doesn't give a lens a second number" w
 test "respelling a glass in the catalog doesn't give its lens a second number" with scenarios {
   with_tool(() => {
     _ = run_command("-c parts.json objective.csv")
-    intact = read_file("parts.json") else panic("the run saves it")
+    intact = saved_text("parts.json")
     respelled = intact.replace("SF5", each("Sf5", "SF5 "))
     write_file("parts.json", respelled)
     expect run_command("-c parts.json relay.csv") == CommandResult {
@@ -240,28 +245,19 @@ test "a lens keeps its number, whichever of its rows has the rim's tolerance" wi
         """,
     }
 
-    expect compact_file("c.json")
-      .starts_with(`{"parts":[` + plano_convex("L-0001", convex + rim, flat + rim) + `,{"kind":"sp`)
+    lens = SavedLens { ..plano_convex, front: with_rim_limits(convex), back: with_rim_limits(flat) }
+    expect compact(saved_text("c.json"))
+      .starts_with(`{"parts":[` + lens_json("L-0001", lens) + `,{"kind":"sp`)
   })
 }
 
-// A JSON file, without its line breaks and spaces.
-fn compact_file(path: Str) -> Text {
-  contents = read_file(path) else panic("the run saves it")
-  contents.words().list().join("")
-}
+// The faces of `plano_convex`.
+const convex = SavedFace { radius: 50, diameter: 25 }
+const flat = SavedFace { radius: 0, diameter: 25 }
 
-// The fields of a saved face.
-const convex = `"shape":"convex","radius":50.000000000,"diameter":25.000000000`
-const flat = `"shape":"flat","diameter":25.000000000`
-const rim = `,"diameter_tolerance":{"upper":0.000000000,"lower":-0.050000000}`
+const plano_convex = SavedLens { glass: "BK7", center: 5.0, edge: 3.412, front: convex, back: flat }
 
-fn plano_convex(number: Str, front: Str, back: Str) -> Text {
-  "\{\"kind\":\"lens\",\"number\":\"{number}\","
-    + `"glass":"BK7","diameter":25.000000000,`
-    + `"center_thickness":5.000000000,"edge_thickness":3.412000000,`
-    + "\"front\":\{{front}},\"back\":\{{back}}}"
-}
+fn with_rim_limits(face: SavedFace) -> SavedFace { SavedFace { ..face, diameter_limits: (0, -50) } }
 
 test "a cemented row's diameter tolerance counts for both lenses, and no further" with scenarios {
   with_tool(() => {
@@ -317,16 +313,17 @@ test "two diameter tolerances withhold a design, unless its faces differ in size
 
 test "a lens that was saved under two numbers keeps both, and the lowest is used" with scenarios {
   with_tool(() => {
-    saved = `{"parts":[`
-      + plano_convex("L-0001", convex + rim, flat)
-      + `,{"kind":"spacer","number":"S-0002",`
-      + `"diameter":25.000000000,"bore":22.500000000,"length":10.000000000},`
-      + plano_convex("L-0003", flat + rim, convex)
-      + `],"assemblies":[{"design":"old","items":[`
-      + `{"part":"L-0001","reversed":false,"position":0.000000000},`
-      + `{"part":"S-0002","reversed":false},`
-      + `{"part":"L-0003","reversed":false,"position":15.000000000}]}`
-    write_file("c.json", saved + "]}")
+    parts = [
+      lens_json("L-0001", SavedLens { ..plano_convex, front: with_rim_limits(convex) }),
+      spacer_json("S-0002", diameter: 25.0, bore: 22.5, length: 10.0),
+      lens_json("L-0003", SavedLens { ..plano_convex, front: with_rim_limits(flat), back: convex }),
+    ]
+    old_list = list_json("old", [
+      item_json("L-0001", position: 0.0),
+      item_json("S-0002"),
+      item_json("L-0003", position: 15.0),
+    ])
+    write_file("c.json", catalog_json(parts, [old_list]))
     write_file("new.csv", design_text(["inf,25,5,BK7,,+0/-0.05", "-50,25,,"]))
     expect run_command("-c c.json new.csv") == CommandResult {
       stdout: """
@@ -338,9 +335,8 @@ test "a lens that was saved under two numbers keeps both, and the lowest is used
         """,
     }
 
-    expect compact_file("c.json")
-      == saved
-        + `,{"design":"new","items":[{"part":"L-0001","reversed":true,"position":0.000000000}]}]}`
+    new_list = list_json("new", [item_json("L-0001", is_reversed: true, position: 0.0)])
+    expect compact(saved_text("c.json")) == catalog_json(parts, [old_list, new_list])
   })
 }
 
@@ -409,11 +405,14 @@ test "the user is told when a ring has no length at its lower limit" with scenar
 
 test "a catalog with a lens of no glass, or a face of no size, is left alone" with scenarios {
   with_tool(() => {
-    intact = `{"parts":[`
-      + plano_convex("L-0001", convex, flat)
-      + `],"assemblies":[{"design":"old","items":[`
-      + `{"part":"L-0001","reversed":false,"position":0.000000000}]}]}`
-    damaged = each(intact.replace("BK7", "AIR"), intact.replace(flat, flat.replace("25", "0")))
+    lens = each(
+      SavedLens { ..plano_convex, glass: "AIR" },
+      SavedLens { ..plano_convex, back: SavedFace { ..flat, diameter: 0 } },
+    )
+    damaged = catalog_json(
+      [lens_json("L-0001", lens)],
+      [list_json("old", [item_json("L-0001", position: 0.0)])],
+    )
     write_file("c.json", damaged)
     write_file("new.csv", design_text(["50,25,5,BK7", "inf,25,,"]))
     expect run_command("-c c.json new.csv") == CommandResult {
@@ -514,7 +513,7 @@ test "a taper that's used backward keeps its number" with scenarios {
         """,
     }
 
-    expect compact_file("c.json")
+    expect compact(saved_text("c.json"))
       .starts_with(tapered_catalog.trim_suffix("]}") + `,{"design":"backward"`)
   })
 }
@@ -893,7 +892,7 @@ test "a reader that goes away loses no warning of a design that was saved" with 
     process = start_command("-c c.json relay.csv field.csv")
     process.close_output()
     expect process.wait_for_exit(1m) == 141
-    expect compact_file("c.json").contains(`"design":"field"`)
+    expect compact(saved_text("c.json")).contains(`"design":"field"`)
     expect process.stderr() == "lensparts: field: line 4: {dropped}\n"
   })
 }
@@ -928,36 +927,32 @@ test "a radius tolerance on a flat gives no new number, and isn't saved" with sc
         """,
     }
 
-    expect not compact_file("c.json").contains(`"flat","radius_tolerance"`)
+    expect not compact(saved_text("c.json")).contains(`"flat","radius_tolerance"`)
   })
-}
-
-const radius_limits = `,"radius_tolerance":{"upper":0.100000000,"lower":-0.100000000}`
-
-// A saved lens of diameter 20, with a radius tolerance on its convex face and these on its flat.
-fn toleranced_lens(number: Str, flat_limits: Str) -> Text {
-  "\{\"kind\":\"lens\",\"number\":\"{number}\","
-    + `"glass":"F2","diameter":20.000000000,`
-    + `"center_thickness":5.000000000,"edge_thickness":3.990000000,`
-    + `"front":{"shape":"convex","radius":50.000000000`
-    + radius_limits
-    + `,"diameter":20.000000000},"back":{"shape":"flat"`
-    + flat_limits
-    + `,"diameter":20.000000000}}`
 }
 
 test "a saved flat keeps its radius tolerance, and matches as if it had none" with scenarios {
   with_tool(() => {
-    saved = `{"parts":[`
-      + toleranced_lens("L-0001", radius_limits)
-      + `,{"kind":"spacer","number":"S-0002",`
-      + `"diameter":20.000000000,"bore":18.000000000,"length":5.817000000},`
-      + toleranced_lens("L-0003", "")
-      + `],"assemblies":[{"design":"old","items":[`
-      + `{"part":"L-0001","reversed":false,"position":0.000000000},`
-      + `{"part":"S-0002","reversed":false},`
-      + `{"part":"L-0003","reversed":false,"position":10.000000000}]}`
-    write_file("c.json", saved + "]}")
+    lens = SavedLens {
+      glass: "F2",
+      center: 5.0,
+      edge: 3.99,
+      front: SavedFace { radius: 50, diameter: 20, radius_limits: (100, -100) },
+      back: SavedFace { radius: 0, diameter: 20 },
+    }
+
+    toleranced_flat = SavedFace { ..lens.back, radius_limits: (100, -100) }
+    parts = [
+      lens_json("L-0001", SavedLens { ..lens, back: toleranced_flat }),
+      spacer_json("S-0002", diameter: 20.0, bore: 18.0, length: 5.817),
+      lens_json("L-0003", lens),
+    ]
+    old_list = list_json("old", [
+      item_json("L-0001", position: 0.0),
+      item_json("S-0002"),
+      item_json("L-0003", position: 10.0),
+    ])
+    write_file("c.json", catalog_json(parts, [old_list]))
     write_file("new.csv", design_text(["inf,20,5,F2", "-50,20,,,0.1"]))
     expect run_command("-c c.json new.csv") == CommandResult {
       stdout: """
@@ -969,9 +964,8 @@ test "a saved flat keeps its radius tolerance, and matches as if it had none" wi
         """,
     }
 
-    expect compact_file("c.json")
-      == saved
-        + `,{"design":"new","items":[{"part":"L-0001","reversed":true,"position":0.000000000}]}]}`
+    new_list = list_json("new", [item_json("L-0001", is_reversed: true, position: 0.0)])
+    expect compact(saved_text("c.json")) == catalog_json(parts, [old_list, new_list])
   })
 }
 

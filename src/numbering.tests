@@ -3,12 +3,15 @@
 // tolerance. The list uses none of the program's code.
 import random
 import ./catalog_file
+import ./catalog_text {
+  Limits, SavedFace, SavedLens, catalog_json, compact, group_json, item_json, lens_json, list_json,
+}
 import ./samples { stack_of }
 
-table Allowance | cell: Str  | limits: Str {
-  blank         | ""         | ""
-  exact         | "0"        | `{"upper":0.000000000,"lower":0.000000000}`
-  under         | "+0/-0.05" | `{"upper":0.000000000,"lower":-0.050000000}`
+table Allowance | cell: Str  | limits: Limits? {
+  blank         | ""         | none
+  exact         | "0"        | (0, 0)
+  under         | "+0/-0.05" | (0, -50)
 }
 
 // A curve is so shallow that it changes no edge thickness. Its radius is signed as in a design.
@@ -44,22 +47,23 @@ fn Window.as_ground(self) -> Window {
   Window { ..self, front: @front.as_ground(rim), back: @back.as_ground(rim) }
 }
 
-fn field(name: Str, allowance: Allowance) -> Text {
-  if allowance is :blank { "" } else { ",\"{name}\":{allowance.limits}" }
+fn Side.as_front_face(self) -> SavedFace {
+  SavedFace {
+    radius: @radius,
+    diameter: @width,
+    radius_limits: @radius_allowance.limits,
+    diameter_limits: @width_allowance.limits,
+  }
 }
 
-fn Side.json(self) -> Text {
-  shape = if @radius == 0 { "flat" } else if @radius > 0 { "convex" } else { "concave" }
-  "\{\"shape\":\"{shape}\""
-    + (if @radius == 0 { "" } else { ",\"radius\":{@radius.abs()}.000000000" })
-    + field("radius_tolerance", @radius_allowance)
-    + ",\"diameter\":{@width}.000000000{field("diameter_tolerance", @width_allowance)}}"
-}
-
-fn Window.json(self) -> Text {
-  "\"glass\":\"{@glass}\",\"diameter\":{max(@front.width, @back.width)}.000000000,"
-    + `"center_thickness":5.000000000,"edge_thickness":5.000000000,`
-    + "\"front\":{@front.json()},\"back\":{@back.turned().json()}"
+fn Window.as_saved(self) -> SavedLens {
+  SavedLens {
+    glass: @glass,
+    center: 5.0,
+    edge: 5.0,
+    front: @front.as_front_face(),
+    back: @back.turned().as_front_face(),
+  }
 }
 
 fn Side.row(self, material: Str) -> Text {
@@ -77,46 +81,44 @@ fn Shop.as_understood(self, optic: [Window]) -> Optic {
   optic.map(window => if @knows_twins { window.as_ground() } else { window })
 }
 
-// Returns the fields that name the first entry for this optic, after adding one if there's none.
-fn Shop.name(edit self, optic: [Window]) -> Text {
+// Returns an item that names the first entry for this optic, after adding one if there's none.
+fn Shop.item(edit self, optic: [Window], position: F64? = none) -> Text {
   wanted = @as_understood(optic)
   letter = if optic.size == 1 { "L" } else { "G" }
   for index, saved in @optics {
     known = @as_understood(saved)
     if known == wanted or turned_around(known) == wanted {
-      return "\"part\":\"{letter}-{(index + 1).zero_pad(4)}\",\"reversed\":{known != wanted}"
+      return item_json("{letter}-{(index + 1).zero_pad(4)}", known != wanted, position)
     }
   }
 
   var members = List<Text>()
   if optic.size > 1 {
-    for window in optic { members.push("\{{@name([window])}}") }
+    for window in optic { members.push(@item([window])) }
   }
 
   @optics.push(wanted)
-  number = "\"number\":\"{letter}-{@optics.size.zero_pad(4)}\""
+  number = "{letter}-{@optics.size.zero_pad(4)}"
   @entries.push(
     if optic.size == 1 {
-      "\{\"kind\":\"lens\",{number},{wanted[0].json()}}"
+      lens_json(number, wanted[0].as_saved())
     } else {
-      "\{\"kind\":\"group\",{number},\"lenses\":[{members.join(",")}]}"
+      group_json(number, members)
     }
   )
 
-  @name(optic)
+  @item(optic, position)
 }
 
 // Adds a design that has just this optic, and returns the design's name.
 fn Shop.add(edit self, optic: [Window]) -> Text {
   design = "{@lists.size}"
-  item = @name(optic)
-  @lists.push("\{\"design\":\"{design}\",\"items\":[\{{item},\"position\":0.000000000}]}")
+  item = @item(optic, position: 0.0)
+  @lists.push(list_json(design, [item]))
   design
 }
 
-fn Shop.json(self) -> Text {
-  "\{\"parts\":[{@entries.join(",")}],\"assemblies\":[{@lists.join(",")}]}"
-}
+fn Shop.json(self) -> Text { catalog_json(@entries, @lists) }
 
 // There are few choices, so that the same optic often comes up with its tolerances on other rows.
 fn draw_optic(edit rng: random.Rng) -> Optic {
@@ -154,6 +156,6 @@ test "saved entries stay as they are, and an optic gets the lowest that fits it"
   }
 
   saved = catalog_file.encode(parts)
-  expect saved.words().list().join("") == shop.json()
+  expect compact(saved) == shop.json()
   expect catalog_file.decode(saved) == parts
 }

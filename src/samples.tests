@@ -1,4 +1,7 @@
 // Helpers for the tests that start from a design's text.
+import ./catalog_text {
+  SavedFace, SavedLens, catalog_json, item_json, lens_json, list_json, taper_json,
+}
 import ./design
 import ./real { RealSurface }
 import ./report
@@ -47,18 +50,29 @@ pub const relay: List<Str> = [
 pub const cooke: Str = embed "../examples/cooke.csv"
 
 // A saved catalog with a taper between a lens of diameter 40 and one of 20.
-pub const tapered_catalog = `{"parts":[`
-  + `{"kind":"lens","number":"L-0001","glass":"BK7","diameter":40.000000000,`
-  + `"center_thickness":8.000000000,"edge_thickness":2.919000000,`
-  + `"front":{"shape":"convex","radius":80.000000000,"diameter":40.000000000},`
-  + `"back":{"shape":"convex","radius":80.000000000,"diameter":40.000000000}},`
-  + `{"kind":"taper","number":"T-0002","diameter":40.000000000,`
-  + `"front_bore":37.000000000,"back_bore":18.000000000,"length":15.453000000},`
-  + `{"kind":"lens","number":"L-0003","glass":"F2","diameter":20.000000000,`
-  + `"center_thickness":2.000000000,"edge_thickness":3.716000000,`
-  + `"front":{"shape":"concave","radius":30.000000000,"diameter":20.000000000},`
-  + `"back":{"shape":"flat","diameter":20.000000000}}],`
-  + `"assemblies":[{"design":"forward","items":[`
-  + `{"part":"L-0001","reversed":false,"position":0.000000000},`
-  + `{"part":"T-0002","reversed":false},`
-  + `{"part":"L-0003","reversed":false,"position":23.000000000}]}]}`
+pub const tapered_catalog: Text = catalog_json(
+  [
+    lens_json("L-0001", SavedLens {
+      glass: "BK7",
+      center: 8.0,
+      edge: 2.919,
+      front: SavedFace { radius: 80, diameter: 40 },
+      back: SavedFace { radius: 80, diameter: 40 },
+    }),
+    taper_json("T-0002", diameter: 40.0, bores: (37.0, 18.0), length: 15.453),
+    lens_json("L-0003", SavedLens {
+      glass: "F2",
+      center: 2.0,
+      edge: 3.716,
+      front: SavedFace { radius: -30, diameter: 20 },
+      back: SavedFace { radius: 0, diameter: 20 },
+    }),
+  ],
+  [
+    list_json("forward", [
+      item_json("L-0001", position: 0.0),
+      item_json("T-0002"),
+      item_json("L-0003", position: 23.0),
+    ]),
+  ],
+)
