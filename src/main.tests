@@ -6,11 +6,14 @@ import server/scenarios {
 import ./catalog_text {
   SavedFace, SavedLens, catalog_json, compact, item_json, lens_json, list_json, spacer_json,
 }
-import ./samples { cooke, design_text, objective, relay, tapered_catalog }
+import ./samples {
+  cooke, design_text, objective, plano_convex, relay, tapered_backward, tapered_catalog,
+}
 
 const knife_edge: List<Str> = ["13,10,1.5,F2", "-13,10,,"]
 
-fn with_tool(scene: fn()) {
+// Runs the scene on a machine that has objective.csv, relay.csv and knife.csv.
+pub fn with_tool(scene: fn()) {
   scenarios.run(main, autostart: false, () => {
     write_file("objective.csv", design_text(objective))
     write_file("relay.csv", design_text(relay))
@@ -19,7 +22,7 @@ fn with_tool(scene: fn()) {
   })
 }
 
-fn saved_text(path: Str) -> Text { read_file(path) else panic("the run saves it") }
+pub fn saved_text(path: Str) -> Text { read_file(path) else panic("the run saves it") }
 
 expect design_name("lenses/v1.2/tessar.f4.csv") == "tessar.f4"
 expect design_name("lenses.old/tessar") == "tessar"
@@ -128,41 +131,6 @@ test "a mistake on the command line changes nothing" with scenarios {
   })
 }
 
-test "a file that isn't a catalog is left alone" with scenarios {
-  with_tool(() => {
-    contents = each("", "\{}", "radius,diameter,distance,material\n")
-    write_file("parts.json", contents)
-    result = run_command("-c parts.json relay.csv")
-    expect result.exit_code == 3 and result.stdout == ""
-    expect result.stderr.starts_with("lensparts: the catalog is damaged, and was left alone: ")
-    expect read_file("parts.json") == contents
-  })
-}
-
-test "a catalog that no longer restacks is left alone" with scenarios {
-  with_tool(() => {
-    _ = run_command("-c parts.json objective.csv")
-    intact = saved_text("parts.json")
-    (from, to, culprit) = each(
-      ("12.461", "12.961", `the assembly "objective"`),
-      ("21.6", "31.6", "entry 4 of its parts"),
-      (
-        `"G-0003",` + "\n          \"reversed\": false",
-        `"G-0003", "reversed": true`,
-        `the assembly "objective"`,
-      ),
-    )
-    damaged = intact.replace(from, to)
-    write_file("parts.json", damaged)
-    expect run_command("-c parts.json relay.csv") == CommandResult {
-      exit_code: 3,
-      stderr: "lensparts: the catalog is damaged, and was left alone: {culprit} isn't consistent\n",
-    }
-
-    expect read_file("parts.json") == damaged
-  })
-}
-
 test "two runs at once act as if one ran after the other" with scenarios {
   with_tool(() => check_concurrent("-c parts.json objective.csv", "-c parts.json relay.csv"))
 }
@@ -204,22 +172,6 @@ test "an invisible character in its glass doesn't give a lens a second number" w
   })
 }
 
-test "respelling a glass in the catalog doesn't give its lens a second number" with scenarios {
-  with_tool(() => {
-    _ = run_command("-c parts.json objective.csv")
-    intact = saved_text("parts.json")
-    respelled = intact.replace("SF5", each("Sf5", "SF5 "))
-    write_file("parts.json", respelled)
-    expect run_command("-c parts.json relay.csv") == CommandResult {
-      exit_code: 3,
-      stderr: "lensparts: the catalog is damaged, and was left alone: "
-        + "entry 2 of its parts isn't consistent\n",
-    }
-
-    expect read_file("parts.json") == respelled
-  })
-}
-
 test "designs whose names differ only in case each keep their own list" with scenarios {
   with_tool(() => {
     write_file("Relay.csv", design_text(objective))
@@ -245,17 +197,16 @@ test "a lens keeps its number, whichever of its rows has the rim's tolerance" wi
         """,
     }
 
-    lens = SavedLens { ..plano_convex, front: with_rim_limits(convex), back: with_rim_limits(flat) }
+    lens = SavedLens {
+      ..plano_convex,
+      front: with_rim_limits(plano_convex.front),
+      back: with_rim_limits(plano_convex.back),
+    }
+
     expect compact(saved_text("c.json"))
       .starts_with(`{"parts":[` + lens_json("L-0001", lens) + `,{"kind":"sp`)
   })
 }
-
-// The faces of `plano_convex`.
-const convex = SavedFace { radius: 50, diameter: 25 }
-const flat = SavedFace { radius: 0, diameter: 25 }
-
-const plano_convex = SavedLens { glass: "BK7", center: 5.0, edge: 3.412, front: convex, back: flat }
 
 fn with_rim_limits(face: SavedFace) -> SavedFace { SavedFace { ..face, diameter_limits: (0, -50) } }
 
@@ -314,9 +265,13 @@ test "two diameter tolerances withhold a design, unless its faces differ in size
 test "a lens that was saved under two numbers keeps both, and the lowest is used" with scenarios {
   with_tool(() => {
     parts = [
-      lens_json("L-0001", SavedLens { ..plano_convex, front: with_rim_limits(convex) }),
+      lens_json("L-0001", SavedLens { ..plano_convex, front: with_rim_limits(plano_convex.front) }),
       spacer_json("S-0002", diameter: 25.0, bore: 22.5, length: 10.0),
-      lens_json("L-0003", SavedLens { ..plano_convex, front: with_rim_limits(flat), back: convex }),
+      lens_json("L-0003", SavedLens {
+        ..plano_convex,
+        front: with_rim_limits(plano_convex.back),
+        back: plano_convex.front,
+      }),
     ]
     old_list = list_json("old", [
       item_json("L-0001", position: 0.0),
@@ -403,28 +358,6 @@ test "the user is told when a ring has no length at its lower limit" with scenar
   })
 }
 
-test "a catalog with a lens of no glass, or a face of no size, is left alone" with scenarios {
-  with_tool(() => {
-    lens = each(
-      SavedLens { ..plano_convex, glass: "AIR" },
-      SavedLens { ..plano_convex, back: SavedFace { ..flat, diameter: 0 } },
-    )
-    damaged = catalog_json(
-      [lens_json("L-0001", lens)],
-      [list_json("old", [item_json("L-0001", position: 0.0)])],
-    )
-    write_file("c.json", damaged)
-    write_file("new.csv", design_text(["50,25,5,BK7", "inf,25,,"]))
-    expect run_command("-c c.json new.csv") == CommandResult {
-      exit_code: 3,
-      stderr: "lensparts: the catalog is damaged, and was left alone: "
-        + "entry 1 of its parts isn't consistent\n",
-    }
-
-    expect read_file("c.json") == damaged
-  })
-}
-
 test "an aperture changes a ring only if it would be covered, and never a lens" with scenarios {
   with_tool(() => {
     write_file("blank.csv", design_text(["50,25,5,BK7", "-50,25,10,", "50,25,5,BK7", "-50,25,,"]))
@@ -478,29 +411,10 @@ test "an aperture that's impossible, or leaves no wall, withholds a design" with
   })
 }
 
-const backward: List<Str> = [
-  "inf,20,2,F2", "30,20,15,,,,,16", "80,40,8,BK7,,,,37", "-80,40,,,,,,30",
-]
-
-test "a catalog whose taper is listed the wrong way round is left alone" with scenarios {
-  with_tool(() => {
-    damaged = tapered_catalog.replace(`"T-0002","reversed":false`, `"T-0002","reversed":true`)
-    write_file("c.json", damaged)
-    write_file("backward.csv", design_text(backward))
-    expect run_command("-c c.json backward.csv") == CommandResult {
-      exit_code: 3,
-      stderr: "lensparts: the catalog is damaged, and was left alone: "
-        + "the assembly \"forward\" isn't consistent\n",
-    }
-
-    expect read_file("c.json") == damaged
-  })
-}
-
 test "a taper that's used backward keeps its number" with scenarios {
   with_tool(() => {
     write_file("c.json", tapered_catalog)
-    write_file("backward.csv", design_text(backward))
+    write_file("backward.csv", design_text(tapered_backward))
     expect run_command("-c c.json backward.csv") == CommandResult {
       stdout: """
         backward

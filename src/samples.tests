@@ -49,6 +49,15 @@ pub const relay: List<Str> = [
 // A Cooke triplet with apertures, whose columns are in an order of their own.
 pub const cooke: Str = embed "../examples/cooke.csv"
 
+// The lens of the rows "50,25,5,BK7" and "inf,25,,", as it's saved.
+pub const plano_convex = SavedLens {
+  glass: "BK7",
+  center: 5.0,
+  edge: 3.412,
+  front: SavedFace { radius: 50, diameter: 25 },
+  back: SavedFace { radius: 0, diameter: 25 },
+}
+
 // A saved catalog with a taper between a lens of diameter 40 and one of 20.
 pub const tapered_catalog: Text = catalog_json(
   [
@@ -76,3 +85,8 @@ pub const tapered_catalog: Text = catalog_json(
     ]),
   ],
 )
+
+// A design that has the parts of `tapered_catalog`, from back to front.
+pub const tapered_backward: List<Str> = [
+  "inf,20,2,F2", "30,20,15,,,,,16", "80,40,8,BK7,,,,37", "-80,40,,,,,,30",
+]
