@@ -1,4 +1,5 @@
-// These tests run the real main on a simulated machine.
+// These tests run the real main on a simulated machine. They're about a run as a whole: its command
+// line, its revisions and how it saves. Those on other subjects are in scenes/.
 import server/scenarios {
   CommandResult, check_all_or_nothing, check_concurrent, read_file, run_command, start_command,
   write_file,
@@ -103,6 +104,71 @@ test "the user is told when a list is replaced" with scenarios {
   })
 }
 
+test "a revision gets new numbers for what changed, and a withheld one changes nothing"
+    with scenarios {
+  with_tool(() => {
+    blocks_light = "lensparts: scope: line 3: "
+      + "a ring of diameter 10 rests well inside this surface, and may block light\n"
+    write_file("scope.csv", design_text(["200,50,6,K7", "inf,50,180,", "-20,10,2,F2", "20,10,,"]))
+    expect run_command("--catalog c.json scope.csv") == CommandResult {
+      stdout: """
+        scope
+        position  part    description
+               0  L-0001  K7, convex 200 / flat, diameter 50, center 6, edge 4.431
+                  S-0002  spacer ring, diameter 10, bore 9, length 179.365
+             186  L-0003  F2, concave 20 / concave 20, diameter 10, center 2, edge 3.27
+
+
+        """,
+      stderr: blocks_light,
+    }
+
+    write_file("scope.csv", design_text(["200,50,6,K7", "inf,50,175,", "-20,10,2.5,F2", "20,10,,"]))
+    expect run_command("--catalog c.json scope.csv") == CommandResult {
+      stdout: """
+        scope
+        position  part    description
+               0  L-0001  K7, convex 200 / flat, diameter 50, center 6, edge 4.431
+                  S-0004  spacer ring, diameter 10, bore 9, length 174.365
+             181  L-0005  F2, concave 20 / concave 20, diameter 10, center 2.5, edge 3.77
+
+
+        """,
+      stderr: "lensparts: scope: its earlier assembly list was replaced\n" + blocks_light,
+    }
+
+    before = saved_text("c.json")
+    write_file("scope.csv", design_text(["200,50,1,K7", "inf,50,175,", "-20,10,2.5,F2", "20,10,,"]))
+    expect run_command("--catalog c.json scope.csv") == CommandResult {
+      exit_code: 1,
+      stderr: "lensparts: scope is withheld: "
+        + "the surfaces on lines 2 and 3 touch or cross within a diameter of 50 mm\n"
+        + "lensparts: scope: its earlier assembly list is still in the catalog\n",
+    }
+
+    expect saved_text("c.json") == before
+  })
+}
+
+test "designs whose names differ only in case each keep their own list" with scenarios {
+  with_tool(() => {
+    write_file("Relay.csv", design_text(objective))
+    expect run_command("-c parts.json Relay.csv relay.csv")
+      == CommandResult { stdout: objective_list.replace("objective", "Relay") + relay_list }
+  })
+}
+
+test "two files of one name in different folders are a mistake" with scenarios {
+  with_tool(() => {
+    write_file("a/lens.csv", design_text(["50,20,5,F2", "inf,20,,"]))
+    write_file("b/lens.csv", design_text(["60,20,5,F2", "inf,20,,"]))
+    expect run_command("--catalog c.json a/lens.csv b/lens.csv")
+      == CommandResult { exit_code: 2, stderr: "lensparts: two of the designs are named lens\n" }
+
+    expect read_file("c.json") is none
+  })
+}
+
 test "a mistake on the command line changes nothing" with scenarios {
   with_tool(() => {
     expect run_command("-c parts.json relay.csv x.csv")
@@ -131,34 +197,5 @@ test "a reader that goes away ends the tool with 141" with scenarios {
     process = start_command("-c parts.json relay.csv")
     process.close_output()
     expect process.wait_for_exit(1m) == 141
-  })
-}
-
-test "designs whose names differ only in case each keep their own list" with scenarios {
-  with_tool(() => {
-    write_file("Relay.csv", design_text(objective))
-    expect run_command("-c parts.json Relay.csv relay.csv")
-      == CommandResult { stdout: objective_list.replace("objective", "Relay") + relay_list }
-  })
-}
-
-test "ditto marks withhold a design, and don't swallow a lens" with scenarios {
-  with_tool(() => {
-    write_file(
-      "ditto.csv",
-      """
-        radius,diameter,distance,material,note
-        50,25,5,BK7,coat
-        -50,25,10,,"
-        30,24,3,F2,"
-        inf,24,,,
-
-        """,
-    )
-    expect run_command("-c c.json ditto.csv") == CommandResult {
-      exit_code: 1,
-      stderr: "lensparts: ditto is withheld: line 3: "
-        + "a cell holds a line break, as it does after a lone quote\n",
-    }
   })
 }

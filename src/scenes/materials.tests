@@ -75,3 +75,23 @@ test "an index withholds a design, though it has an exponent or a comma" with sc
     }
   })
 }
+
+test "a material's case doesn't matter, and a pupil in a vacuum is dropped" with scenarios {
+  with_tool(() => {
+    write_file("pupil.csv", design_text([
+      "inf,,inf,vacuum", "50,20,5,n-bk7", "inf,20,-30,Air", "inf,,38,VACUUM", "inf,20,5,N-BK7",
+      "-50,20,,",
+    ]))
+    expect run_command("--catalog c.json pupil.csv") == CommandResult {
+      stdout: """
+        pupil
+        position  part             description
+               0  L-0001           N-BK7, convex 50 / flat, diameter 20, center 5, edge 3.99
+                  S-0002           spacer ring, diameter 20, bore 18, length 8
+              13  L-0001 reversed  N-BK7, flat / convex 50, diameter 20, center 5, edge 3.99
+
+
+        """,
+    }
+  })
+}

@@ -199,3 +199,27 @@ test "a wide ring isn't put through another lens" with scenarios {
     }
   })
 }
+
+test "equal gaps may get rings that differ by a micrometer" with scenarios {
+  with_tool(() => {
+    lens: List<Str> = ["50,20,4,F2", "-50,20,5,"]
+    write_file("five.csv", design_text([lens, lens, lens, lens, lens].flat_map(rows => rows)))
+    expect run_command("--catalog c.json five.csv") == CommandResult {
+      stdout: """
+        five
+        position  part    description
+               0  L-0001  F2, convex 50 / convex 50, diameter 20, center 4, edge 1.98
+                  S-0002  spacer ring, diameter 20, bore 18, length 6.633
+               9  L-0001  F2, convex 50 / convex 50, diameter 20, center 4, edge 1.98
+                  S-0003  spacer ring, diameter 20, bore 18, length 6.634
+              18  L-0001  F2, convex 50 / convex 50, diameter 20, center 4, edge 1.98
+                  S-0002  spacer ring, diameter 20, bore 18, length 6.633
+              27  L-0001  F2, convex 50 / convex 50, diameter 20, center 4, edge 1.98
+                  S-0002  spacer ring, diameter 20, bore 18, length 6.633
+              36  L-0001  F2, convex 50 / convex 50, diameter 20, center 4, edge 1.98
+
+
+        """,
+    }
+  })
+}
