@@ -37,7 +37,7 @@ spec fn restacked(items: [Item], parts: [Part], rings: Int) -> Int {
 }
 
 // The item is a lens or a group, and restacking puts it at its listed position.
-spec fn is_in_place(items: [Item], parts: [Part], rings: Int) -> Bool {
+spec fn lands_where_listed(items: [Item], parts: [Part], rings: Int) -> Bool {
   0 <= 2 * rings < items.size
     and lenses_of(items[2 * rings], parts).size > 0
     and items[2 * rings].position is some(listed)
@@ -59,7 +59,7 @@ spec fn is_ring_between(items: [Item], parts: [Part], at: Int) -> Bool {
 // Elements and rings take turns, and stacking them puts each element where the list says it is.
 pub spec fn restacks(items: [Item], parts: [Part]) -> Bool {
   items.size % 2 == 1
-    and every rings in 0..=items.size / 2 { is_in_place(items, parts, rings) }
+    and every rings in 0..=items.size / 2 { lands_where_listed(items, parts, rings) }
     and every rings in 0..items.size / 2 { is_ring_between(items, parts, 2 * rings + 1) }
 }
 
@@ -73,7 +73,7 @@ pub fn is_consistent(items: [Item], known: Register) -> Bool {
   for ring in 0..items.size / 2 {
     invariant position == restacked(items, known.parts, ring)
     invariant front.lenses == lenses_of(items[2 * ring], known.parts)
-    invariant every done in 0..=ring { is_in_place(items, known.parts, done) }
+    invariant every done in 0..=ring { lands_where_listed(items, known.parts, done) }
     invariant every done in 0..ring { is_ring_between(items, known.parts, 2 * done + 1) }
 
     between = items[2 * ring + 1]
@@ -151,7 +151,7 @@ pub proof fn listed_parts_restack_as_designed(items: [Item], parts: [Part], desi
   claim every i, placed in design.elements {
     are_alike(lenses_of(items[2 * i], parts), placed.element.lenses)
       and every k in 0..=placed.element.lenses.size {
-        stack.is_in_place(
+        stack.rounds_to_designed_position(
           restacked(items, parts, i) + depth(lenses_of(items[2 * i], parts)[..k]),
           design.surfaces,
           placed.first + k,

@@ -89,7 +89,7 @@ fn read_surface(row: csv.Reader) -> Surface {
   Surface {
     line: row.line,
     radius: read_length(row, :radius) else precise.zero,
-    diameter: read_diameter(row, :diameter),
+    diameter: read_extent(row, :diameter),
     distance: read_length(row, :distance),
     material: read_material(row),
     radius_tolerance: read_tolerance(row, :radius_tol)?.kept(),
@@ -117,13 +117,14 @@ fn read_length(row: csv.Reader, column: Column) -> Precise? {
   fail bad_cell(row, column, "inf, a size of 1e10 or more for inf, or {number_limits}")
 }
 
-fn read_diameter(row: csv.Reader, column: Column) -> Extent? {
+// Reads a length that can't be negative: a diameter or an aperture.
+fn read_extent(row: csv.Reader, column: Column) -> Extent? {
   Extent.of(try read_length(row, column)?.kept()) else fail bad_cell(row, column, "positive")
 }
 
 fn read_aperture(row: csv.Reader) -> Extent? {
   if cell(row, :aperture).is_empty() { return none }
-  read_diameter(row, :aperture) else 0
+  read_extent(row, :aperture) else 0
 }
 
 fn read_material(row: csv.Reader) -> Material {

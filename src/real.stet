@@ -57,7 +57,12 @@ spec fn is_reached_as_designed(front: RealSurface, back: RealSurface, surfaces: 
 
 // The surface is where the distances from the first real one put it, give or take half a picometer
 // for each of the thicknesses and air gaps that were kept on the way.
-spec fn is_in_place(real: RealSurface, surfaces: [Surface], first: Size, gaps: Int) -> Bool {
+spec fn is_near_exact_position(
+  real: RealSurface,
+  surfaces: [Surface],
+  first: Size,
+  gaps: Int,
+) -> Bool {
   if not (first <= real.index < surfaces.size) { return false }
   error = real.position * grains_per_picometer - total_distance(surfaces[first..real.index])
   -gaps * grains_per_picometer <= 2 * error <= gaps * grains_per_picometer
@@ -87,7 +92,7 @@ pub fn find(surfaces: [Surface]) -> List<RealSurface> {
   }
 
   claim if succeeds {
-    every i, real in result { is_in_place(real, surfaces, result[0].index, i) }
+    every i, real in result { is_near_exact_position(real, surfaces, result[0].index, i) }
   }
 
   claim if succeeds {

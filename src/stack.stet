@@ -24,7 +24,7 @@ pub type Stack {
   // Restacking puts every surface of every element where it was designed.
   claim every i, placed in @elements {
     every k in 0..=placed.element.lenses.size {
-      is_in_place(
+      rounds_to_designed_position(
         restacked(@elements, @rings[..i]) + depth(placed.element.lenses[..k]),
         @surfaces,
         placed.first + k,
@@ -60,7 +60,11 @@ pub spec fn restacked(elements: [Placed], rings: [Ring]) -> Int {
 pub spec fn depth(lenses: [Lens]) -> Int { lenses.sum(lens => Int(lens.thickness)) }
 
 // The position rounds to that of the real surface with this index.
-pub spec fn is_in_place(position: Int, surfaces: [RealSurface], index: Int) -> Bool {
+pub spec fn rounds_to_designed_position(
+  position: Int,
+  surfaces: [RealSurface],
+  index: Int,
+) -> Bool {
   0 <= index < surfaces.size
     and -micrometer / 2
       < position - (surfaces[index].position - surfaces[0].position)
@@ -105,7 +109,7 @@ fn fit_rings(elements: [Placed], surfaces: [RealSurface]) -> List<Ring> {
   proved require clearance.is_clear(surfaces)
   claim if succeeds {
     result.size == elements.size - 1 and every i, placed in elements {
-      is_in_place(restacked(elements, result[..i]), surfaces, placed.first)
+      rounds_to_designed_position(restacked(elements, result[..i]), surfaces, placed.first)
     }
   }
 
