@@ -21,8 +21,8 @@ spec fn lenses_of(item: Item, parts: [Part]) -> [Lens] {
 }
 
 spec fn ring_of(item: Item, parts: [Part]) -> Ring? {
-  :spacer(spacer) = parts.get(item.use.index) else return none
-  if item.use.is_reversed { spacer.reversed() } else { spacer }
+  :ring(ring) = parts.get(item.use.index) else return none
+  if item.use.is_reversed { ring.reversed() } else { ring }
 }
 
 // Stacks the listed parts, going by their own dimensions and not by the list's positions. Returns
@@ -31,9 +31,9 @@ spec fn restacked(items: [Item], parts: [Part], rings: Int) -> Int {
   if rings <= 0 or 2 * rings >= items.size { return 0 }
   front = lenses_of(items[2 * rings - 2], parts)
   back = lenses_of(items[2 * rings], parts)
-  spacer = ring_of(items[2 * rings - 1], parts) else return 0
+  ring = ring_of(items[2 * rings - 1], parts) else return 0
   if front.size == 0 or back.size == 0 { return 0 }
-  restacked(items, parts, rings - 1) + depth(front) + spacer.air_gap(front[front.size - 1], back[0])
+  restacked(items, parts, rings - 1) + depth(front) + ring.air_gap(front[front.size - 1], back[0])
 }
 
 // The item is a lens or a group, and restacking puts it at its listed position.
@@ -52,8 +52,8 @@ spec fn is_ring_between(items: [Item], parts: [Part], at: Int) -> Bool {
   front.size > 0
     and back.size > 0
     and items[at].position is none
-    and ring_of(items[at], parts) is some(spacer)
-    and spacer.goes_between(front[front.size - 1], back[0])
+    and ring_of(items[at], parts) is some(ring)
+    and ring.goes_between(front[front.size - 1], back[0])
 }
 
 // Elements and rings take turns, and stacking them puts each element where the list says it is.
@@ -68,25 +68,24 @@ pub fn is_consistent(items: [Item], known: Register) -> Bool {
   claim result == restacks(items, known.parts)
 
   if items.size % 2 == 0 or not items[0].is_listed_at(0) { return false }
-  var front = element_of(items[0], known) else return false
+  var front = look_up_element(items[0], known) else return false
   var position = i128(0)
-  for ring in 0..items.size / 2 {
-    invariant position == restacked(items, known.parts, ring)
-    invariant front.lenses == lenses_of(items[2 * ring], known.parts)
-    invariant every done in 0..=ring { lands_where_listed(items, known.parts, done) }
-    invariant every done in 0..ring { is_ring_between(items, known.parts, 2 * done + 1) }
+  for passed in 0..items.size / 2 {
+    invariant position == restacked(items, known.parts, passed)
+    invariant front.lenses == lenses_of(items[2 * passed], known.parts)
+    invariant every done in 0..=passed { lands_where_listed(items, known.parts, done) }
+    invariant every done in 0..passed { is_ring_between(items, known.parts, 2 * done + 1) }
 
-    between = items[2 * ring + 1]
-    spacer = spacer_of(between, known) else return false
-    behind = items[2 * ring + 2]
-    back = element_of(behind, known) else return false
-    if between.position is not none
-        or not spacer.goes_between(front.last_lens(), back.first_lens()) {
+    between = items[2 * passed + 1]
+    ring = look_up_ring(between, known) else return false
+    behind = items[2 * passed + 2]
+    back = look_up_element(behind, known) else return false
+    if between.position is not none or not ring.goes_between(front.last_lens(), back.first_lens()) {
       return false
     }
 
     position += front.lenses.sum(lens => i128(lens.thickness))
-      + spacer.air_gap(front.last_lens(), back.first_lens())
+      + ring.air_gap(front.last_lens(), back.first_lens())
     if not behind.is_listed_at(position) { return false }
     front = back
   }
@@ -94,7 +93,7 @@ pub fn is_consistent(items: [Item], known: Register) -> Bool {
   true
 }
 
-fn element_of(item: Item, known: Register) -> Element? {
+fn look_up_element(item: Item, known: Register) -> Element? {
   claim if result is some(optic) { optic.lenses == lenses_of(item, known.parts) }
   claim if result is none { lenses_of(item, known.parts).size == 0 }
 
@@ -102,11 +101,11 @@ fn element_of(item: Item, known: Register) -> Element? {
   if item.use.is_reversed { optic.reversed() } else { optic }
 }
 
-fn spacer_of(item: Item, known: Register) -> Ring? {
+fn look_up_ring(item: Item, known: Register) -> Ring? {
   claim result == ring_of(item, known.parts)
 
-  :spacer(spacer) = known.parts.get(item.use.index) else return none
-  if item.use.is_reversed { spacer.reversed() } else { spacer }
+  :ring(ring) = known.parts.get(item.use.index) else return none
+  if item.use.is_reversed { ring.reversed() } else { ring }
 }
 
 fn Item.is_listed_at(self, position: i128) -> Bool {
@@ -120,8 +119,8 @@ pub spec fn lists(items: [Item], parts: [Part], design: Stack) -> Bool {
       register.stands_for(items[2 * i].use, parts, :optic(placed.element))
         and items[2 * i].position == design.surfaces[placed.first].position
     }
-    and every i, spacer in design.rings {
-      register.stands_for(items[2 * i + 1].use, parts, :spacer(spacer))
+    and every i, ring in design.rings {
+      register.stands_for(items[2 * i + 1].use, parts, :ring(ring))
         and items[2 * i + 1].position is none
     }
 }

@@ -32,7 +32,7 @@ fn part_at(design: Stack, at: Size) -> Part {
   require at < design.elements.size + design.rings.size
   claim result.can_be_made()
 
-  if at % 2 == 0 { :optic(design.elements[at / 2].element) } else { :spacer(design.rings[at / 2]) }
+  if at % 2 == 0 { :optic(design.elements[at / 2].element) } else { :ring(design.rings[at / 2]) }
 }
 
 fn position_at(design: Stack, at: Size) -> Length? {

@@ -95,10 +95,10 @@ spec fn describes_part(written: Entry, known: Register, index: Int) -> Bool {
     (:group(group), :optic(optic)) => group.number == known.number(index)
       and group.lenses.size == optic.lenses.size
       and every k, member in optic.lenses { names_lens(group.lenses[k], known, member) }
-    (:spacer(written_ring), :spacer(spacer)) =>
-      written_ring.number == known.number(index) and describes_ring(written_ring, spacer)
-    (:taper(taper), :spacer(spacer)) =>
-      taper.number == known.number(index) and describes_taper(taper, spacer)
+    (:spacer(spacer), :ring(ring)) =>
+      spacer.number == known.number(index) and describes_spacer(spacer, ring)
+    (:taper(taper), :ring(ring)) =>
+      taper.number == known.number(index) and describes_taper(taper, ring)
     else => false
   }
 }
@@ -127,21 +127,21 @@ spec fn describes_face(written: FaceEntry, face: Face) -> Bool {
     and describes_limits(written.diameter_tolerance, face.diameter_tolerance)
 }
 
-spec fn describes_ring(written: SpacerEntry, spacer: Ring) -> Bool {
-  written.diameter.units == spacer.diameter
-    and written.bore.units == spacer.front_bore
-    and written.bore.units == spacer.back_bore
-    and written.length.units == spacer.length
-    and describes_limits(written.length_tolerance, spacer.length_tolerance)
+spec fn describes_spacer(written: SpacerEntry, ring: Ring) -> Bool {
+  written.diameter.units == ring.diameter
+    and written.bore.units == ring.front_bore
+    and written.bore.units == ring.back_bore
+    and written.length.units == ring.length
+    and describes_limits(written.length_tolerance, ring.length_tolerance)
 }
 
-spec fn describes_taper(written: TaperEntry, spacer: Ring) -> Bool {
-  written.diameter.units == spacer.diameter
-    and written.front_bore.units == spacer.front_bore
-    and written.back_bore.units == spacer.back_bore
+spec fn describes_taper(written: TaperEntry, ring: Ring) -> Bool {
+  written.diameter.units == ring.diameter
+    and written.front_bore.units == ring.front_bore
+    and written.back_bore.units == ring.back_bore
     and written.front_bore.units != written.back_bore.units
-    and written.length.units == spacer.length
-    and describes_limits(written.length_tolerance, spacer.length_tolerance)
+    and written.length.units == ring.length
+    and describes_limits(written.length_tolerance, ring.length_tolerance)
 }
 
 spec fn describes_limits(written: Limits?, given: Tolerance?) -> Bool {
@@ -217,20 +217,20 @@ fn entry(known: Register, index: Size) -> Entry {
       number,
       lenses: optic.lenses.map(member => reference(known, known.find_member(member), none)),
     })
-    :spacer(spacer) if spacer.is_tapered() => :taper(TaperEntry {
+    :ring(ring) if ring.is_tapered() => :taper(TaperEntry {
       number,
-      diameter: Millimeters.units(spacer.diameter),
-      front_bore: Millimeters.units(spacer.front_bore),
-      back_bore: Millimeters.units(spacer.back_bore),
-      length: Millimeters.units(spacer.length),
-      length_tolerance: limits(spacer.length_tolerance),
+      diameter: Millimeters.units(ring.diameter),
+      front_bore: Millimeters.units(ring.front_bore),
+      back_bore: Millimeters.units(ring.back_bore),
+      length: Millimeters.units(ring.length),
+      length_tolerance: limits(ring.length_tolerance),
     })
-    :spacer(spacer) => :spacer(SpacerEntry {
+    :ring(ring) => :spacer(SpacerEntry {
       number,
-      diameter: Millimeters.units(spacer.diameter),
-      bore: Millimeters.units(spacer.front_bore),
-      length: Millimeters.units(spacer.length),
-      length_tolerance: limits(spacer.length_tolerance),
+      diameter: Millimeters.units(ring.diameter),
+      bore: Millimeters.units(ring.front_bore),
+      length: Millimeters.units(ring.length),
+      length_tolerance: limits(ring.length_tolerance),
     })
   }
 }
@@ -339,14 +339,14 @@ fn read_part(known: Register, saved: Entry) -> Part? {
       lenses = group.lenses.filter_map(member => read_member(known, member))
       if lenses.is_empty() { none } else { :optic(Element { lenses }) }
     }
-    :spacer(spacer) => :spacer(Ring {
+    :spacer(spacer) => :ring(Ring {
       diameter: try Extent.of(spacer.diameter.units),
       front_bore: try Extent.of(spacer.bore.units),
       back_bore: try Extent.of(spacer.bore.units),
       length: try Extent.of(spacer.length.units),
       length_tolerance: read_limits(spacer.length_tolerance),
     })
-    :taper(taper) => :spacer(Ring {
+    :taper(taper) => :ring(Ring {
       diameter: try Extent.of(taper.diameter.units),
       front_bore: try Extent.of(taper.front_bore.units),
       back_bore: try Extent.of(taper.back_bore.units),

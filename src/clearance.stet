@@ -131,38 +131,38 @@ pub fn check(surfaces: [RealSurface]) {
 }
 
 // Where the front end of a ring is, if it rests on this surface.
-fn front_end(spacer: Ring, face: RealSurface) -> Int {
-  face.position + max(face.curve.sag(spacer.front_bore), face.curve.sag(spacer.diameter))
+fn front_end(ring: Ring, face: RealSurface) -> Int {
+  face.position + max(face.curve.sag(ring.front_bore), face.curve.sag(ring.diameter))
 }
 
-fn back_end(spacer: Ring, face: RealSurface) -> Int {
-  face.position + min(face.curve.sag(spacer.back_bore), face.curve.sag(spacer.diameter))
+fn back_end(ring: Ring, face: RealSurface) -> Int {
+  face.position + min(face.curve.sag(ring.back_bore), face.curve.sag(ring.diameter))
 }
 
 // True if a ring in front of the surface `behind` misses the lenses that it doesn't rest on. Those
 // that it does rest on keep the others away, so only an end that overhangs its lens can be met.
-pub fn has_room(surfaces: [RealSurface], behind: Size, spacer: Ring) -> Bool {
+pub fn has_room(surfaces: [RealSurface], behind: Size, ring: Ring) -> Bool {
   require 0 < behind < surfaces.size
-  claim result == every index in 0..surfaces.size { misses(surfaces, behind, spacer, index) }
+  claim result == every index in 0..surfaces.size { misses(surfaces, behind, ring, index) }
 
   for index in 0..surfaces.size {
-    if not misses(surfaces, behind, spacer, index) { return false }
+    if not misses(surfaces, behind, ring, index) { return false }
   }
 
   true
 }
 
-fn misses(surfaces: [RealSurface], behind: Size, spacer: Ring, index: Size) -> Bool {
+fn misses(surfaces: [RealSurface], behind: Size, ring: Ring, index: Size) -> Bool {
   require 0 < behind < surfaces.size, index < surfaces.size
 
   face = if index < behind { behind - 1 } else { behind }
-  reach = min(glass_diameter(surfaces, index), spacer.diameter)
+  reach = min(glass_diameter(surfaces, index), ring.diameter)
   if reach <= glass_diameter(surfaces, face) { return true }
   rim = surfaces[index].position + surfaces[index].curve.sag(reach)
   room = if index < behind {
-    front_end(spacer, surfaces[face]) - rim
+    front_end(ring, surfaces[face]) - rim
   } else {
-    rim - back_end(spacer, surfaces[face])
+    rim - back_end(ring, surfaces[face])
   }
 
   room >= least_gap
@@ -170,11 +170,11 @@ fn misses(surfaces: [RealSurface], behind: Size, spacer: Ring, index: Size) -> B
 
 // With each end on its face, all of the ring is behind every earlier surface, and in front of every
 // later one, wherever those have glass.
-pub spec fn is_in_air(surfaces: [RealSurface], behind: Int, spacer: Ring) -> Bool {
+pub spec fn is_in_air(surfaces: [RealSurface], behind: Int, ring: Ring) -> Bool {
   every index in 0..surfaces.size {
     every diameter: Extent {
       every along: Int {
-        is_on_its_side(surfaces, behind, spacer, index, diameter, along)
+        is_on_its_side(surfaces, behind, ring, index, diameter, along)
       }
     }
   }
@@ -183,43 +183,43 @@ pub spec fn is_in_air(surfaces: [RealSurface], behind: Int, spacer: Ring) -> Boo
 spec fn is_on_its_side(
   surfaces: [RealSurface],
   behind: Int,
-  spacer: Ring,
+  ring: Ring,
   index: Int,
   diameter: Extent,
   along: Int,
 ) -> Bool {
   if not (0 < behind < surfaces.size) { return false }
-  if not (spacer.fills(diameter, along) and has_glass(surfaces, index, diameter)) { return true }
+  if not (ring.fills(diameter, along) and has_glass(surfaces, index, diameter)) { return true }
   if index < behind {
-    level(surfaces[index], diameter) <= front_end(spacer, surfaces[behind - 1]) + along
+    level(surfaces[index], diameter) <= front_end(ring, surfaces[behind - 1]) + along
   } else {
-    back_end(spacer, surfaces[behind]) - (spacer.length - along) <= level(surfaces[index], diameter)
+    back_end(ring, surfaces[behind]) - (ring.length - along) <= level(surfaces[index], diameter)
   }
 }
 
-pub proof fn a_ring_with_room_is_in_air(surfaces: [RealSurface], behind: Size, spacer: Ring) {
+pub proof fn a_ring_with_room_is_in_air(surfaces: [RealSurface], behind: Size, ring: Ring) {
   require 0 < behind < surfaces.size,
     surfaces.size <= 1 << 48,
     is_clear(surfaces),
-    spacer.can_be_made()
-  require spacer.stays_out_of(surfaces[behind - 1].curve.reversed())
-  require spacer.reversed().stays_out_of(surfaces[behind].curve)
-  require has_room(surfaces, behind, spacer)
-    or (has_glass(surfaces, behind - 1, spacer.diameter)
-      and has_glass(surfaces, behind, spacer.diameter))
-  claim is_in_air(surfaces, behind, spacer)
+    ring.can_be_made()
+  require ring.stays_out_of(surfaces[behind - 1].curve.reversed())
+  require ring.reversed().stays_out_of(surfaces[behind].curve)
+  require has_room(surfaces, behind, ring)
+    or (has_glass(surfaces, behind - 1, ring.diameter)
+      and has_glass(surfaces, behind, ring.diameter))
+  claim is_in_air(surfaces, behind, ring)
 
   prove every index in 0..surfaces.size {
     every diameter: Extent {
       every along: Int {
-        is_on_its_side(surfaces, behind, spacer, index, diameter, along)
+        is_on_its_side(surfaces, behind, ring, index, diameter, along)
       }
     }
   } by {
     if index < behind {
-      earlier_glass_stays_in_front(surfaces, behind, spacer, index, diameter, along)
+      earlier_glass_stays_in_front(surfaces, behind, ring, index, diameter, along)
     } else {
-      later_glass_stays_behind(surfaces, behind, spacer, index, diameter, along)
+      later_glass_stays_behind(surfaces, behind, ring, index, diameter, along)
     }
   }
 }
@@ -227,7 +227,7 @@ pub proof fn a_ring_with_room_is_in_air(surfaces: [RealSurface], behind: Size, s
 proof fn earlier_glass_stays_in_front(
   surfaces: [RealSurface],
   behind: Size,
-  spacer: Ring,
+  ring: Ring,
   index: Size,
   diameter: Extent,
   along: Int,
@@ -235,14 +235,14 @@ proof fn earlier_glass_stays_in_front(
   require index < behind < surfaces.size,
     surfaces.size <= 1 << 48,
     is_clear(surfaces),
-    spacer.can_be_made()
-  require spacer.stays_out_of(surfaces[behind - 1].curve.reversed())
-  require misses(surfaces, behind, spacer, index)
-  claim is_on_its_side(surfaces, behind, spacer, index, diameter, along)
+    ring.can_be_made()
+  require ring.stays_out_of(surfaces[behind - 1].curve.reversed())
+  require misses(surfaces, behind, ring, index)
+  claim is_on_its_side(surfaces, behind, ring, index, diameter, along)
 
   spec width = glass_diameter(surfaces, behind - 1)
-  spec reach = min(glass_diameter(surfaces, index), spacer.diameter)
-  if spacer.fills(diameter, along) and has_glass(surfaces, index, diameter) {
+  spec reach = min(glass_diameter(surfaces, index), ring.diameter)
+  if ring.fills(diameter, along) and has_glass(surfaces, index, diameter) {
     if diameter <= width {
       prove level(surfaces[index], diameter) <= level(surfaces[behind - 1], diameter)
     } else {
@@ -256,7 +256,7 @@ proof fn earlier_glass_stays_in_front(
 proof fn later_glass_stays_behind(
   surfaces: [RealSurface],
   behind: Size,
-  spacer: Ring,
+  ring: Ring,
   index: Size,
   diameter: Extent,
   along: Int,
@@ -264,16 +264,16 @@ proof fn later_glass_stays_behind(
   require 0 < behind <= index < surfaces.size,
     surfaces.size <= 1 << 48,
     is_clear(surfaces),
-    spacer.can_be_made()
-  require spacer.reversed().stays_out_of(surfaces[behind].curve)
-  require misses(surfaces, behind, spacer, index)
-  claim is_on_its_side(surfaces, behind, spacer, index, diameter, along)
+    ring.can_be_made()
+  require ring.reversed().stays_out_of(surfaces[behind].curve)
+  require misses(surfaces, behind, ring, index)
+  claim is_on_its_side(surfaces, behind, ring, index, diameter, along)
 
   spec width = glass_diameter(surfaces, behind)
-  spec reach = min(glass_diameter(surfaces, index), spacer.diameter)
-  if spacer.fills(diameter, along) and has_glass(surfaces, index, diameter) {
+  spec reach = min(glass_diameter(surfaces, index), ring.diameter)
+  if ring.fills(diameter, along) and has_glass(surfaces, index, diameter) {
     if diameter <= width {
-      prove spacer.reversed().fills(diameter, spacer.length - along)
+      prove ring.reversed().fills(diameter, ring.length - along)
       prove level(surfaces[index], diameter) >= level(surfaces[behind], diameter)
     } else {
       prove level(surfaces[index], width) >= level(surfaces[behind], width)

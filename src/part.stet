@@ -4,28 +4,28 @@ import ./element { Element }
 import ./lens { Lens }
 import ./ring { Ring }
 
-pub type Part = optic(Element) | spacer(Ring)
+pub type Part = optic(Element) | ring(Ring)
 
 pub fn of_lens(lens: Lens) -> Part { :optic(Element { lenses: [lens] }) }
 
 pub fn Part.reversed(self) -> Part {
   match self {
     :optic(optic) => :optic(optic.reversed())
-    :spacer(spacer) => :spacer(spacer.reversed())
+    :ring(ring) => :ring(ring.reversed())
   }
 }
 
 pub fn Part.normalized(self) -> Part {
   match self {
     :optic(optic) => :optic(Element { lenses: optic.lenses.map(lens => lens.normalized()) })
-    :spacer(_) => self
+    :ring(_) => self
   }
 }
 
 pub fn Part.can_be_made(self) -> Bool {
   match self {
     :optic(optic) => optic.can_be_made()
-    :spacer(spacer) => spacer.can_be_made()
+    :ring(ring) => ring.can_be_made()
   }
 }
 

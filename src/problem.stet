@@ -16,7 +16,7 @@ pub type Problem =
   | wider_than_sphere(line: Int)
   | too_long(line: Int)
   | intersecting(front_line: Int, back_line: Int, diameter: Int)
-  | no_spacer(front_line: Int, back_line: Int)
+  | no_ring(front_line: Int, back_line: Int)
   | no_wall(front_line: Int, back_line: Int)
   | rim_conflict(front_line: Int, back_line: Int)
 
@@ -45,7 +45,7 @@ pub fn Problem.message(self) -> Text {
 
       "the surfaces on lines {front_line} and {back_line} touch or cross {place}"
     }
-    :no_spacer(front_line, back_line) =>
+    :no_ring(front_line, back_line) =>
       "no spacer ring fits between the surfaces on lines {front_line} and {back_line}"
     :no_wall(front_line, back_line) =>
       "no ring between line {front_line} and line {back_line} can leave the aperture open"

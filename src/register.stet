@@ -151,7 +151,7 @@ pub fn Register.number(self, index: Size) -> Text {
 
   letter = match @parts[index] {
     :optic(optic) => if optic.lenses.size == 1 { "L" } else { "G" }
-    :spacer(spacer) => if spacer.is_tapered() { "T" } else { "S" }
+    :ring(ring) => if ring.is_tapered() { "T" } else { "S" }
   }
 
   "{letter}-{(index + 1).zero_pad(4)}"

@@ -24,7 +24,7 @@ pub fn assembly(known: Register, items: [Item]) -> Text {
           rows.push(["", "  {label(known, known.find_member(member))}", describe_lens(member)])
         }
       }
-      :spacer(spacer) => rows.push([position, number, describe_ring(spacer)])
+      :ring(ring) => rows.push([position, number, describe_ring(ring)])
     }
   }
 
@@ -71,9 +71,9 @@ fn dropped_caution(line: Int) -> Text {
 // One for each reference surface whose aperture is wider than the ring in its air gap.
 fn stop_cautions(rows: [Surface], design: Stack) -> List<Text> {
   var found = List<Text>()
-  for index, spacer in design.rings {
+  for index, ring in design.rings {
     behind = design.elements[index + 1].first
-    bore = min(spacer.front_bore, spacer.back_bore)
+    bore = min(ring.front_bore, ring.back_bore)
     for row in rows[design.surfaces[behind - 1].index + 1..design.surfaces[behind].index] {
       if row.aperture is some(open) and open > bore {
         found.push(
@@ -88,12 +88,12 @@ fn stop_cautions(rows: [Surface], design: Stack) -> List<Text> {
 
 fn light_cautions(design: Stack) -> List<Text> {
   var found = List<Text>()
-  for index, spacer in design.rings {
+  for index, ring in design.rings {
     behind = design.elements[index + 1].first
     for surface in design.surfaces[behind - 1..behind + 1] {
-      if surface.aperture is none and spacer.is_inside(surface.curve) {
+      if surface.aperture is none and ring.is_inside(surface.curve) {
         found.push(
-          "line {surface.line}: a ring of diameter {length.text(spacer.diameter)} rests well inside "
+          "line {surface.line}: a ring of diameter {length.text(ring.diameter)} rests well inside "
             + "this surface, and may block light"
         )
       }
@@ -113,11 +113,11 @@ fn limit_cautions(design: Stack) -> List<Text> {
       found.push(limit_caution(line, "lens", sizes, single.thickness_tolerance))
     }
 
-    spacer = design.rings.get(index) else break
+    ring = design.rings.get(index) else break
     behind = design.elements[index + 1].first
     (front, back) = (design.surfaces[behind - 1], design.surfaces[behind])
-    sizes = [("length", Int(spacer.length)), ("air gap", back.position - front.position)]
-    found.push(limit_caution(front.line, "ring", sizes, spacer.length_tolerance))
+    sizes = [("length", Int(ring.length)), ("air gap", back.position - front.position)]
+    found.push(limit_caution(front.line, "ring", sizes, ring.length_tolerance))
   }
 
   found.filter_map(caution => caution)
@@ -149,13 +149,13 @@ fn describe_face(face: Curve) -> Text {
 }
 
 // A taper's bores are in the order that the light meets them.
-fn describe_ring(spacer: Ring) -> Text {
-  (kind, bores) = if spacer.is_tapered() {
-    ("tapered", "{length.text(spacer.front_bore)} / {length.text(spacer.back_bore)}")
+fn describe_ring(ring: Ring) -> Text {
+  (kind, bores) = if ring.is_tapered() {
+    ("tapered", "{length.text(ring.front_bore)} / {length.text(ring.back_bore)}")
   } else {
-    ("spacer", length.text(spacer.front_bore))
+    ("spacer", length.text(ring.front_bore))
   }
 
-  "{kind} ring, diameter {length.text(spacer.diameter)}, bore {bores}"
-    + ", length {length.text(spacer.length)}"
+  "{kind} ring, diameter {length.text(ring.diameter)}, bore {bores}"
+    + ", length {length.text(ring.length)}"
 }

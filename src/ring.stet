@@ -1,4 +1,5 @@
-// A spacer ring: a tube with square-cut ends, which holds two lenses apart.
+// A ring is a tube with square-cut ends, which holds two lenses apart. The catalog calls it a
+// spacer if it has one bore, and a taper if it has two.
 import ./cone { Cone }
 import ./curve { Curve }
 import ./length { Extent, Length, kilometer, micrometer }

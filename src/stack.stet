@@ -19,7 +19,7 @@ pub type Stack {
   claim @elements.size == @rings.size + 1
   claim every placed in @elements { placed.element.can_be_made() }
   claim every placed in @elements { has_no_rim_conflict(placed) }
-  claim every i, spacer in @rings { suits(spacer, @elements[i], @elements[i + 1], @surfaces) }
+  claim every i, ring in @rings { suits(ring, @elements[i], @elements[i + 1], @surfaces) }
 
   // Restacking puts every surface of every element where it was designed.
   claim every i, placed in @elements {
@@ -34,15 +34,15 @@ pub type Stack {
 
 // The ring can be made to go between these elements, leaves their apertures open, stays out of all
 // glass, and has the tolerance of the gap that it keeps. Only an aperture makes it a wide one.
-pub spec fn suits(spacer: Ring, front: Placed, back: Placed, surfaces: [RealSurface]) -> Bool {
+pub spec fn suits(ring: Ring, front: Placed, back: Placed, surfaces: [RealSurface]) -> Bool {
   if not (0 < back.first < surfaces.size) { return false }
   (front_lens, back_lens) = (front.element.last_lens(), back.element.first_lens())
   open = Apertures { front: surfaces[back.first - 1].aperture, back: surfaces[back.first].aperture }
-  spacer.goes_between(front_lens, back_lens)
-    and spacer.leaves_open(open)
-    and clearance.is_in_air(surfaces, back.first, spacer)
-    and spacer.length_tolerance == surfaces[back.first].approach_tolerance
-    and (spacer.is_straight_between(front_lens, back_lens) or open != Apertures {})
+  ring.goes_between(front_lens, back_lens)
+    and ring.leaves_open(open)
+    and clearance.is_in_air(surfaces, back.first, ring)
+    and ring.length_tolerance == surfaces[back.first].approach_tolerance
+    and (ring.is_straight_between(front_lens, back_lens) or open != Apertures {})
 }
 
 // Stacks the parts from the front, going by their own dimensions alone. Returns where that puts the
@@ -114,7 +114,7 @@ fn fit_rings(elements: [Placed], surfaces: [RealSurface]) -> List<Ring> {
   }
 
   claim if succeeds {
-    every i, spacer in result { suits(spacer, elements[i], elements[i + 1], surfaces) }
+    every i, ring in result { suits(ring, elements[i], elements[i + 1], surfaces) }
   }
 
   var rings = List<Ring>(), drift = 0
@@ -128,9 +128,9 @@ fn fit_rings(elements: [Placed], surfaces: [RealSurface]) -> List<Ring> {
     front = surfaces[elements[i].first - 1]
     back = surfaces[elements[i].first]
     wanted = back.position - front.position - drift
-    spacer = fit_ring(elements[i - 1], elements[i], surfaces, wanted)
-    drift = spacer.air_gap(front_lens, back_lens) - wanted
-    rings.push(spacer)
+    ring = fit_ring(elements[i - 1], elements[i], surfaces, wanted)
+    drift = ring.air_gap(front_lens, back_lens) - wanted
+    rings.push(ring)
     proof thicknesses_add_up(elements[i - 1], surfaces)
   }
 
@@ -167,7 +167,7 @@ fn fit_ring(before: Placed, after: Placed, surfaces: [RealSurface], air_gap: Int
   }
 
   straight = ring.fit_straight(front_lens, back_lens, apertures, air_gap, back.approach_tolerance)
-    else fail Problem.no_spacer(front.line, back.line)
+    else fail Problem.no_ring(front.line, back.line)
 
   // It overhangs neither lens, so it always has room.
   proof clearance.a_ring_with_room_is_in_air(surfaces, after.first, straight)

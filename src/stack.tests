@@ -2,7 +2,7 @@ import ./samples { stack_of }
 import ./tolerance { Tolerance }
 
 fn ring_lengths(rows: [Str]) -> Text {
-  stack_of(rows).rings.map(spacer => length.text(spacer.length)).join(" ")
+  stack_of(rows).rings.map(ring => length.text(ring.length)).join(" ")
 }
 
 expect ring_lengths(["50,20,4,F2", "-50,20,,"]) == ""
@@ -24,15 +24,16 @@ test "a ring spans the reference surfaces in its gap, and takes on their toleran
 
 test "a design that can't be stacked is refused" {
   expect stack_of(["0,20,-4,F2", "0,20,,"]) fails Problem.intersecting(2, 3, 0)
-  expect stack_of([
-    "0,20,9,F2", "-11,20,0.001,", "-11,20,4,F2", "-11,20,,",
-  ]) fails Problem.no_spacer(3, 4)
+  expect stack_of(["0,20,9,F2", "-11,20,0.001,", "-11,20,4,F2", "-11,20,,"]) fails Problem.no_ring(
+    3,
+    4,
+  )
 }
 
 test "an aperture is only blamed if it leaves no wall" {
   expect stack_of([
     "0,20,9,F2", "-11,20,0.001,,,,,19.998", "-11,20,4,F2", "-11,20,,",
-  ]) fails Problem.no_spacer(3, 4)
+  ]) fails Problem.no_ring(3, 4)
   expect stack_of([
     "0,20,9,F2", "-11,20,0.001,,,,,19.999", "-11,20,4,F2", "-11,20,,",
   ]) fails Problem.no_wall(3, 4)
@@ -42,9 +43,7 @@ test "an aperture is only blamed if it leaves no wall" {
 fn ring_widths(rows: [Str]) -> Text {
   stack_of(rows).rings
     .flat_map(
-      spacer => [spacer.diameter, spacer.front_bore, spacer.back_bore].map(
-        size => length.text(size)
-      )
+      ring => [ring.diameter, ring.front_bore, ring.back_bore].map(size => length.text(size))
     )
     .join(" ")
 }
