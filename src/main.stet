@@ -13,6 +13,7 @@ import ./real
 import ./register
 import ./report
 import ./stack { Stack }
+import ./warning
 
 // Only `add_to_catalog` writes, and it replaces the whole file while other runs wait.
 claim never uses files except [files.read, io.update]
@@ -34,7 +35,7 @@ type Failure = bad_input(Text) | bad_catalog(Text)
 // By name, the designs that can be made, their warnings, and why the others are withheld.
 data Batch {
   accepted: Map<Text, Stack> = Map(),
-  cautions: Map<Text, List<Text>> = Map(),
+  warnings: Map<Text, List<Text>> = Map(),
   withheld: Map<Text, Text> = Map(),
 }
 
@@ -54,13 +55,13 @@ fn read_designs(files: [cli.File]) -> Batch {
     }
 
     contents = io.read(file.path()) catch e { fail Failure.bad_input("{e}") }
-    (built, cautions) = build_design(contents) catch problem {
+    (built, warnings) = build_design(contents) catch problem {
       batch.withheld[name] = problem.message()
       continue
     }
 
     batch.accepted[name] = built
-    batch.cautions[name] = cautions
+    batch.warnings[name] = warnings
   }
 
   batch
@@ -70,8 +71,8 @@ fn read_designs(files: [cli.File]) -> Batch {
 fn build_design(contents: [u8]) -> (Stack, List<Text>) {
   rows = design.parse(contents)
   built = stack.build(real.find(rows))
-  cautions = report.cautions(rows, built)
-  (built, cautions)
+  warnings = warning.find_all(rows, built)
+  (built, warnings)
 }
 
 // The catalog as it was saved, and the designs whose earlier lists have changed.
@@ -149,8 +150,8 @@ fn run(options: Options) -> u8 {
     }
   }
 
-  for name, cautions in batch.cautions {
-    for caution in cautions { complain("{name}: {caution}") }
+  for name, warnings in batch.warnings {
+    for message in warnings { complain("{name}: {message}") }
   }
 
   for name, _ in batch.accepted {

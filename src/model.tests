@@ -5,7 +5,7 @@ import random
 import ./catalog { Catalog }
 import ./catalog_file
 import ./problem { Problem }
-import ./samples { cautions_for, stack_of }
+import ./samples { warnings_for, stack_of }
 
 // There are few choices, so that the same lens often comes up twice, and surfaces often collide.
 table Radius | value: F64 {
@@ -460,11 +460,11 @@ test "each lens or ring is warned of once, if its lower limit leaves nothing" (
     }
   }
 
-  said = cautions_for(rows_of(caps).map(row => row[..]))
-    .filter(caution => caution.contains("lower limit"))
-    .map(caution => {
-      named = ["center", "edge", "length", "air gap"].filter(name => caution.contains(name))
-      "{caution.cut(':').0}: {named.join(", ")}"
+  said = warnings_for(rows_of(caps).map(row => row[..]))
+    .filter(warning => warning.contains("lower limit"))
+    .map(warning => {
+      named = ["center", "edge", "length", "air gap"].filter(name => warning.contains(name))
+      "{warning.cut(':').0}: {named.join(", ")}"
     })
 
   expect said == wanted
@@ -500,9 +500,9 @@ test "each curve of a design is either in its parts or warned of, and never both
     if row.radius != :flat and not is_made { wanted.push("line {i + 2}") }
   }
 
-  said = cautions_for(texts.map(row => row[..]))
-    .filter(caution => caution.contains("curved surface dropped"))
-  expect said.map(caution => "{caution.cut(':').0}") == wanted
+  said = warnings_for(texts.map(row => row[..]))
+    .filter(warning => warning.contains("curved surface dropped"))
+  expect said.map(warning => "{warning.cut(':').0}") == wanted
 }
 
 // How far the ring reaches into any lens, along the axis. It's 0 if the ring stays out.
@@ -741,6 +741,6 @@ test "a stop is warned of just when it's in a ring's gap, and wider than a bore"
 
   with_stops = rows.map(row => row[..])
   expect stack_of(with_stops).rings == stack_of(rows_of(caps).map(row => row[..])).rings
-  expect cautions_for(with_stops).filter(caution => caution.contains("may cover"))
+  expect warnings_for(with_stops).filter(warning => warning.contains("may cover"))
     == wanted.map(start => "{start} may cover some of this aperture")
 }

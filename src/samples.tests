@@ -4,8 +4,8 @@ import ./catalog_text {
 }
 import ./design
 import ./real { RealSurface }
-import ./report
 import ./stack { Stack }
+import ./warning
 
 // Makes a design from rows of radius, diameter, distance and material. A row may go on to give the
 // tolerances of the first three, and then an aperture. The first row is line 2.
@@ -21,8 +21,8 @@ pub fn real_surfaces(rows: [Str]) -> List<RealSurface> {
 
 pub fn stack_of(rows: [Str]) -> Stack { stack.build(real_surfaces(rows)) }
 
-pub fn cautions_for(rows: [Str]) -> List<Text> {
-  report.cautions(design.parse(design_text(rows)), stack_of(rows))
+pub fn warnings_for(rows: [Str]) -> List<Text> {
+  warning.find_all(design.parse(design_text(rows)), stack_of(rows))
 }
 
 // A cemented doublet, a stop and a single lens.

@@ -1,0 +1,105 @@
+// What the designer is warned of in a design that's accepted.
+import ./design { Surface }
+import ./length
+import ./stack { Stack }
+import ./tolerance { Tolerance }
+
+// The warnings for a design that was built from these rows, in the order that they're printed.
+pub fn find_all(rows: [Surface], design: Stack) -> List<Text> {
+  claim warns_of_lost_curves(result, rows, design)
+
+  dropped_warnings(rows, design)
+    + stop_warnings(rows, design)
+    + light_warnings(design)
+    + limit_warnings(design)
+}
+
+// No curved surface is left out of the parts without a warning.
+spec fn warns_of_lost_curves(said: [Text], rows: [Surface], design: Stack) -> Bool {
+  every index, row in rows {
+    row.radius.kept() == 0
+      or design.surfaces.any(real => real.index == index)
+      or said.has(dropped_warning(row.line))
+  }
+}
+
+// A curve on a reference surface may be all that's left of a lens with a wrong material cell.
+fn dropped_warnings(rows: [Surface], design: Stack) -> List<Text> {
+  claim warns_of_lost_curves(result, rows, design)
+
+  made = Set.of(design.surfaces.map(real => real.index))
+  var found = List<Text>()
+  for index, row in rows {
+    if row.radius.kept() != 0 and not made.has(index) { found.push(dropped_warning(row.line)) }
+  }
+
+  found
+}
+
+fn dropped_warning(line: Int) -> Text {
+  "line {line}: curved surface dropped, since it has the same material on both sides"
+}
+
+// One for each reference surface whose aperture is wider than the ring in its air gap.
+fn stop_warnings(rows: [Surface], design: Stack) -> List<Text> {
+  var found = List<Text>()
+  for index, ring in design.rings {
+    behind = design.elements[index + 1].first
+    bore = min(ring.front_bore, ring.back_bore)
+    for row in rows[design.surfaces[behind - 1].index + 1..design.surfaces[behind].index] {
+      if row.aperture is some(open) and open > bore {
+        found.push(
+          "line {row.line}: a ring of bore {length.text(bore)} may cover some of this aperture"
+        )
+      }
+    }
+  }
+
+  found
+}
+
+fn light_warnings(design: Stack) -> List<Text> {
+  var found = List<Text>()
+  for index, ring in design.rings {
+    behind = design.elements[index + 1].first
+    for surface in design.surfaces[behind - 1..behind + 1] {
+      if surface.aperture is none and ring.is_inside(surface.curve) {
+        found.push(
+          "line {surface.line}: a ring of diameter {length.text(ring.diameter)} rests well inside "
+            + "this surface, and may block light"
+        )
+      }
+    }
+  }
+
+  found
+}
+
+// One for each lens or ring of which its lower limit leaves nothing, from front to back.
+fn limit_warnings(design: Stack) -> List<Text> {
+  var found = List<Text?>()
+  for index, placed in design.elements {
+    for k, single in placed.element.lenses {
+      line = design.surfaces[placed.first + k].line
+      sizes = [("center", Int(single.thickness)), ("edge", single.listed_edge_thickness())]
+      found.push(limit_warning(line, "lens", sizes, single.thickness_tolerance))
+    }
+
+    ring = design.rings.get(index) else break
+    behind = design.elements[index + 1].first
+    (front, back) = (design.surfaces[behind - 1], design.surfaces[behind])
+    sizes = [("length", Int(ring.length)), ("air gap", back.position - front.position)]
+    found.push(limit_warning(front.line, "ring", sizes, ring.length_tolerance))
+  }
+
+  found.filter_map(warning => warning)
+}
+
+fn limit_warning(line: Int, kind: Str, sizes: [(Str, Int)], tolerance: Tolerance?) -> Text? {
+  lower = (try tolerance).lower
+  lost = sizes
+    .filter(((_, size)) => size + lower <= 0)
+    .map(((name, size)) => "{name} ({length.text(size)})")
+  if lost.is_empty() { return none }
+  "line {line}: the lower limit of {length.text(lower)} leaves nothing of the {kind}'s {lost.join(" or ")}"
+}
