@@ -36,7 +36,7 @@ pub spec fn is_made_from(placed: Placed, surfaces: [RealSurface]) -> Bool {
     }
 }
 
-spec fn fills(lens: Lens, front: RealSurface, back: RealSurface) -> Bool {
+pub spec fn fills(lens: Lens, front: RealSurface, back: RealSurface) -> Bool {
   front.material == :glass(lens.glass)
     and lens.thickness == back.position - front.position
     and lens.thickness_tolerance == back.approach_tolerance

@@ -1,5 +1,6 @@
 // A ring is a tube with square-cut ends, which holds two lenses apart. The catalog calls it a
 // spacer if it has one bore, and a taper if it has two.
+import ./air_gap { AirGap }
 import ./cone { Cone }
 import ./curve { Curve }
 import ./length { Extent, Length, kilometer, micrometer }
@@ -79,9 +80,6 @@ pub fn Ring.is_inside(self, face: Curve) -> Bool {
   @diameter < face.diameter - 2 * usual_wall(face.diameter)
 }
 
-// The clear apertures of the faces in front of a ring and behind it.
-pub data Apertures { front: Extent? = none, back: Extent? = none }
-
 // The wall, or a thinner one of whole micrometers that clears the aperture. It's 0 or less if none
 // does.
 fn thinned(wall: Int, diameter: Extent, aperture: Extent?) -> Int {
@@ -89,53 +87,47 @@ fn thinned(wall: Int, diameter: Extent, aperture: Extent?) -> Int {
   min(wall, (diameter - open).floor_div(2 * micrometer) * micrometer)
 }
 
-fn Apertures.thin(self, wall: Int, diameter: Extent) -> Int {
-  min(thinned(wall, diameter, @front), thinned(wall, diameter, @back))
+// The wall of a straight ring, thinned to clear both of the gap's apertures.
+fn thinned_for_both(wall: Int, gap: AirGap) -> Int {
+  diameter = gap.smaller_diameter()
+  min(thinned(wall, diameter, gap.front.aperture), thinned(wall, diameter, gap.back.aperture))
 }
 
-// True if a straight ring between these lenses can clear both apertures, and still have a wall.
-pub fn Apertures.leave_a_wall(self, front: Lens, back: Lens) -> Bool {
-  @thin(micrometer, min(front.diameter(), back.diameter())) > 0
+// True if a straight ring in this gap can clear both apertures, and still have a wall.
+pub fn leaves_a_wall(gap: AirGap) -> Bool { thinned_for_both(micrometer, gap) > 0 }
+
+// What a fitted ring promises. It holds the gap's vertices this far apart, to the nearest
+// micrometer, and has the gap's tolerance. It can be made to go between the two lenses, leaves
+// their apertures open, and reaches into neither face.
+pub spec fn Ring.fits(self, gap: AirGap, distance: Int) -> Bool {
+  -micrometer / 2 < @air_gap(gap.front_lens, gap.back_lens) - distance <= micrometer / 2
+    and @length_tolerance == gap.back.approach_tolerance
+    and @goes_between(gap.front_lens, gap.back_lens)
+    and @leaves_open(gap.front.aperture, gap.back.aperture)
+    and @stays_out_of(gap.front_lens.back.curve)
+    and @reversed().stays_out_of(gap.back_lens.front.curve)
 }
 
 // Returns a ring that's as wide as the smaller lens, and has one bore.
-pub fn fit_straight(
-  front: Lens,
-  back: Lens,
-  apertures: Apertures,
-  air_gap: Int,
-  length_tolerance: Tolerance?,
-) -> Ring? {
-  require -3 * kilometer <= air_gap <= 3 * kilometer
-  claim if result is some(ring) {
-    -micrometer / 2 < ring.air_gap(front, back) - air_gap <= micrometer / 2
-  }
-
-  claim if result is some(ring) {
-    ring.goes_between(front, back) and ring.leaves_open(apertures)
-  }
-
-  claim if result is some(ring) { ring.length_tolerance == length_tolerance }
-  claim if result is some(ring) {
-    ring.stays_out_of(front.back.curve) and ring.reversed().stays_out_of(back.front.curve)
-  } by {
+pub fn fit_straight(gap: AirGap, distance: Int) -> Ring? {
+  require -3 * kilometer <= distance <= 3 * kilometer
+  claim if result is some(ring) { ring.fits(gap, distance) } by {
     // A straight hole narrows from neither end.
     if result is some(ring) {
-      a_widening_hole_stays_out(ring, front.back.curve)
-      a_widening_hole_stays_out(ring.reversed(), back.front.curve)
+      a_widening_hole_stays_out(ring, gap.front_lens.back.curve)
+      a_widening_hole_stays_out(ring.reversed(), gap.back_lens.front.curve)
     }
   }
 
-  claim if result is some(ring) { ring.is_straight_between(front, back) }
+  claim if result is some(ring) { ring.is_straight_between(gap.front_lens, gap.back_lens) }
 
-  diameter = min(front.diameter(), back.diameter())
-  var wall = usual_wall(diameter)
+  var wall = usual_wall(gap.smaller_diameter())
   while wall > 0 {
-    if tube(diameter, wall, length_tolerance).cut(front, back, air_gap) is not none {
+    if tube(gap, wall).cut(gap, distance) is not none {
       // Thinning comes after halving, so an aperture that's cleared anyway changes no ring.
-      clear = apertures.thin(wall, diameter)
+      clear = thinned_for_both(wall, gap)
       if clear <= 0 { return none }
-      return tube(diameter, clear, length_tolerance).cut(front, back, air_gap)
+      return tube(gap, clear).cut(gap, distance)
     }
 
     // Where a convex face nests closely in a concave one, only a thinner wall fits between them.
@@ -146,45 +138,29 @@ pub fn fit_straight(
 }
 
 // True if the lenses differ in diameter, and the wider one's aperture is over 95% of the narrower.
-pub fn Apertures.call_for_a_wide_ring(self, front: Lens, back: Lens) -> Bool {
-  if front.diameter() == back.diameter() { return false }
-  aperture = if front.diameter() > back.diameter() { @front } else { @back }
-  aperture is some(open) and 100 * open > 95 * min(front.diameter(), back.diameter())
+pub fn calls_for_a_wide_ring(gap: AirGap) -> Bool {
+  (front, back) = (gap.front_lens.diameter(), gap.back_lens.diameter())
+  if front == back { return false }
+  aperture = if front > back { gap.front.aperture } else { gap.back.aperture }
+  aperture is some(open) and 100 * open > 95 * gap.smaller_diameter()
 }
 
 // Returns a ring that's as wide as the wider lens, and has a bore to suit each. It stays out of
 // these two faces, but may reach into a lens beyond the narrower one.
-pub fn fit_wide(
-  front: Lens,
-  back: Lens,
-  apertures: Apertures,
-  air_gap: Int,
-  length_tolerance: Tolerance?,
-) -> Ring? {
-  require -3 * kilometer <= air_gap <= 3 * kilometer
-  claim if result is some(ring) {
-    -micrometer / 2 < ring.air_gap(front, back) - air_gap <= micrometer / 2
-  }
-
-  claim if result is some(ring) {
-    ring.goes_between(front, back) and ring.leaves_open(apertures)
-  }
-
-  claim if result is some(ring) { ring.length_tolerance == length_tolerance }
-  claim if result is some(ring) {
-    ring.stays_out_of(front.back.curve) and ring.reversed().stays_out_of(back.front.curve)
-  }
+pub fn fit_wide(gap: AirGap, distance: Int) -> Ring? {
+  require -3 * kilometer <= distance <= 3 * kilometer
+  claim if result is some(ring) { ring.fits(gap, distance) }
 
   blank = Ring {
-    diameter: max(front.diameter(), back.diameter()),
-    front_bore: try own_bore(front.diameter(), apertures.front),
-    back_bore: try own_bore(back.diameter(), apertures.back),
+    diameter: max(gap.front_lens.diameter(), gap.back_lens.diameter()),
+    front_bore: try own_bore(gap.front_lens.diameter(), gap.front.aperture),
+    back_bore: try own_bore(gap.back_lens.diameter(), gap.back.aperture),
     length: 0,
-    length_tolerance,
+    length_tolerance: gap.tolerance(),
   }
 
-  ring = try blank.cut(front, back, air_gap)
-  if ring.clears(front.back.curve) and ring.reversed().clears(back.front.curve) {
+  ring = try blank.cut(gap, distance)
+  if ring.clears(gap.front_lens.back.curve) and ring.reversed().clears(gap.back_lens.front.curve) {
     ring
   } else {
     none
@@ -237,18 +213,19 @@ proof fn a_widening_hole_stays_out(ring: Ring, face: Curve) {
   }
 }
 
-// A straight ring that has yet to be cut to length.
-fn tube(diameter: Extent, wall: Extent, length_tolerance: Tolerance?) -> Ring {
+// A straight ring for the gap, which has yet to be cut to length.
+fn tube(gap: AirGap, wall: Extent) -> Ring {
+  diameter = gap.smaller_diameter()
   bore = diameter - 2 * wall
-  Ring { diameter, front_bore: bore, back_bore: bore, length: 0, length_tolerance }
+  Ring { diameter, front_bore: bore, back_bore: bore, length: 0, length_tolerance: gap.tolerance() }
 }
 
-// The same ring, at the whole number of micrometers that comes nearest to making this air gap.
-// Returns none if that leaves it no length.
-fn Ring.cut(self, front: Lens, back: Lens, air_gap: Int) -> Ring? {
-  require -3 * kilometer <= air_gap <= 3 * kilometer
+// The same ring, at the whole number of micrometers that comes nearest to holding the gap's
+// vertices this far apart. Returns none if that leaves it no length.
+fn Ring.cut(self, gap: AirGap, distance: Int) -> Ring? {
+  require -3 * kilometer <= distance <= 3 * kilometer
 
-  whole = length.to_whole_micrometers(@length + air_gap - @air_gap(front, back))
+  whole = length.to_whole_micrometers(@length + distance - @air_gap(gap.front_lens, gap.back_lens))
   if whole > 0 { Ring { ..self, length: try Extent.of(whole) } } else { none }
 }
 
@@ -258,8 +235,8 @@ pub spec fn Ring.is_straight_between(self, front: Lens, back: Lens) -> Bool {
 }
 
 // Neither end covers any of its face's aperture.
-pub spec fn Ring.leaves_open(self, apertures: Apertures) -> Bool {
-  @front_bore >= (apertures.front else 0) and @back_bore >= (apertures.back else 0)
+pub spec fn Ring.leaves_open(self, front_aperture: Extent?, back_aperture: Extent?) -> Bool {
+  @front_bore >= (front_aperture else 0) and @back_bore >= (back_aperture else 0)
 }
 
 // The ring has a length of whole micrometers, and a wall and a hole at each end.

@@ -1,5 +1,6 @@
 import ./length { millimeter }
 import ./lens { Face }
+import ./real { RealSurface }
 
 // A lens with the same curve on both sides, which is convex if the radius is positive.
 fn lens(radius: Int, diameter: Int) -> Lens {
@@ -14,8 +15,33 @@ fn lens(radius: Int, diameter: Int) -> Lens {
   }
 }
 
-fn fitted(front: Lens, back: Lens, gap_micrometers: Int, open: Apertures = Apertures {}) -> Text {
-  ring = fit_straight(front, back, open, gap_micrometers * micrometer, none) else return "none"
+// A surface with this curve and aperture. Fitting a ring goes by nothing else that's here.
+fn surface(curve: Curve, aperture: Extent?) -> RealSurface {
+  RealSurface {
+    index: 0,
+    line: 0,
+    position: 0,
+    curve,
+    aperture,
+    material: :air,
+    radius_tolerance: none,
+    diameter_tolerance: none,
+    approach_tolerance: none,
+  }
+}
+
+data Apertures { front: Extent? = none, back: Extent? = none }
+
+fn fitted(
+  front_lens: Lens,
+  back_lens: Lens,
+  gap_micrometers: Int,
+  open: Apertures = Apertures {},
+) -> Text {
+  front = surface(front_lens.back.curve.reversed(), open.front)
+  back = surface(back_lens.front.curve, open.back)
+  gap = AirGap { front, back, front_lens, back_lens, behind: 2 }
+  ring = fit_straight(gap, gap_micrometers * micrometer) else return "none"
   expect not ring.is_tapered()
   [ring.diameter, ring.front_bore, ring.length].map(size => length.text(size)).join(" ")
 }

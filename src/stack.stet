@@ -1,11 +1,12 @@
 // Turns a design's real surfaces into elements, with a ring between each one and the next.
+import ./air_gap { AirGap }
 import ./clearance
 import ./element { Placed }
 import ./length { micrometer }
 import ./lens { Lens }
 import ./problem { Problem }
 import ./real { RealSurface }
-import ./ring { Apertures, Ring }
+import ./ring { Ring }
 
 // Only `build` makes one, so a design can't get to the catalog without its checks.
 pub type Stack {
@@ -32,17 +33,24 @@ pub type Stack {
     }
   }
 
+// The gap that the ring with this index spans.
+pub fn Stack.gap(self, index: Size) -> AirGap {
+  require index < @rings.size
+
+  air_gap.between(@elements[index], @elements[index + 1], @surfaces)
+}
+
 // The ring can be made to go between these elements, leaves their apertures open, stays out of all
 // glass, and has the tolerance of the gap that it keeps. Only an aperture makes it a wide one.
 pub spec fn suits(ring: Ring, front: Placed, back: Placed, surfaces: [RealSurface]) -> Bool {
   if not (0 < back.first < surfaces.size) { return false }
   (front_lens, back_lens) = (front.element.last_lens(), back.element.first_lens())
-  open = Apertures { front: surfaces[back.first - 1].aperture, back: surfaces[back.first].aperture }
+  (front_open, back_open) = (surfaces[back.first - 1].aperture, surfaces[back.first].aperture)
   ring.goes_between(front_lens, back_lens)
-    and ring.leaves_open(open)
+    and ring.leaves_open(front_open, back_open)
     and clearance.is_in_air(surfaces, back.first, ring)
     and ring.length_tolerance == surfaces[back.first].approach_tolerance
-    and (ring.is_straight_between(front_lens, back_lens) or open != Apertures {})
+    and (ring.is_straight_between(front_lens, back_lens) or front_open != none or back_open != none)
 }
 
 // Stacks the parts from the front, going by their own dimensions alone. Returns where that puts the
@@ -123,13 +131,10 @@ fn fit_rings(elements: [Placed], surfaces: [RealSurface]) -> List<Ring> {
     invariant restacked(elements, rings)
       == surfaces[elements[i - 1].first].position - surfaces[0].position + drift
 
-    front_lens = elements[i - 1].element.last_lens()
-    back_lens = elements[i].element.first_lens()
-    front = surfaces[elements[i].first - 1]
-    back = surfaces[elements[i].first]
-    wanted = back.position - front.position - drift
-    ring = fit_ring(elements[i - 1], elements[i], surfaces, wanted)
-    drift = ring.air_gap(front_lens, back_lens) - wanted
+    gap = air_gap.between(elements[i - 1], elements[i], surfaces)
+    wanted = gap.distance() - drift
+    ring = fit_ring(gap, wanted, surfaces)
+    drift = ring.air_gap(gap.front_lens, gap.back_lens) - wanted
     rings.push(ring)
     proof thicknesses_add_up(elements[i - 1], surfaces)
   }
@@ -138,39 +143,25 @@ fn fit_rings(elements: [Placed], surfaces: [RealSurface]) -> List<Ring> {
 }
 
 // A wide ring if it's called for and fits, or else a straight one.
-fn fit_ring(before: Placed, after: Placed, surfaces: [RealSurface], air_gap: Int) -> Ring {
-  proved require element.is_made_from(before, surfaces) and element.is_made_from(after, surfaces)
-  proved require after.first == element.end_of(before) and clearance.is_clear(surfaces)
-  claim if succeeds { suits(result, before, after, surfaces) }
+fn fit_ring(gap: AirGap, distance: Int, surfaces: [RealSurface]) -> Ring {
+  proved require gap.is_in(surfaces) and clearance.is_clear(surfaces)
   claim if succeeds {
-    -micrometer / 2
-      < result.air_gap(before.element.last_lens(), after.element.first_lens()) - air_gap
-      <= micrometer / 2
+    result.fits(gap, distance) and clearance.is_in_air(surfaces, gap.behind, result)
   }
 
-  front_lens = before.element.last_lens()
-  back_lens = after.element.first_lens()
-  front = surfaces[after.first - 1]
-  back = surfaces[after.first]
-
-  apertures = Apertures { front: front.aperture, back: back.aperture }
-  if apertures.call_for_a_wide_ring(front_lens, back_lens)
-      and ring.fit_wide(front_lens, back_lens, apertures, air_gap, back.approach_tolerance)
-        is some(wide)
-      and clearance.has_room(surfaces, after.first, wide) {
-    proof clearance.a_ring_with_room_is_in_air(surfaces, after.first, wide)
+  if ring.calls_for_a_wide_ring(gap)
+      and ring.fit_wide(gap, distance) is some(wide)
+      and clearance.has_room(surfaces, gap.behind, wide) {
+    proof clearance.a_ring_with_room_is_in_air(surfaces, gap.behind, wide)
     return wide
   }
 
-  if not apertures.leave_a_wall(front_lens, back_lens) {
-    fail Problem.no_wall(front.line, back.line)
-  }
-
-  straight = ring.fit_straight(front_lens, back_lens, apertures, air_gap, back.approach_tolerance)
-    else fail Problem.no_ring(front.line, back.line)
+  if not ring.leaves_a_wall(gap) { fail Problem.no_wall(gap.front.line, gap.back.line) }
+  straight =
+    ring.fit_straight(gap, distance) else fail Problem.no_ring(gap.front.line, gap.back.line)
 
   // It overhangs neither lens, so it always has room.
-  proof clearance.a_ring_with_room_is_in_air(surfaces, after.first, straight)
+  proof clearance.a_ring_with_room_is_in_air(surfaces, gap.behind, straight)
   straight
 }
 

@@ -44,9 +44,9 @@ fn dropped_warning(line: Int) -> Text {
 fn stop_warnings(rows: [Surface], design: Stack) -> List<Text> {
   var found = List<Text>()
   for index, ring in design.rings {
-    behind = design.elements[index + 1].first
+    gap = design.gap(index)
     bore = min(ring.front_bore, ring.back_bore)
-    for row in rows[design.surfaces[behind - 1].index + 1..design.surfaces[behind].index] {
+    for row in rows[gap.front.index + 1..gap.back.index] {
       if row.aperture is some(open) and open > bore {
         found.push(
           "line {row.line}: a ring of bore {length.text(bore)} may cover some of this aperture"
@@ -61,8 +61,8 @@ fn stop_warnings(rows: [Surface], design: Stack) -> List<Text> {
 fn light_warnings(design: Stack) -> List<Text> {
   var found = List<Text>()
   for index, ring in design.rings {
-    behind = design.elements[index + 1].first
-    for surface in design.surfaces[behind - 1..behind + 1] {
+    gap = design.gap(index)
+    for surface in [gap.front, gap.back] {
       if surface.aperture is none and ring.is_inside(surface.curve) {
         found.push(
           "line {surface.line}: a ring of diameter {length.text(ring.diameter)} rests well inside "
@@ -86,10 +86,9 @@ fn limit_warnings(design: Stack) -> List<Text> {
     }
 
     ring = design.rings.get(index) else break
-    behind = design.elements[index + 1].first
-    (front, back) = (design.surfaces[behind - 1], design.surfaces[behind])
-    sizes = [("length", Int(ring.length)), ("air gap", back.position - front.position)]
-    found.push(limit_warning(front.line, "ring", sizes, ring.length_tolerance))
+    gap = design.gap(index)
+    sizes = [("length", Int(ring.length)), ("air gap", gap.distance())]
+    found.push(limit_warning(gap.front.line, "ring", sizes, ring.length_tolerance))
   }
 
   found.filter_map(warning => warning)
