@@ -1,6 +1,10 @@
 // What the designer is warned of in a design that's accepted.
+import ./air_gap { AirGap }
 import ./design { Surface }
+import ./element { Placed }
 import ./length
+import ./real { RealSurface }
+import ./ring { Ring }
 import ./stack { Stack }
 import ./tolerance { Tolerance }
 
@@ -58,6 +62,7 @@ fn stop_warnings(rows: [Surface], design: Stack) -> List<Text> {
   found
 }
 
+// One for each face that has no aperture, and whose ring rests well inside it.
 fn light_warnings(design: Stack) -> List<Text> {
   var found = List<Text>()
   for index, ring in design.rings {
@@ -77,23 +82,34 @@ fn light_warnings(design: Stack) -> List<Text> {
 
 // One for each lens or ring of which its lower limit leaves nothing, from front to back.
 fn limit_warnings(design: Stack) -> List<Text> {
-  var found = List<Text?>()
-  for index, placed in design.elements {
-    for k, single in placed.element.lenses {
-      line = design.surfaces[placed.first + k].line
-      sizes = [("center", Int(single.thickness)), ("edge", single.listed_edge_thickness())]
-      found.push(limit_warning(line, "lens", sizes, single.thickness_tolerance))
-    }
-
-    ring = design.rings.get(index) else break
-    gap = design.gap(index)
-    sizes = [("length", Int(ring.length)), ("air gap", gap.distance())]
-    found.push(limit_warning(gap.front.line, "ring", sizes, ring.length_tolerance))
+  var found = lens_limit_warnings(design.elements[0], design.surfaces)
+  for index, ring in design.rings {
+    if ring_limit_warning(ring, design.gap(index)) is some(message) { found.push(message) }
+    found.append(lens_limit_warnings(design.elements[index + 1], design.surfaces))
   }
 
-  found.filter_map(warning => warning)
+  found
 }
 
+fn lens_limit_warnings(placed: Placed, surfaces: [RealSurface]) -> List<Text> {
+  var found = List<Text>()
+  for k, lens in placed.element.lenses {
+    line = surfaces[placed.first + k].line
+    sizes = [("center", Int(lens.thickness)), ("edge", lens.listed_edge_thickness())]
+    if limit_warning(line, "lens", sizes, lens.thickness_tolerance) is some(message) {
+      found.push(message)
+    }
+  }
+
+  found
+}
+
+fn ring_limit_warning(ring: Ring, gap: AirGap) -> Text? {
+  sizes = [("length", Int(ring.length)), ("air gap", gap.distance())]
+  limit_warning(gap.front.line, "ring", sizes, ring.length_tolerance)
+}
+
+// Names each of a part's sizes that its lower limit takes away. Returns none if it leaves them all.
 fn limit_warning(line: Int, kind: Str, sizes: [(Str, Int)], tolerance: Tolerance?) -> Text? {
   lower = (try tolerance).lower
   lost = sizes
