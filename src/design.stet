@@ -9,6 +9,9 @@ import ./tolerance { PreciseTolerance, Tolerance }
 
 pub type Material = air | glass(Glass)
 
+// An infinite aperture isn't the same as a blank one, since only a reference surface may have it.
+pub type Aperture = blank | infinite | finite(Extent)
+
 // A distance and its tolerance have all of their decimals, since it may be only a piece of a
 // thickness or an air gap. So does a radius, since a tiny one isn't a flat.
 pub data Surface {
@@ -20,7 +23,7 @@ pub data Surface {
   radius_tolerance: Tolerance? = none,
   diameter_tolerance: Tolerance? = none,
   distance_tolerance: PreciseTolerance? = none,
-  aperture: Extent? = none,  // This is 0 if it's infinite, as a real surface can have neither.
+  aperture: Aperture = :blank,
 }
 
 table Column   | is_required: Bool {
@@ -122,9 +125,9 @@ fn read_extent(row: csv.Reader, column: Column) -> Extent? {
   Extent.of(try read_length(row, column)?.kept()) else fail bad_cell(row, column, "positive")
 }
 
-fn read_aperture(row: csv.Reader) -> Extent? {
-  if cell(row, :aperture).is_empty() { return none }
-  read_extent(row, :aperture) else 0
+fn read_aperture(row: csv.Reader) -> Aperture {
+  if cell(row, :aperture).is_empty() { return :blank }
+  if read_extent(row, :aperture) is some(open) { :finite(open) } else { :infinite }
 }
 
 fn read_material(row: csv.Reader) -> Material {

@@ -1,6 +1,6 @@
 // Drops a design's reference surfaces, and works out where the real ones are.
 import ./curve { Curve }
-import ./design { Material, Surface }
+import ./design { Aperture, Material, Surface }
 import ./length { Extent, Length }
 import ./precise { grains_per_picometer, is_nearest }
 import ./problem { Problem }
@@ -74,11 +74,18 @@ spec fn is_as_designed(real: RealSurface, surfaces: [Surface]) -> Bool {
   is_nearest(real.curve.radius, surface.radius.in_grains())
     and (real.curve.radius == 0) == (surface.radius.in_grains() == 0)
     and real.curve.diameter == surface.diameter
-    and real.aperture == surface.aperture
-    and (real.aperture is none or real.aperture is some(open) and 0 < open <= real.curve.diameter)
+    and has_aperture(real, surface.aperture)
     and real.material == surface.material
     and real.radius_tolerance == surface.radius_tolerance
     and real.diameter_tolerance == surface.diameter_tolerance
+}
+
+spec fn has_aperture(real: RealSurface, designed: Aperture) -> Bool {
+  match designed {
+    :blank => real.aperture is none
+    :infinite => false
+    :finite(open) => real.aperture == open and 0 < open <= real.curve.diameter
+  }
 }
 
 pub fn find(surfaces: [Surface]) -> List<RealSurface> {
@@ -148,13 +155,15 @@ fn radius_of(surface: Surface) -> Length {
 }
 
 fn aperture_of(surface: Surface) -> Extent? {
-  aperture = try surface.aperture
-  if surface.diameter is some(diameter) and 0 < aperture <= diameter { return aperture }
-  fail Problem.bad_cell(
-    surface.line,
-    "aperture",
-    "blank, or above 0 and at most the diameter, at 9 decimals",
-  )
+  match surface.aperture {
+    :blank => none
+    :finite(open) if surface.diameter is some(diameter) and 0 < open <= diameter => open
+    :finite(_) | :infinite => fail Problem.bad_cell(
+      surface.line,
+      "aperture",
+      "blank, or above 0 and at most the diameter, at 9 decimals",
+    )
+  }
 }
 
 // A distance may be negative, as it is when a designer steps back to a pupil. Only the sum is

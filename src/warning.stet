@@ -44,14 +44,15 @@ fn dropped_warning(line: Int) -> Text {
   "line {line}: curved surface dropped, since it has the same material on both sides"
 }
 
-// One for each reference surface whose aperture is wider than the ring in its air gap.
+// One for each reference surface whose aperture is wider than the ring in its air gap. An
+// infinite aperture sets no size, so it gets none.
 fn stop_warnings(rows: [Surface], design: Stack) -> List<Text> {
   var found = List<Text>()
   for index, ring in design.rings {
     gap = design.gap(index)
     bore = min(ring.front_bore, ring.back_bore)
     for row in rows[gap.front.index + 1..gap.back.index] {
-      if row.aperture is some(open) and open > bore {
+      if row.aperture is :finite(open) and open > bore {
         found.push(
           "line {row.line}: a ring of bore {length.text(bore)} may cover some of this aperture"
         )
