@@ -198,10 +198,7 @@ spec fn is_on_its_side(
 }
 
 pub proof fn a_ring_with_room_is_in_air(surfaces: [RealSurface], behind: Size, ring: Ring) {
-  require 0 < behind < surfaces.size,
-    surfaces.size <= 1 << 48,
-    is_clear(surfaces),
-    ring.can_be_made()
+  require 0 < behind < surfaces.size, is_clear(surfaces), ring.can_be_made()
   require ring.stays_out_of(surfaces[behind - 1].curve.reversed())
   require ring.reversed().stays_out_of(surfaces[behind].curve)
   require has_room(surfaces, behind, ring)
@@ -232,10 +229,7 @@ proof fn earlier_glass_stays_in_front(
   diameter: Extent,
   along: Int,
 ) {
-  require index < behind < surfaces.size,
-    surfaces.size <= 1 << 48,
-    is_clear(surfaces),
-    ring.can_be_made()
+  require index < behind < surfaces.size, is_clear(surfaces), ring.can_be_made()
   require ring.stays_out_of(surfaces[behind - 1].curve.reversed())
   require misses(surfaces, behind, ring, index)
   claim is_on_its_side(surfaces, behind, ring, index, diameter, along)
@@ -261,10 +255,7 @@ proof fn later_glass_stays_behind(
   diameter: Extent,
   along: Int,
 ) {
-  require 0 < behind <= index < surfaces.size,
-    surfaces.size <= 1 << 48,
-    is_clear(surfaces),
-    ring.can_be_made()
+  require 0 < behind <= index < surfaces.size, is_clear(surfaces), ring.can_be_made()
   require ring.reversed().stays_out_of(surfaces[behind].curve)
   require misses(surfaces, behind, ring, index)
   claim is_on_its_side(surfaces, behind, ring, index, diameter, along)
