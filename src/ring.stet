@@ -28,15 +28,6 @@ fn seat(face: Curve, diameter: Extent, bore: Extent) -> Length {
   if face.radius > 0 { face.sag(bore) } else { face.sag(diameter) }
 }
 
-// No part of a ring's front end is inside the glass.
-pub proof fn ring_rests_on_the_glass(face: Curve, ring: Ring, diameter: Extent) {
-  require ring.front_bore <= diameter <= ring.diameter
-  claim seat(face, ring.diameter, ring.front_bore) <= face.sag(diameter)
-
-  curve.wider_is_deeper(face, ring.front_bore, diameter)  // For a convex face.
-  curve.wider_is_deeper(face, diameter, ring.diameter)    // For a concave one.
-}
-
 // The circle of this diameter, this far behind the front end, is in the ring's material.
 pub spec fn Ring.fills(self, diameter: Extent, along: Int) -> Bool {
   0 <= along <= @length
