@@ -325,7 +325,7 @@ fn read_parts(entries: [Entry]) -> Register {
   known
 }
 
-// What this skips or can't read is noticed when `decode` writes the part again and compares.
+// What this skips or can't read is noticed when `read_parts` writes the part again and compares.
 fn read_part(known: Register, saved: Entry) -> Part? {
   match saved {
     :lens(single) => part.of_lens(Lens {

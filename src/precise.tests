@@ -83,15 +83,15 @@ test "a length reads back as it was written" (given: Length) {
   expect parse(length.text(given)) == Precise { picometers: given }
 }
 
-// `Millimeters.read` is how designs were read when they could have only 9 decimals.
-test "every short text that was a length is the same length, and no other has become one" {
+// `parse` tries `Millimeters.read` first, which is quicker. Only more decimals may get past it.
+test "the quick and the long way of reading a number agree on every short text" {
   var texts: List<Text> = [""]
   for _ in 0..5 {
     texts = texts.flat_map(text => "+-.eE019".chars.map(c => "{text}{c}"))
     for text in texts {
       expect parse_by_digits(text) == parse(text)
-      before = Millimeters.read(text).map(number => Length.of(number.units)) else none
-      if before is some(picometers) {
+      quick = Millimeters.read(text).map(number => Length.of(number.units)) else none
+      if quick is some(picometers) {
         expect parse(text) == Precise { picometers }
       } else {
         expect parse(text) is none or parse(text)?.grains != 0
