@@ -52,17 +52,26 @@ data Row {
 
 type Rows = List<Row> where it.size <= 12
 
-// A real surface. The radius is positive if its center is behind it.
+// What the catalog keeps of a real surface. The radius is positive if its center is behind it.
 data Cap {
   position: F64,
   radius: F64,
   diameter: F64,
   behind: Text,
   radius_limits: Limits?,
-  diameter_limits: Limits? = none,  // As written on its row. The catalog doesn't keep these.
   distance_limits: Limits? = none,  // Of the distance to the next one, if there is one.
   face_limits: (Limits?, Limits?) = (none, none),  // Of the diameters of the lens behind it.
-  aperture: F64? = none,  // The catalog doesn't keep this either.
+}
+
+// A real surface of a design: what the catalog should keep of it, and what only its row says.
+data Designed { cap: Cap, diameter_limits: Limits? = none, aperture: F64? = none }
+
+fn caps_of(design: [Designed]) -> List<Cap> { design.map(surface => surface.cap) }
+
+// The same design, written from its other end.
+fn written_backward(design: [Designed]) -> List<Designed> {
+  turned = turned_around(caps_of(design))
+  List.filled_by(design.size, i => Designed { ..design[design.size - 1 - i], cap: turned[i] })
 }
 
 fn Row.signed_radius(self) -> F64 {
@@ -85,47 +94,50 @@ fn completed(rows: [Row]) -> List<Row> {
   (copy rows) + [Row { ..last, medium: :crown }, last]
 }
 
-fn designed(rows: [Row]) -> List<Cap> {
-  var caps = List<Cap>(), medium = Medium.air, position = 0.0
+// The real surfaces that these rows describe.
+fn designed(rows: [Row]) -> List<Designed> {
+  var design = List<Designed>(), medium = Medium.air, position = 0.0
   for row in rows {
     if row.medium != medium {
-      caps.push(Cap {
+      cap = Cap {
         position,
         radius: row.signed_radius(),
         diameter: row.width.value,
         behind: row.medium.name.upper_ascii(),
         radius_limits: if row.radius is :flat { none } else { row.radius_allowance.limits },
-        diameter_limits: row.width_allowance.limits,
-      })
+      }
+
+      design.push(Designed { cap, diameter_limits: row.width_allowance.limits })
     }
 
     medium = row.medium
-    if caps.is_empty() { continue }
+    if design.is_empty() { continue }
     position += row.distance.value
     if row.distance_allowance.limits is some((upper, lower)) {
-      so_far = caps[caps.size - 1].distance_limits else (0, 0)
-      caps[caps.size - 1].distance_limits = (so_far.0 + upper, so_far.1 + lower)
+      edit last = design[design.size - 1].cap
+      so_far = last.distance_limits else (0, 0)
+      last.distance_limits = (so_far.0 + upper, so_far.1 + lower)
     }
   }
 
-  caps[caps.size - 1].distance_limits = none
-  for i in 1..caps.size {
-    if caps[i - 1].behind == "AIR" { continue }
-    rim = rim_limits(caps[i - 1], caps[i])
-    caps[i - 1].face_limits = if rim.size == 1 {
+  design[design.size - 1].cap.distance_limits = none
+  for i in 1..design.size {
+    if design[i - 1].cap.behind == "AIR" { continue }
+    rim = rim_limits(design[i - 1], design[i])
+    design[i - 1].cap.face_limits = if rim.size == 1 {
       (rim[0], rim[0])
     } else {
-      (caps[i - 1].diameter_limits, caps[i].diameter_limits)
+      (design[i - 1].diameter_limits, design[i].diameter_limits)
     }
   }
 
-  caps
+  design
 }
 
 // The different tolerances that are given for the rim between two surfaces, if there's one rim.
-fn rim_limits(front: Cap, back: Cap) -> List<Limits> {
-  if front.behind == "AIR" or front.diameter != back.diameter { return [] }
-  Set.of([front, back].filter_map(cap => cap.diameter_limits)).keys()
+fn rim_limits(front: Designed, back: Designed) -> List<Limits> {
+  if front.cap.behind == "AIR" or front.cap.diameter != back.cap.diameter { return [] }
+  Set.of([front, back].filter_map(surface => surface.diameter_limits)).keys()
 }
 
 // The same instrument, described from its other end.
@@ -200,7 +212,7 @@ fn cap_of(face: json.Node, direction: F64, position: F64, behind: Str) -> Cap {
 }
 
 // The surfaces of a lens or a group, with the first at 0.
-fn caps_of(file: json.Node, number: Str, is_reversed: Bool) -> List<Cap> {
+fn part_caps(file: json.Node, number: Str, is_reversed: Bool) -> List<Cap> {
   part = part_named(file, number)
   var caps = List<Cap>()
   if part.at("kind").text() == "lens" {
@@ -218,7 +230,7 @@ fn caps_of(file: json.Node, number: Str, is_reversed: Bool) -> List<Cap> {
   } else {
     for member in part.at("lenses").items() {
       start = caps.pop()?.position else 0.0
-      for cap in caps_of(file, member.at("part").text(), member.at("reversed").bool()) {
+      for cap in part_caps(file, member.at("part").text(), member.at("reversed").bool()) {
         caps.push(Cap { ..cap, position: start + cap.position })
       }
     }
@@ -248,7 +260,7 @@ fn pushed_together(file: json.Node, assembly: Int) -> (List<Cap>, List<Tube>) {
       ring_end = start + part.at("length").float()
       tubes.push(Tube { outside, front_bore, back_bore, start, end: ring_end })
     } else {
-      next = caps_of(file, number, item.at("reversed").bool())
+      next = part_caps(file, number, item.at("reversed").bool())
       start = ring_end - min(next[0].depth(bore), next[0].depth(outside))
       expect (item.at("position").float() - start).abs() < 0.000_500_1
       for cap in next { caps.push(Cap { ..cap, position: start + cap.position }) }
@@ -269,8 +281,7 @@ fn expect_same(built: [Cap], wanted: [Cap]) {
   expect built.size == wanted.size
   for i, cap in built {
     expect (cap.position - wanted[i].position).abs() < 0.000_500_1
-    expect Cap { ..cap, position: 0.0 }
-      == Cap { ..wanted[i], position: 0.0, diameter_limits: none, aperture: none }
+    expect Cap { ..cap, position: wanted[i].position } == wanted[i]
   }
 }
 
@@ -278,26 +289,26 @@ fn record(edit parts: Catalog, name: Str, rows: [Text]) {
   parts.record(name, stack_of(rows.map(row => row[..])))
 }
 
-fn rows_of(caps: [Cap]) -> List<Text> {
-  List.filled_by(caps.size, i => {
-    cap = caps[i]
-    distance = caps.get(i + 1).map(next => (next.position - cap.position).to_fixed(9))
-    tolerances = [cap.radius_limits, cap.diameter_limits, cap.distance_limits].map(limits_text)
-    aperture = cap.aperture.map(open => open.to_fixed(9)) else ""
-    "{cap.radius},{cap.diameter},{distance else ""},{cap.behind},{tolerances.join(",")},{aperture}"
+fn rows_of(design: [Designed]) -> List<Text> {
+  List.filled_by(design.size, i => {
+    Designed { cap, diameter_limits, aperture } = design[i]
+    distance = design.get(i + 1).map(next => (next.cap.position - cap.position).to_fixed(9))
+    tolerances = [cap.radius_limits, diameter_limits, cap.distance_limits].map(limits_text)
+    open = aperture.map(width => width.to_fixed(9)) else ""
+    "{cap.radius},{cap.diameter},{distance else ""},{cap.behind},{tolerances.join(",")},{open}"
   })
 }
 
 fn check_design(rows: [Row]) {
-  caps = designed(rows)
+  design = designed(rows)
   var parts = Catalog()
   forward = rows.map(row => row.text())
-  if collides(caps) {
+  if collides(caps_of(design)) {
     expect record(edit parts, "forward", forward) fails Problem.intersecting(..)
     return
   }
 
-  if any i in 1..caps.size { rim_limits(caps[i - 1], caps[i]).size > 1 } {
+  if any i in 1..design.size { rim_limits(design[i - 1], design[i]).size > 1 } {
     expect record(edit parts, "forward", forward) fails Problem.rim_conflict(..)
     return
   }
@@ -307,13 +318,13 @@ fn check_design(rows: [Row]) {
 
   // A second run adds the same design, written backward, which needs no new glass.
   parts = catalog_file.decode(catalog_file.encode(parts))
-  turned = turned_around(caps)
-  record(edit parts, "backward", rows_of(turned))
+  backward = written_backward(design)
+  record(edit parts, "backward", rows_of(backward))
   expect parts.register.parts.count(part => part is :optic(_)) == optics
 
   file = json.parse(catalog_file.encode(parts))
-  expect_same(restacked(file.root(), 0), caps)
-  expect_same(restacked(file.root(), 1), turned)
+  expect_same(restacked(file.root(), 0), caps_of(design))
+  expect_same(restacked(file.root(), 1), caps_of(backward))
 }
 
 test "a design restacks as designed, unless its glass or its tolerances collide" (rows: Rows) {
@@ -359,7 +370,7 @@ test "rounding doesn't add up along 60 lenses" {
   front = Row { radius: :loose, is_negative: false, width: :wide, distance: :odd, medium: :flint }
   back = Row { ..front, is_negative: true, distance: :medium, medium: :air }
   rows = List.filled_by(120, i => if i % 2 == 0 { front } else { back })
-  expect not collides(designed(rows))
+  expect not collides(caps_of(designed(rows)))
   check_design(rows)
 }
 
@@ -385,8 +396,8 @@ test "lenses that differ only in their tolerances share a number only with their
           Row { ..front, distance_allowance },
           Row { ..back, is_negative: true, width, medium: :air },
         ]
-        caps = designed(rows)
-        if rim_limits(caps[0], caps[1]).size > 1 {
+        design = designed(rows)
+        if rim_limits(design[0], design[1]).size > 1 {
           expect record(edit parts, "", rows.map(row => row.text())) fails Problem.rim_conflict(
             2,
             3,
@@ -395,7 +406,7 @@ test "lenses that differ only in their tolerances share a number only with their
         }
 
         record(edit parts, "{wanted.size}", rows.map(row => row.text()))
-        wanted.push(caps)
+        wanted.push(caps_of(design))
       }
     }
   }
@@ -433,21 +444,22 @@ test "each lens or ring is warned of once, if its lower limit leaves nothing" (
   rows: Rows,
   cuts: Cuts,
 ) {
-  var caps = designed(completed(rows).map(row => Row { ..row, width_allowance: :blank }))
+  var design = designed(completed(rows).map(row => Row { ..row, width_allowance: :blank }))
+  caps = caps_of(design)
   if collides(caps) { return }
   var parts = Catalog()
-  record(edit parts, "nominal", rows_of(caps))
+  record(edit parts, "nominal", rows_of(design))
   file = json.parse(catalog_file.encode(parts))
   outer = outer_sizes(file.root(), file.root().at("assemblies").item(0).at("items"))
 
   var wanted = List<Text>()
   for i, outer_size in outer {
-    caps[i].distance_limits = none
+    design[i].cap.distance_limits = none
     cut = cuts[i % cuts.size] else continue
     on_axis = caps[i + 1].position - caps[i].position
     size = if cut.is_on_axis { on_axis } else { outer_size }
     lower = cut.left - ((size * 1000.0).round().to_int() else panic("it's small"))
-    caps[i].distance_limits = (1, lower)
+    design[i].cap.distance_limits = (1, lower)
     sizes = if caps[i].behind == "AIR" {
       [("length", outer_size), ("air gap", on_axis)]
     } else {
@@ -460,7 +472,7 @@ test "each lens or ring is warned of once, if its lower limit leaves nothing" (
     }
   }
 
-  said = warnings_for(rows_of(caps).map(row => row[..]))
+  said = warnings_for(rows_of(design).map(row => row[..]))
     .filter(warning => warning.contains("lower limit"))
     .map(warning => {
       named = ["center", "edge", "length", "air gap"].filter(name => warning.contains(name))
@@ -561,15 +573,16 @@ fn Tube.between(self, front: Cap, back: Cap) -> Tube {
 fn wall_of(millimeters: F64) -> F64 { (millimeters * 1000.0 + 1e-6).floor() }
 fn bore_of(diameter: F64, wall: F64) -> F64 { diameter - wall / 500.0 }
 
-fn Cap.wall_that_clears(self, diameter: F64) -> F64 {
+fn Designed.wall_that_clears(self, diameter: F64) -> F64 {
   wall_of((diameter - (@aperture else 0.0)) / 2.0)
 }
 
 // The ring that the rules give for the gap in front of this surface, if there is one.
-fn wanted_ring(caps: [Cap], behind: Int) -> Tube? {
-  (front, back) = (caps[behind - 1], caps[behind])
-  front_width = max(caps[behind - 2].diameter, front.diameter)
-  back_width = max(back.diameter, caps[behind + 1].diameter)
+fn wanted_ring(design: [Designed], behind: Int) -> Tube? {
+  caps = caps_of(design)
+  (front, back) = (design[behind - 1], design[behind])
+  front_width = max(caps[behind - 2].diameter, front.cap.diameter)
+  back_width = max(back.cap.diameter, caps[behind + 1].diameter)
   (narrow, wide) = (min(front_width, back_width), max(front_width, back_width))
   wider_face = if front_width > back_width { front } else { back }
   if narrow != wide and (wider_face.aperture else 0.0) > 0.95 * narrow + 1e-9 {
@@ -579,7 +592,7 @@ fn wanted_ring(caps: [Cap], behind: Int) -> Tube? {
       outside: wide,
       front_bore: bore_of(front_width, front_wall),
       back_bore: bore_of(back_width, back_wall),
-    }.between(front, back)
+    }.between(front.cap, back.cap)
 
     if min(front_wall, back_wall) >= 1.0
         and tube.end > tube.start
@@ -589,7 +602,8 @@ fn wanted_ring(caps: [Cap], behind: Int) -> Tube? {
   }
 
   var wall = wall_of(narrow / 20.0)
-  while straight(narrow, wall).between(front, back) is Tube { start, end, .. } and end <= start {
+  while straight(narrow, wall).between(front.cap, back.cap) is Tube { start, end, .. }
+      and end <= start {
     wall = (wall / 2.0).floor()
   }
 
@@ -608,10 +622,10 @@ fn Tube.widths(self) -> Text {
 // A ring's length is rounded, and a miss by under a micrometer may count as a hit. So this tries
 // the surfaces a micrometer closer together and farther apart, which almost always gives the same
 // ring.
-fn allowed_rings(caps: [Cap], behind: Int) -> List<Text> {
+fn allowed_rings(design: [Designed], behind: Int) -> List<Text> {
   [-0.001, 0.001].map(shift => {
-    moved =
-      List.filled_by(caps.size, i => Cap { ..caps[i], position: caps[i].position + shift * F64(i) })
+    var moved = copy design
+    for i in 0..moved.size { moved[i].cap.position += shift * F64(i) }
     wanted_ring(moved, behind)?.widths() else "none"
   })
 }
@@ -619,8 +633,8 @@ fn allowed_rings(caps: [Cap], behind: Int) -> List<Text> {
 fn pick(edit rng: random.Rng, choices: [F64]) -> F64 { choices[rng.below(choices.size)] }
 
 // Draws two to four lenses, which may be cemented, with deep curves that are often close together.
-fn draw_design(edit rng: random.Rng) -> List<Cap> {
-  var caps = List<Cap>(), position = 0.0
+fn draw_lenses(edit rng: random.Rng) -> List<Designed> {
+  var design = List<Designed>(), position = 0.0
   for _ in 0..2 + rng.below(3) {
     width = pick(edit rng, [24.0, 24.0, 23.5, 17.5, 10.0])
     materials: List<Str> = if rng.below(5) == 0 {
@@ -632,15 +646,15 @@ fn draw_design(edit rng: random.Rng) -> List<Cap> {
     for behind in materials {
       diameter = if rng.below(4) == 0 { pick(edit rng, [24.0, 17.5, 10.0]) } else { width }
       open = diameter * pick(edit rng, [0.0, 0.0, 0.3, 0.5, 0.7, 0.9, 0.937, 0.98, 0.9999])
-      caps.push(Cap {
+      cap = Cap {
         position,
         radius: pick(edit rng, [0.0, 13.0, -13.0, 19.0, -19.0, 47.123456, -47.123456]),
         diameter,
         behind,
         radius_limits: none,
-        aperture: if open > 0.0 { open } else { none },
-      })
+      }
 
+      design.push(Designed { cap, aperture: if open > 0.0 { open } else { none } })
       position += pick(
         edit rng,
         if behind == "AIR" { [0.4, 1.7, 5.003, 9.4567891] } else { [1.3, 5.003, 17.0] },
@@ -648,14 +662,24 @@ fn draw_design(edit rng: random.Rng) -> List<Cap> {
     }
   }
 
-  caps
+  design
+}
+
+// Draws lenses until it has some whose glass doesn't collide.
+fn draw_design(seed: u32) -> List<Designed> {
+  var rng = random.new(seed)
+  loop {
+    design = draw_lenses(edit rng)
+    if not collides(caps_of(design)) { return design }
+  }
 }
 
 // Checks a design's rings, and returns them. Returns none if the design is withheld.
-fn check_rings(edit parts: Catalog, caps: [Cap]) -> List<Tube>? {
+fn check_rings(edit parts: Catalog, design: [Designed]) -> List<Tube>? {
+  caps = caps_of(design)
   gaps = List.filled_by(caps.size - 1, i => i + 1).filter(i => caps[i - 1].behind == "AIR")
-  wanted = gaps.map(behind => allowed_rings(caps, behind))
-  record(edit parts, "", rows_of(caps)) catch problem {
+  wanted = gaps.map(behind => allowed_rings(design, behind))
+  record(edit parts, "", rows_of(design)) catch problem {
     :no_wall(front_line, back_line) = problem else panic("{problem.message()}")
     gap = gaps.find(front_line - 1) else panic("line {front_line} doesn't start a gap")
     expect back_line == front_line + 1 and wanted[gap].has("none")
@@ -671,8 +695,8 @@ fn check_rings(edit parts: Catalog, caps: [Cap]) -> List<Tube>? {
   // Whatever the rules say, the parts as they're stacked leave the apertures open, and don't
   // collide.
   for gap, tube in tubes {
-    expect tube.front_bore > (caps[gaps[gap] - 1].aperture else 0.0) - 1e-9
-    expect tube.back_bore > (caps[gaps[gap]].aperture else 0.0) - 1e-9
+    expect tube.front_bore > (design[gaps[gap] - 1].aperture else 0.0) - 1e-9
+    expect tube.back_bore > (design[gaps[gap]].aperture else 0.0) - 1e-9
     expect tube.intrusion(built) < 1e-8
     expect tubes[..gap].all(other => tube.passes_around(other) or other.passes_around(tube))
   }
@@ -683,19 +707,18 @@ fn check_rings(edit parts: Catalog, caps: [Cap]) -> List<Tube>? {
 test "each gap gets the ring that its apertures call for, and no ring reaches into glass" (
   seed: u32,
 ) {
-  var rng = random.new(seed), parts = Catalog()
-  var caps = draw_design(edit rng)
-  while collides(caps) { caps = draw_design(edit rng) }
-  tubes = check_rings(edit parts, caps) else return
+  design = draw_design(seed)
+  var parts = Catalog()
+  tubes = check_rings(edit parts, design) else return
   optics = parts.register.parts.count(part => part is :optic(_))
   count = parts.register.parts.size
 
   // A lone ring has no rounding to make up for, so it's the same part when it's used backward.
   parts = catalog_file.decode(catalog_file.encode(parts))
-  expect check_rings(edit parts, turned_around(caps)) is not none
+  expect check_rings(edit parts, written_backward(design)) is not none
   expect tubes.size > 1 or parts.register.parts.size == count
 
-  _ = check_rings(edit parts, caps.map(cap => Cap { ..cap, aperture: none }))
+  _ = check_rings(edit parts, design.map(surface => Designed { ..surface, aperture: none }))
   expect parts.register.parts.count(part => part is :optic(_)) == optics
 }
 
@@ -716,21 +739,21 @@ test "a stop is warned of just when it's in a ring's gap, and wider than a bore"
   seed: u32,
   openings: Openings,
 ) {
-  var rng = random.new(seed), parts = Catalog()
-  var caps = draw_design(edit rng)
-  while collides(caps) { caps = draw_design(edit rng) }
-  tubes = check_rings(edit parts, caps) else return
+  design = draw_design(seed)
+  var parts = Catalog()
+  tubes = check_rings(edit parts, design) else return
 
   // Stops go in front of the lenses and behind every surface. Their distances put them anywhere.
   var rows: List<Text> = ["0,,inf,,,,,99"], wanted = List<Text>(), gap = 0
-  for i, row in rows_of(caps) {
+  for i, row in rows_of(design) {
     rows.push(row)
-    tube = if caps[i].behind == "AIR" { tubes.get(gap) } else { none }
+    behind = design[i].cap.behind
+    tube = if behind == "AIR" { tubes.get(gap) } else { none }
     bore = tube.map(around => min(around.front_bore, around.back_bore))
     for opening in openings {
       aperture = opening.cell else ((bore else 99.0) + opening.excess).to_fixed(10)
-      rows.push("0,,-30,{caps[i].behind}")
-      rows.push("0,99,30,{caps[i].behind},,,,{aperture}")
+      rows.push("0,,-30,{behind}")
+      rows.push("0,99,30,{behind},,,,{aperture}")
       if opening is :wider and bore is some(narrowest) {
         wanted.push("line {rows.size + 1}: a ring of bore {narrowest}")
       }
@@ -740,7 +763,7 @@ test "a stop is warned of just when it's in a ring's gap, and wider than a bore"
   }
 
   with_stops = rows.map(row => row[..])
-  expect stack_of(with_stops).rings == stack_of(rows_of(caps).map(row => row[..])).rings
+  expect stack_of(with_stops).rings == stack_of(rows_of(design).map(row => row[..])).rings
   expect warnings_for(with_stops).filter(warning => warning.contains("may cover"))
     == wanted.map(start => "{start} may cover some of this aperture")
 }
