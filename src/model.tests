@@ -4,8 +4,13 @@ import json
 import random
 import ./catalog { Catalog }
 import ./catalog_file
+import ./models/designs {
+  Allowance, Designed, caps_of, record, rim_limits, rows_of, written_backward,
+}
+import ./models/geometry { Cap, Tube, collides }
+import ./models/workshop { expect_same, part_named, pushed_together, restacked }
 import ./problem { Problem }
-import ./samples { warnings_for, stack_of }
+import ./samples { stack_of, warnings_for }
 
 // There are few choices, so that the same lens often comes up twice, and surfaces often collide.
 table Radius | value: F64 {
@@ -29,16 +34,6 @@ table Distance | value: F64 {
 
 type Medium = air | crown | flint
 
-// The upper and lower limits of a tolerance, in micrometers.
-type Limits = (Int, Int)
-
-table Allowance | cell: Str  | limits: Limits? {
-  blank         | ""         | none
-  exact         | "0"        | (0, 0)
-  even          | "0.05"     | (50, -50)
-  under         | "+0/-0.05" | (0, -50)
-}
-
 data Row {
   radius: Radius,
   is_negative: Bool,
@@ -52,28 +47,6 @@ data Row {
 
 type Rows = List<Row> where it.size <= 12
 
-// What the catalog keeps of a real surface. The radius is positive if its center is behind it.
-data Cap {
-  position: F64,
-  radius: F64,
-  diameter: F64,
-  behind: Text,
-  radius_limits: Limits?,
-  distance_limits: Limits? = none,  // Of the distance to the next one, if there is one.
-  face_limits: (Limits?, Limits?) = (none, none),  // Of the diameters of the lens behind it.
-}
-
-// A real surface of a design: what the catalog should keep of it, and what only its row says.
-data Designed { cap: Cap, diameter_limits: Limits? = none, aperture: F64? = none }
-
-fn caps_of(design: [Designed]) -> List<Cap> { design.map(surface => surface.cap) }
-
-// The same design, written from its other end.
-fn written_backward(design: [Designed]) -> List<Designed> {
-  turned = turned_around(caps_of(design))
-  List.filled_by(design.size, i => Designed { ..design[design.size - 1 - i], cap: turned[i] })
-}
-
 fn Row.signed_radius(self) -> F64 {
   if @is_negative { -@radius.value } else { @radius.value }
 }
@@ -81,11 +54,6 @@ fn Row.signed_radius(self) -> F64 {
 fn Row.text(self) -> Text {
   "{@signed_radius()},{@width.value},{@distance.value},{@medium.name}"
     + ",{@radius_allowance.cell},{@width_allowance.cell},{@distance_allowance.cell}"
-}
-
-fn limits_text(limits: Limits?) -> Text {
-  (upper, lower) = limits else return ""
-  "{F64(upper) / 1000.0}/{F64(lower) / 1000.0}"
 }
 
 // Makes sure that there's some glass, and that it ends.
@@ -132,171 +100,6 @@ fn designed(rows: [Row]) -> List<Designed> {
   }
 
   design
-}
-
-// The different tolerances that are given for the rim between two surfaces, if there's one rim.
-fn rim_limits(front: Designed, back: Designed) -> List<Limits> {
-  if front.cap.behind == "AIR" or front.cap.diameter != back.cap.diameter { return [] }
-  Set.of([front, back].filter_map(surface => surface.diameter_limits)).keys()
-}
-
-// The same instrument, described from its other end.
-fn turned_around(caps: [Cap]) -> List<Cap> {
-  end = caps[caps.size - 1].position
-  List
-    .filled_by(caps.size, i => Cap {
-      ..caps[i],
-      position: end - caps[i].position,
-      radius: -caps[i].radius,
-      behind: if i == 0 { "AIR" } else { caps[i - 1].behind },
-      distance_limits: if i == 0 { none } else { caps[i - 1].distance_limits },
-      face_limits: if i == 0 {
-        (none, none)
-      } else {
-        (caps[i - 1].face_limits.1, caps[i - 1].face_limits.0)
-      },
-    })
-    .reversed()
-}
-
-fn Cap.depth(self, diameter: F64) -> F64 {
-  if @radius == 0.0 { return 0.0 }
-  @radius * (1.0 - (min(diameter, @diameter) / 2.0 / @radius).asin().cos())
-}
-
-// Walks along the axis at each diameter, and looks for surfaces that are less than a micrometer
-// apart.
-fn collides(caps: [Cap]) -> Bool {
-  for step in 0..=48 {
-    diameter = F64(step) / 2.0
-    var reached = -F64.infinity(), last = 0
-    for i in 1..caps.size {
-      (front, back) = (caps[i - 1], caps[i])
-      if front.behind == "AIR" or diameter > max(front.diameter, back.diameter) { continue }
-      start = front.position + front.depth(diameter)
-      end = back.position + back.depth(diameter)
-      if (last != i - 1 and start < reached + 0.001) or end < start + 0.001 { return true }
-      reached = end
-      last = i
-    }
-  }
-
-  false
-}
-
-fn part_named(file: json.Node, number: Str) -> json.Node {
-  for part in file.at("parts").items() {
-    if part.at("number").text() == number { return part }
-  }
-
-  panic("{number} isn't in the catalog")
-}
-
-fn limits_of(tolerance: json.Node) -> Limits? {
-  upper = try tolerance.at("upper").opt_float()
-  lower = tolerance.at("lower").float()
-  (try (upper * 1000.0).round().to_int(), try (lower * 1000.0).round().to_int())
-}
-
-// A face as a cap, where `direction` is 1 if the light enters the glass there and -1 if it leaves.
-fn cap_of(face: json.Node, direction: F64, position: F64, behind: Str) -> Cap {
-  size = face.at("radius").opt_float() else 0.0
-  radius = direction * if face.at("shape").text() == "concave" { -size } else { size }
-  Cap {
-    position,
-    radius,
-    diameter: face.at("diameter").float(),
-    behind,
-    radius_limits: limits_of(face.at("radius_tolerance")),
-  }
-}
-
-// The surfaces of a lens or a group, with the first at 0.
-fn part_caps(file: json.Node, number: Str, is_reversed: Bool) -> List<Cap> {
-  part = part_named(file, number)
-  var caps = List<Cap>()
-  if part.at("kind").text() == "lens" {
-    thickness = part.at("center_thickness").float()
-    caps.push(cap_of(part.at("front"), 1.0, 0.0, part.at("glass").text()))
-    caps.push(cap_of(part.at("back"), -1.0, thickness, "AIR"))
-    caps[0].distance_limits = limits_of(part.at("center_thickness_tolerance"))
-    caps[0].face_limits = (
-      limits_of(part.at("front").at("diameter_tolerance")),
-      limits_of(part.at("back").at("diameter_tolerance")),
-    )
-    rim = part.at("diameter").float()
-    edge = thickness + caps[1].depth(rim) - caps[0].depth(rim)
-    expect (part.at("edge_thickness").float() - edge).abs() < 0.000_500_001
-  } else {
-    for member in part.at("lenses").items() {
-      start = caps.pop()?.position else 0.0
-      for cap in part_caps(file, member.at("part").text(), member.at("reversed").bool()) {
-        caps.push(Cap { ..cap, position: start + cap.position })
-      }
-    }
-  }
-
-  if is_reversed { turned_around(caps) } else { caps }
-}
-
-// A ring in its place, from `start` to `end` along the axis.
-data Tube { outside: F64, front_bore: F64, back_bore: F64, start: F64 = 0.0, end: F64 = 0.0 }
-
-fn restacked(file: json.Node, assembly: Int) -> List<Cap> { pushed_together(file, assembly).0 }
-
-// Pushes the parts of an assembly together until they touch. It doesn't read their positions.
-fn pushed_together(file: json.Node, assembly: Int) -> (List<Cap>, List<Tube>) {
-  var caps = List<Cap>(), tubes = List<Tube>(), ring_end = 0.0, bore = 0.0, outside = 0.0
-  for item in file.at("assemblies").item(assembly).at("items").items() {
-    number = item.at("part").text()
-    part = part_named(file, number)
-    if part.at("kind").text() is "spacer" | "taper" {
-      (front_bore, back_bore) = bores_of(part, item.at("reversed").bool())
-      bore = back_bore
-      outside = part.at("diameter").float()
-      edit last = caps[caps.size - 1]
-      last.distance_limits = limits_of(part.at("length_tolerance"))
-      start = last.position + max(last.depth(front_bore), last.depth(outside))
-      ring_end = start + part.at("length").float()
-      tubes.push(Tube { outside, front_bore, back_bore, start, end: ring_end })
-    } else {
-      next = part_caps(file, number, item.at("reversed").bool())
-      start = ring_end - min(next[0].depth(bore), next[0].depth(outside))
-      expect (item.at("position").float() - start).abs() < 0.000_500_1
-      for cap in next { caps.push(Cap { ..cap, position: start + cap.position }) }
-    }
-  }
-
-  (caps, tubes)
-}
-
-fn bores_of(part: json.Node, is_reversed: Bool) -> (F64, F64) {
-  if part.at("bore").opt_float() is some(bore) { return (bore, bore) }
-  (front, back) = (part.at("front_bore").float(), part.at("back_bore").float())
-  expect front != back and part.at("number").text().starts_with("T-")
-  if is_reversed { (back, front) } else { (front, back) }
-}
-
-fn expect_same(built: [Cap], wanted: [Cap]) {
-  expect built.size == wanted.size
-  for i, cap in built {
-    expect (cap.position - wanted[i].position).abs() < 0.000_500_1
-    expect Cap { ..cap, position: wanted[i].position } == wanted[i]
-  }
-}
-
-fn record(edit parts: Catalog, name: Str, rows: [Text]) {
-  parts.record(name, stack_of(rows.map(row => row[..])))
-}
-
-fn rows_of(design: [Designed]) -> List<Text> {
-  List.filled_by(design.size, i => {
-    Designed { cap, diameter_limits, aperture } = design[i]
-    distance = design.get(i + 1).map(next => (next.cap.position - cap.position).to_fixed(9))
-    tolerances = [cap.radius_limits, diameter_limits, cap.distance_limits].map(limits_text)
-    open = aperture.map(width => width.to_fixed(9)) else ""
-    "{cap.radius},{cap.diameter},{distance else ""},{cap.behind},{tolerances.join(",")},{open}"
-  })
 }
 
 fn check_design(rows: [Row]) {
