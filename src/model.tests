@@ -1,106 +1,17 @@
 // Checks the whole way from a design's text to the catalog's JSON, against geometry in floats.
 // The expected answers use none of the program's code. Floats are millimeters.
 import json
-import random
 import ./catalog { Catalog }
 import ./catalog_file
+import ./models/close_lenses { draw_design }
 import ./models/designs {
   Allowance, Designed, caps_of, record, rim_limits, rows_of, written_backward,
 }
+import ./models/generated_rows { Distance, Row, Rows, Width, completed, designed }
 import ./models/geometry { Cap, Tube, collides }
 import ./models/workshop { expect_same, part_named, pushed_together, restacked }
 import ./problem { Problem }
 import ./samples { stack_of, warnings_for }
-
-// There are few choices, so that the same lens often comes up twice, and surfaces often collide.
-table Radius | value: F64 {
-  flat       | 0.0
-  tight      | 13.0
-  loose      | 47.123456
-}
-
-table Width | value: F64 {
-  wide      | 24.0
-  medium    | 17.5
-  narrow    | 10.0
-}
-
-table Distance | value: F64 {
-  long         | 21.0
-  odd          | 9.4567891
-  medium       | 5.003
-  short        | 0.4
-}
-
-type Medium = air | crown | flint
-
-data Row {
-  radius: Radius,
-  is_negative: Bool,
-  width: Width,
-  distance: Distance,
-  medium: Medium,
-  radius_allowance: Allowance = :blank,
-  width_allowance: Allowance = :blank,
-  distance_allowance: Allowance = :blank,
-}
-
-type Rows = List<Row> where it.size <= 12
-
-fn Row.signed_radius(self) -> F64 {
-  if @is_negative { -@radius.value } else { @radius.value }
-}
-
-fn Row.text(self) -> Text {
-  "{@signed_radius()},{@width.value},{@distance.value},{@medium.name}"
-    + ",{@radius_allowance.cell},{@width_allowance.cell},{@distance_allowance.cell}"
-}
-
-// Makes sure that there's some glass, and that it ends.
-fn completed(rows: [Row]) -> List<Row> {
-  last = Row { radius: :flat, is_negative: false, width: :narrow, distance: :long, medium: :air }
-  (copy rows) + [Row { ..last, medium: :crown }, last]
-}
-
-// The real surfaces that these rows describe.
-fn designed(rows: [Row]) -> List<Designed> {
-  var design = List<Designed>(), medium = Medium.air, position = 0.0
-  for row in rows {
-    if row.medium != medium {
-      cap = Cap {
-        position,
-        radius: row.signed_radius(),
-        diameter: row.width.value,
-        behind: row.medium.name.upper_ascii(),
-        radius_limits: if row.radius is :flat { none } else { row.radius_allowance.limits },
-      }
-
-      design.push(Designed { cap, diameter_limits: row.width_allowance.limits })
-    }
-
-    medium = row.medium
-    if design.is_empty() { continue }
-    position += row.distance.value
-    if row.distance_allowance.limits is some((upper, lower)) {
-      edit last = design[design.size - 1].cap
-      so_far = last.distance_limits else (0, 0)
-      last.distance_limits = (so_far.0 + upper, so_far.1 + lower)
-    }
-  }
-
-  design[design.size - 1].cap.distance_limits = none
-  for i in 1..design.size {
-    if design[i - 1].cap.behind == "AIR" { continue }
-    rim = rim_limits(design[i - 1], design[i])
-    design[i - 1].cap.face_limits = if rim.size == 1 {
-      (rim[0], rim[0])
-    } else {
-      (design[i - 1].diameter_limits, design[i].diameter_limits)
-    }
-  }
-
-  design
-}
 
 fn check_design(rows: [Row]) {
   design = designed(rows)
@@ -431,50 +342,6 @@ fn allowed_rings(design: [Designed], behind: Int) -> List<Text> {
     for i in 0..moved.size { moved[i].cap.position += shift * F64(i) }
     wanted_ring(moved, behind)?.widths() else "none"
   })
-}
-
-fn pick(edit rng: random.Rng, choices: [F64]) -> F64 { choices[rng.below(choices.size)] }
-
-// Draws two to four lenses, which may be cemented, with deep curves that are often close together.
-fn draw_lenses(edit rng: random.Rng) -> List<Designed> {
-  var design = List<Designed>(), position = 0.0
-  for _ in 0..2 + rng.below(3) {
-    width = pick(edit rng, [24.0, 24.0, 23.5, 17.5, 10.0])
-    materials: List<Str> = if rng.below(5) == 0 {
-      ["CROWN", "FLINT", "AIR"]
-    } else {
-      ["CROWN", "AIR"]
-    }
-
-    for behind in materials {
-      diameter = if rng.below(4) == 0 { pick(edit rng, [24.0, 17.5, 10.0]) } else { width }
-      open = diameter * pick(edit rng, [0.0, 0.0, 0.3, 0.5, 0.7, 0.9, 0.937, 0.98, 0.9999])
-      cap = Cap {
-        position,
-        radius: pick(edit rng, [0.0, 13.0, -13.0, 19.0, -19.0, 47.123456, -47.123456]),
-        diameter,
-        behind,
-        radius_limits: none,
-      }
-
-      design.push(Designed { cap, aperture: if open > 0.0 { open } else { none } })
-      position += pick(
-        edit rng,
-        if behind == "AIR" { [0.4, 1.7, 5.003, 9.4567891] } else { [1.3, 5.003, 17.0] },
-      )
-    }
-  }
-
-  design
-}
-
-// Draws lenses until it has some whose glass doesn't collide.
-fn draw_design(seed: u32) -> List<Designed> {
-  var rng = random.new(seed)
-  loop {
-    design = draw_lenses(edit rng)
-    if not collides(caps_of(design)) { return design }
-  }
 }
 
 // Checks a design's rings, and returns them. Returns none if the design is withheld.
