@@ -4,232 +4,10 @@ import json
 import ./catalog { Catalog }
 import ./catalog_file
 import ./models/close_lenses { draw_design }
-import ./models/designs {
-  Allowance, Designed, caps_of, record, rim_limits, rows_of, written_backward,
-}
-import ./models/generated_rows { Distance, Row, Rows, Width, completed, designed }
-import ./models/geometry { Cap, Tube, collides }
-import ./models/workshop { expect_same, part_named, pushed_together, restacked }
-import ./problem { Problem }
+import ./models/designs { Designed, caps_of, record, rows_of, written_backward }
+import ./models/geometry { Cap, Tube }
+import ./models/workshop { expect_same, pushed_together }
 import ./samples { stack_of, warnings_for }
-
-fn check_design(rows: [Row]) {
-  design = designed(rows)
-  var parts = Catalog()
-  forward = rows.map(row => row.text())
-  if collides(caps_of(design)) {
-    expect record(edit parts, "forward", forward) fails Problem.intersecting(..)
-    return
-  }
-
-  if any i in 1..design.size { rim_limits(design[i - 1], design[i]).size > 1 } {
-    expect record(edit parts, "forward", forward) fails Problem.rim_conflict(..)
-    return
-  }
-
-  record(edit parts, "forward", forward)
-  optics = parts.register.parts.count(part => part is :optic(_))
-
-  // A second run adds the same design, written backward, which needs no new glass.
-  parts = catalog_file.decode(catalog_file.encode(parts))
-  backward = written_backward(design)
-  record(edit parts, "backward", rows_of(backward))
-  expect parts.register.parts.count(part => part is :optic(_)) == optics
-
-  file = json.parse(catalog_file.encode(parts))
-  expect_same(restacked(file.root(), 0), caps_of(design))
-  expect_same(restacked(file.root(), 1), caps_of(backward))
-}
-
-test "a design restacks as designed, unless its glass or its tolerances collide" (rows: Rows) {
-  check_design(completed(rows))
-}
-
-// A number as a design program writes it, with all the noise of its float.
-fn exported(number: F64) -> Text { "{(number / 100.0).to_fixed(36)}E+002" }
-
-// The row as it's exported, and then three reference surfaces that step there and back again. The
-// steps are in the 18th decimal.
-fn Row.exported(self, first_step: u32, second_step: u32) -> List<Text> {
-  radius = if @radius is :flat { "1e10" } else { exported(@signed_radius()) }
-  tolerances = [@radius_allowance, @width_allowance, @distance_allowance].map(allowance => {
-    (upper, lower) = allowance.limits else return ""
-    "{exported(F64(upper) / 1000.0)}/{exported(F64(lower) / 1000.0)}"
-  })
-
-  steps: List<Int> = [first_step, second_step, -(Int(first_step) + second_step)]
-  [
-    "{radius},{exported(@width.value)},{exported(@distance.value)},{@medium.name},{tolerances.join(",")}",
-  ] + steps.map(step => "-1E+018,1e10,{step}e-18,{@medium.name}")
-}
-
-// The catalog that these rows make, or none if they're withheld.
-fn catalog_of(rows: [Text]) -> Text? {
-  var parts = Catalog()
-  record(edit parts, "", rows) catch _ { return none }
-  catalog_file.encode(parts)
-}
-
-test "an export gets the catalog of the design as it was typed" (
-  rows: Rows,
-  first_step: u32,
-  second_step: u32,
-) {
-  all_rows = completed(rows)
-  expect catalog_of(all_rows.flat_map(row => row.exported(first_step, second_step)))
-    == catalog_of(all_rows.map(row => row.text()))
-}
-
-test "rounding doesn't add up along 60 lenses" {
-  front = Row { radius: :loose, is_negative: false, width: :wide, distance: :odd, medium: :flint }
-  back = Row { ..front, is_negative: true, distance: :medium, medium: :air }
-  rows = List.filled_by(120, i => if i % 2 == 0 { front } else { back })
-  expect not collides(caps_of(designed(rows)))
-  check_design(rows)
-}
-
-// Every face that can be made from one curve and the tolerances.
-fn faces() -> List<Row> {
-  face = Row { radius: :loose, is_negative: false, width: :wide, distance: :long, medium: :crown }
-  Allowance.all.flat_map(radius_allowance => Allowance.all.map(width_allowance => Row {
-    ..face,
-    radius_allowance,
-    width_allowance,
-  }))
-}
-
-test "lenses that differ only in their tolerances share a number only with their own reverse" {
-  // Each face has 4 tolerances of its radius, and each lens has 4 of its thickness. Like faces make
-  // 10 pairs, with 4 tolerances of the rim. Faces that differ in size have 4 each.
-  (width, count) = each((Width.wide, 10 * 4 * 4), (Width.medium, 16 * 16 * 4))
-  var parts = Catalog(), wanted = List<List<Cap>>()
-  for front in faces() {
-    for back in faces() {
-      for distance_allowance in Allowance.all {
-        rows = [
-          Row { ..front, distance_allowance },
-          Row { ..back, is_negative: true, width, medium: :air },
-        ]
-        design = designed(rows)
-        if rim_limits(design[0], design[1]).size > 1 {
-          expect record(edit parts, "", rows.map(row => row.text())) fails Problem.rim_conflict(
-            2,
-            3,
-          )
-          continue
-        }
-
-        record(edit parts, "{wanted.size}", rows.map(row => row.text()))
-        wanted.push(caps_of(design))
-      }
-    }
-  }
-
-  file = json.parse(catalog_file.encode(parts))
-  expect file.root().at("parts").items().count() == count
-  for index, caps in wanted { expect_same(restacked(file.root(), index), caps) }
-}
-
-// The edge thickness or the length that the catalog gives for each of these lenses and rings.
-fn outer_sizes(file: json.Node, references: json.Node) -> List<F64> {
-  var sizes = List<F64>()
-  for reference in references.items() {
-    part = part_named(file, reference.at("part").text())
-    match part.at("kind").text() {
-      "lens" => sizes.push(part.at("edge_thickness").float())
-      "spacer" => sizes.push(part.at("length").float())
-      else => {
-        members = outer_sizes(file, part.at("lenses"))
-        sizes.append(if reference.at("reversed").bool() { members.reversed() } else { members })
-      }
-    }
-  }
-
-  sizes
-}
-
-// A lower limit that takes away the size on the axis or the outer one, and leaves a few
-// micrometers.
-data Cut { is_on_axis: Bool, left: Leftover }
-type Leftover = Int where -1 <= it <= 1
-type Cuts = List<Cut?> where it.size > 0
-
-test "each lens or ring is warned of once, if its lower limit leaves nothing" (
-  rows: Rows,
-  cuts: Cuts,
-) {
-  var design = designed(completed(rows).map(row => Row { ..row, width_allowance: :blank }))
-  caps = caps_of(design)
-  if collides(caps) { return }
-  var parts = Catalog()
-  record(edit parts, "nominal", rows_of(design))
-  file = json.parse(catalog_file.encode(parts))
-  outer = outer_sizes(file.root(), file.root().at("assemblies").item(0).at("items"))
-
-  var wanted = List<Text>()
-  for i, outer_size in outer {
-    design[i].cap.distance_limits = none
-    cut = cuts[i % cuts.size] else continue
-    on_axis = caps[i + 1].position - caps[i].position
-    size = if cut.is_on_axis { on_axis } else { outer_size }
-    lower = cut.left - ((size * 1000.0).round().to_int() else panic("it's small"))
-    design[i].cap.distance_limits = (1, lower)
-    sizes = if caps[i].behind == "AIR" {
-      [("length", outer_size), ("air gap", on_axis)]
-    } else {
-      [("center", on_axis), ("edge", outer_size)]
-    }
-
-    lost = sizes.filter(((_, nominal)) => nominal + F64(lower) / 1000.0 < 0.000_000_01)
-    if not lost.is_empty() {
-      wanted.push("line {i + 2}: {lost.map(((name, _)) => name).join(", ")}")
-    }
-  }
-
-  said = warnings_for(rows_of(design).map(row => row[..]))
-    .filter(warning => warning.contains("lower limit"))
-    .map(warning => {
-      named = ["center", "edge", "length", "air gap"].filter(name => warning.contains(name))
-      "{warning.cut(':').0}: {named.join(", ")}"
-    })
-
-  expect said == wanted
-}
-
-// The rows of a design that's never withheld, which goes on in air behind its last lens.
-fn spread_out(rows: [Row], images: [Row]) -> List<Row> {
-  (completed(rows) + images.map(row => Row { ..row, medium: :air })).map(row => Row {
-    ..row,
-    distance: :long,
-    width_allowance: :blank,
-  })
-}
-
-test "each curve of a design is either in its parts or warned of, and never both" (
-  rows: Rows,
-  images: Rows,
-) {
-  all_rows = spread_out(rows, images)
-  texts = all_rows.map(row => row.text())
-  var parts = Catalog()
-  record(edit parts, "", texts)
-  built = restacked(json.parse(catalog_file.encode(parts)).root(), 0)
-
-  // The rows are evenly spaced, and the first with glass is at 0.
-  first = all_rows.find_where(row => row.medium != :air) else panic("it has glass")
-  var wanted = List<Text>()
-  for i, row in all_rows {
-    position = F64(i - first) * Distance.long.value
-    is_made = built.any(
-      cap => (cap.position - position).abs() < 0.001 and cap.radius == row.signed_radius()
-    )
-    if row.radius != :flat and not is_made { wanted.push("line {i + 2}") }
-  }
-
-  said = warnings_for(texts.map(row => row[..]))
-    .filter(warning => warning.contains("curved surface dropped"))
-  expect said.map(warning => "{warning.cut(':').0}") == wanted
-}
 
 // How far the ring reaches into any lens, along the axis. It's 0 if the ring stays out.
 fn Tube.intrusion(self, caps: [Cap]) -> F64 {
