@@ -1,13 +1,11 @@
-// Checks the whole way from a design's text to the catalog's JSON, against geometry in floats.
-// The expected answers use none of the program's code. Floats are millimeters.
+// Which ring each air gap gets, and that no ring covers an aperture or collides with anything.
 import json
-import ./catalog { Catalog }
-import ./catalog_file
-import ./models/close_lenses { draw_design }
-import ./models/designs { Designed, caps_of, record, rows_of, written_backward }
-import ./models/geometry { Cap, Tube }
-import ./models/workshop { expect_same, pushed_together }
-import ./samples { stack_of, warnings_for }
+import ../catalog { Catalog }
+import ../catalog_file
+import ./close_lenses { draw_design }
+import ./designs { Designed, caps_of, record, rows_of, written_backward }
+import ./geometry { Cap, Tube }
+import ./workshop { expect_same, pushed_together }
 
 // How far the ring reaches into any lens, along the axis. It's 0 if the ring stays out.
 fn Tube.intrusion(self, caps: [Cap]) -> F64 {
@@ -123,7 +121,7 @@ fn allowed_rings(design: [Designed], behind: Int) -> List<Text> {
 }
 
 // Checks a design's rings, and returns them. Returns none if the design is withheld.
-fn check_rings(edit parts: Catalog, design: [Designed]) -> List<Tube>? {
+pub fn check_rings(edit parts: Catalog, design: [Designed]) -> List<Tube>? {
   caps = caps_of(design)
   gaps = List.filled_by(caps.size - 1, i => i + 1).filter(i => caps[i - 1].behind == "AIR")
   wanted = gaps.map(behind => allowed_rings(design, behind))
@@ -168,50 +166,4 @@ test "each gap gets the ring that its apertures call for, and no ring reaches in
 
   _ = check_rings(edit parts, design.map(surface => Designed { ..surface, aperture: none }))
   expect parts.register.parts.count(part => part is :optic(_)) == optics
-}
-
-// A reference surface's aperture, and how much wider it is than a bore, if it's near one.
-table Opening | cell: Str? | excess: F64 {
-  blank       | ""         | 0.0
-  infinite    | "inf"      | 0.0
-  exported    | "1e10"     | 0.0
-  narrower    | none       | -1e-9
-  equal       | none       | 0.0
-  noisy       | none       | 4e-10
-  wider       | none       | 1e-9
-}
-
-type Openings = List<Opening> where it.size <= 3
-
-test "a stop is warned of just when it's in a ring's gap, and wider than a bore" (
-  seed: u32,
-  openings: Openings,
-) {
-  design = draw_design(seed)
-  var parts = Catalog()
-  tubes = check_rings(edit parts, design) else return
-
-  // Stops go in front of the lenses and behind every surface. Their distances put them anywhere.
-  var rows: List<Text> = ["0,,inf,,,,,99"], wanted = List<Text>(), gap = 0
-  for i, row in rows_of(design) {
-    rows.push(row)
-    behind = design[i].cap.behind
-    tube = if behind == "AIR" { tubes.get(gap) } else { none }
-    bore = tube.map(around => min(around.front_bore, around.back_bore))
-    for opening in openings {
-      aperture = opening.cell else ((bore else 99.0) + opening.excess).to_fixed(10)
-      rows.push("0,,-30,{behind}")
-      rows.push("0,99,30,{behind},,,,{aperture}")
-      if opening is :wider and bore is some(narrowest) {
-        wanted.push("line {rows.size + 1}: a ring of bore {narrowest}")
-      }
-    }
-
-    if tube is not none { gap += 1 }
-  }
-
-  with_stops = rows.map(row => row[..])
-  expect stack_of(with_stops).rings == stack_of(rows_of(design).map(row => row[..])).rings
-  expect warnings_for(with_stops).filter(warning => warning.contains("may cover"))
-    == wanted.map(start => "{start} may cover some of this aperture")
 }
