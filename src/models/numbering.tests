@@ -2,17 +2,12 @@
 // was saved while each face had its own diameter tolerance, and a flat could have a radius
 // tolerance. The list uses none of the program's code.
 import random
-import ./catalog_file
-import ./catalog_text {
-  Limits, SavedFace, SavedLens, catalog_json, compact, group_json, item_json, lens_json, list_json,
+import ../catalog_file
+import ../catalog_text {
+  SavedFace, SavedLens, catalog_json, compact, group_json, item_json, lens_json, list_json,
 }
-import ./samples { stack_of }
-
-table Allowance | cell: Str  | limits: Limits? {
-  blank         | ""         | none
-  exact         | "0"        | (0, 0)
-  under         | "+0/-0.05" | (0, -50)
-}
+import ../samples { stack_of }
+import ./designs { Allowance }
 
 // A curve is so shallow that it changes no edge thickness. Its radius is signed as in a design.
 data Side { radius: Int, width: Int, radius_allowance: Allowance, width_allowance: Allowance }
