@@ -31,7 +31,7 @@
 - Each ring makes up for the rounding of those before it, so two equal gaps may get rings that differ by a micrometer, with different numbers.
 
 ### The catalog
-- Part numbers come from one sequence, in the order that parts are first seen. Parts are never removed.
+- Part numbers come from one sequence, in the order that parts are first seen, which also decides a group's front. Parts are never removed.
 - No new lens matches a saved one that gives one rim two different tolerances. Two cemented flats mate whatever radius tolerances their entries have, so a new group may join a saved lens that has one to a lens that doesn't.
 - An empty file counts as damaged, and so does one with fields that this program doesn't write. One list that no longer restacks makes the whole catalog damaged, even in a run that would replace that list. It has to be restored, or the list or its parts mended by hand.
 - The hand edits that can't be noticed are trusted. They include a shorter or wider ring with positions to match, even if the parts then intersect, and deleting the last part when no list uses it, whose number is then given out again.

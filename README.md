@@ -82,12 +82,14 @@ A design is a CSV file with a header, and a row for each surface in the order th
 
 A surface is *real* if the material changes there. One with the same material on both sides, such as a stop or the image, is a *reference surface*, and is dropped. Where one glass meets another, the lenses are cemented.
 
+A line break in any cell withholds the design, so don't use `"` as a ditto mark: CSV takes it to open a cell that runs on to the next one.
+
 ## Warnings
 Warnings go to standard error, before the first table. They change neither the parts nor the exit code. These four are about an accepted design, and each names a line of its file:
 
 - **`curved surface dropped`** is given for each reference surface whose radius isn't flat to 9 decimals, even a curved image. Check the `material` cells there, since one that's left blank or filled down too far can lose a lens. A lost flat gets no warning, since it looks just like a stop.
 - **`may cover some of this aperture`** is given for a reference surface in an air gap, such as a stop, whose aperture is wider than the bore of that gap's ring, or than a taper's narrower bore. The warning gives the bore. An equal, blank or infinite aperture gets no warning. Apertures on the faces can open the ring: where both faces are wider than the stop's aperture, give them that aperture too.
-- **`may block light`** is given for a face that has no aperture, if the whole ring that rests on it is inside 90% of the face's diameter. That happens between lenses of very different sizes, since a straight ring is only as wide as the smaller one. Give the face an aperture, and the ring will leave that much open.
+- **`may block light`** is given for a face that has no aperture, if the whole ring that rests on it is inside 90% of the face's diameter. That happens between lenses of very different sizes, since a straight ring is only as wide as the smaller one. Give the face an aperture, and the ring has to leave that much open.
 - **`the lower limit ... leaves nothing`** is given for each lens or ring that its tolerance could take away. A lens's lower thickness limit is added to its center and to its edge, as the catalog gives them. A ring's lower length limit is added to its length and to its designed air gap on the axis. If a result is 0 or less, the warning says which, and names the line of the real surface where that distance starts. Radius and diameter tolerances play no part in this, so a part with no warning may still be impossible at their limits.
 
 Two more are about a design whose name is in the catalog already:
@@ -96,7 +98,7 @@ Two more are about a design whose name is in the catalog already:
 - **`its earlier assembly list is still in the catalog`** is given if the new design was withheld.
 
 ## The fine points of a design
-A line break in any cell withholds the design, so don't use `"` as a ditto mark: CSV takes it to open a cell that runs on to the next one. NOTES.md has the rarer rules that aren't given here.
+A first design seldom needs these. NOTES.md has the rules that are rarer still.
 
 ### Materials
 A material withholds the design if it's a number under 10, which is an index, or is `n/a`, `none`, `oil`, `cement` or `mirror`, in any case. An index may have any number of digits, an exponent, or a comma for its point, as in `1.0E+000` or `1,0`. There's no list of stocked glasses: any other name is taken for a glass, whether it's a code such as `517642` or `517.642`, or a misspelling.
