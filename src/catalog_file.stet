@@ -306,6 +306,7 @@ fn read_parts(entries: [Entry]) -> Register {
 
   var known = Register.new()
   for index, saved in entries {
+    // The register holds just the entries that have been read.
     invariant describes_parts(entries[..index], known)
 
     spec before = known

@@ -48,6 +48,7 @@ pub fn Cone.clears(self, face: Curve) -> Bool {
   prove every diameter: Extent {
     every along: Int { @is_clear_at(face, diameter, along) }
   } by {
+    // Each diameter is cleared by whichever of the two is on its side.
     if @throat <= diameter <= min(@mouth, face.diameter) {
       clear_beside(self, face, if diameter <= inner { inner } else { outer }, diameter, along)
     }

@@ -119,8 +119,8 @@ proof fn tighter_falls_faster(tight: Extent, loose: Extent, inner: Extent, outer
   spec tight_outer = distance_to_center(tight, outer)
   claim loose_inner - loose_outer <= tight_inner - tight_outer + 1
 
-  prove tight_outer <= loose_outer
-  prove tight_outer <= tight_inner
+  prove tight_outer <= loose_outer  // A circle is nearer to the center of a tighter sphere,
+  prove tight_outer <= tight_inner  // and so is a wider circle.
 
   // Both spheres lose the same amount from these distances' squares, and the tighter one's
   // distances are smaller.
